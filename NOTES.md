@@ -1,0 +1,14 @@
+# Notes
+
+## Open questions
+- How many is "a few tens of thousands"? We work out 30,000 heaps unless asked, and allow 100,000.
+- Does "when a split is allowed" go beyond the number taken? We let it depend on that number, and on
+  whether the two parts are equal. It can't depend on the size of the heap.
+
+## Rules that must always hold
+1. Every value on my sheet is the one that the plain definition gives.
+2. A value that is too large to hold stops the program. It is never printed as some other number.
+3. If I'm winning in a position that the sheet covers, its advice gives me a legal move that leaves
+   my opponent lost.
+4. The sheet says that a pattern lasts forever only if it does. Otherwise it says how far it looked.
+5. The sheet is for the game that I described. Rules that make no sense are refused.

@@ -1,0 +1,65 @@
+fn rules_of(line: Str) -> List<Rule> { parse(line.words().map(word => "{word}")) }
+
+test "counts with no outcome take from a heap, or take all of it" {
+  expect rules_of("1-3")
+    == [Rule { least: 1, most: 3, outcome: :clear }, Rule { least: 1, most: 3, outcome: :shrink }]
+}
+
+test "lists, open ranges and outcomes" {
+  expect rules_of("0:uneven 7+,2:split") == [
+    Rule { least: 2, most: 2, outcome: :split },
+    Rule { least: 7, most: none, outcome: :split },
+    Rule { least: 0, most: 0, outcome: :uneven },
+  ]
+}
+
+test "octal codes" {
+  expect rules_of("0.77") == rules_of("1-2:any")
+  expect rules_of(".137") == rules_of("1:clear 2 3:any")
+  expect rules_of("4.06") == rules_of("0:split 2:shrink,split")
+}
+
+test "ranges that touch or overlap are joined" {
+  expect rules_of("3,1,2") == rules_of("1-3")
+  expect rules_of("1-9 2-3") == rules_of("1-9")
+  expect rules_of("5 2+ 1") == rules_of("1+")
+}
+
+test "rules that make no sense are refused" {
+  expect parse([
+    each("", "x", "1,", "-1", "1-", "1-2-3", "1-2+", "100001", "99999999999999999999"),
+  ]) fails BadRule { problem: :bad_count, .. }
+  expect rules_of("1 3-2") fails BadRule { word: "3-2", problem: :backwards }
+  expect rules_of(each("1:", "1:halve", "1:split,")) fails BadRule { problem: :bad_outcome, .. }
+  expect rules_of(each("0", "0-2:any", "0+:shrink")) fails BadRule { problem: :passes, .. }
+  expect rules_of(each("0.8", "1.7", "0.7.7", "0.7:split")) fails BadRule {
+    problem: :bad_octal,
+    ..,
+  }
+
+  expect rules_of(each(".", "0.00")) fails BadRule { problem: :no_moves, .. }
+}
+
+test "any word is read or refused without a panic" (word: Text) {
+  rules = parse([word]) catch _ { return }
+  expect not rules.is_empty()
+}
+
+type Small = Int where 1 <= it <= 9
+
+fn has_count(rules: [Rule], outcome: Outcome, count: Int) -> Bool {
+  rules.any(rule => rule.outcome == outcome and rule.least <= count <= (rule.most else count))
+}
+
+test "joining neither adds a move nor loses one" (ranges: List<(Small, Small?, Outcome)>) {
+  rules = ranges.map(((least, span, outcome)) => {
+    Rule { least, most: span.map(size => least + size - 1), outcome }
+  })
+
+  kept = joined(rules)
+  for outcome in Outcome.all {
+    for count in 0..20 {
+      expect has_count(kept, outcome, count) == has_count(rules, outcome, count)
+    }
+  }
+}

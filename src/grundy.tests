@@ -1,0 +1,33 @@
+import ./plain { SmallGame, rules_of }
+
+fn expect_plain(rules: [Rule], last: Matches) {
+  expect values(rules, last).map(value => Int(value)) == plain.values(rules, last)
+}
+
+test "published values" {
+  expect values(rules_of("0.77"), 12) == [0, 1, 2, 3, 1, 4, 3, 2, 1, 4, 2, 6, 4]  // Kayles
+  expect values(rules_of("0.137"), 10) == [0, 1, 1, 2, 0, 3, 1, 1, 0, 3, 3]  // Dawson's chess
+  expect values(rules_of("0:uneven"), 13) == [0, 0, 0, 1, 0, 2, 1, 0, 2, 1, 0, 2, 1, 3]  // Grundy's
+  expect values(rules_of("1+ 0:split"), 8) == [0, 1, 2, 4, 3, 5, 6, 8, 7]  // Lasker's Nim
+}
+
+type Last = Int where 0 <= it <= 50
+
+test "generated games match the plain version" (game: SmallGame, last: Last) {
+  expect_plain(plain.expanded(game), last)
+}
+
+test "every octal game of two digits matches the plain version" {
+  before = each("0", "4")
+  for code in 1..64 { expect_plain(rules_of("{before}.{code.to_radix(8, 2)}"), 40) }
+}
+
+test "values that outgrow one word match the plain version" {
+  rules = rules_of(each("1+ 0:split", "1-40 3,9,70:uneven", "1-33 0,2:split"))
+  expect (values(rules, 300).max() else 0) >= 32
+  expect_plain(rules, 300)
+}
+
+test "counts that are larger than every heap" {
+  expect_plain(rules_of("100000:any 2-100000:any"), each(0, 1, 2, 30))
+}

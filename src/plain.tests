@@ -1,0 +1,59 @@
+// The slow and obvious version, which tries every move, and games to try it on.
+import ./game { Outcome, Rule }
+import ./notation
+
+pub fn rules_of(line: Str) -> List<Rule> { notation.parse(line.words().map(word => "{word}")) }
+
+// Returns the heaps that each move leaves.
+pub fn moves(rules: [Rule], heap: Int) -> List<List<Int>> {
+  var found = List<List<Int>>()
+  for rule in rules {
+    for taken in rule.least..=min(rule.most else heap, heap) {
+      rest = heap - taken
+      match rule.outcome {
+        :clear => if rest == 0 { found.push([]) }
+        :shrink => if rest > 0 { found.push([rest]) }
+        :split | :uneven => for part in 1..=rest / 2 {
+          if rule.outcome is :split or part != rest - part { found.push([part, rest - part]) }
+        }
+      }
+    }
+  }
+
+  found
+}
+
+pub fn total(values: [Int], heaps: [Int]) -> Int {
+  var sum = 0
+  for heap in heaps { sum ^= values[heap] }
+  sum
+}
+
+pub fn values(rules: [Rule], last: Int) -> List<Int> {
+  var known = List<Int>()
+  for heap in 0..=last {
+    reached = Set.of(moves(rules, heap).map(parts => total(known, parts)))
+    var value = 0
+    while reached.has(value) { value += 1 }
+    known.push(value)
+  }
+
+  known
+}
+
+type Count = Int where 0 <= it <= 7
+
+// A rule for tests to generate. Its counts are small, so that rules overlap and patterns show
+// early.
+pub data SmallRule { least: Count, extra: Count?, outcome: Outcome }
+  where least > 0 or outcome.is_split
+
+pub type SmallGame = List<SmallRule> where 1 <= it.size <= 5
+
+pub fn expanded(game: SmallGame) -> List<Rule> {
+  game.map(rule => Rule {
+    least: rule.least,
+    most: rule.extra.map(extra => rule.least + extra),
+    outcome: rule.outcome,
+  })
+}

@@ -1,0 +1,87 @@
+// Finds a repeating pattern in the values, and decides whether it is bound to last forever.
+import ./game { Matches, Rule, max_matches }
+
+// From heap `start` on, adding `period` matches doesn't change a heap's value. A pattern never
+// starts at 0, since an empty heap can't be one part of a split.
+pub data Pattern { start: Matches, period: Matches } where start > 0 and period > 0
+
+// The largest heap of the first repeat. A table that goes this far holds the whole pattern.
+pub fn Pattern.end(self) -> Int { @start + @period - 1 }
+
+pub type Finding =
+  | forever(Pattern)
+  | so_far(Pattern)  // It holds up to the last value, but that doesn't prove it.
+  | no_pattern
+
+pub fn find(rules: [Rule], values: [u16]) -> Finding {
+  require 1 <= values.size <= max_matches + 1
+
+  patterns = candidates(values)
+  reach = longest_take(rules)
+  has_splits = rules.any(rule => rule.outcome.is_split)
+  for pattern in patterns {
+    if reach is some(most) and values.size >= values_needed(pattern, most, has_splits) {
+      return :forever(checked(values, pattern))
+    }
+  }
+
+  striking = patterns.filter(pattern => is_striking(pattern, values.size))
+  best = striking.min_by(pattern => pattern.end()) else return :no_pattern
+  :so_far(checked(values, best))
+}
+
+// The most that any move takes, or none if there's no limit.
+fn longest_take(rules: [Rule]) -> Matches? {
+  var longest: Matches = 0
+  for rule in rules { longest = max(longest, try rule.most) }
+  longest
+}
+
+// Guy and Smith's periodicity theorem says that a pattern which fills this many values never
+// breaks. With splits we ask for one more period than they do, which covers uneven splits too.
+fn values_needed(pattern: Pattern, most: Matches, has_splits: Bool) -> Int {
+  if has_splits {
+    2 * pattern.start + 3 * pattern.period + most
+  } else {
+    pattern.start + pattern.period + most
+  }
+}
+
+// A few values at the end often repeat by chance. An unproved pattern is only worth a mention if it
+// comes three times, and its repeats fill a tenth of the heaps.
+fn is_striking(pattern: Pattern, size: Size) -> Bool {
+  size - pattern.start >= 3 * pattern.period and 10 * (size - 1 - pattern.end()) >= size
+}
+
+fn checked(values: [u16], pattern: Pattern) -> Pattern {
+  for heap in pattern.start + pattern.period..values.size {
+    if values[heap] != values[heap - pattern.period] { panic("a candidate doesn't repeat") }
+  }
+
+  pattern
+}
+
+// Returns each period in turn, with the earliest start from which it holds to the last value.
+fn candidates(values: [u16]) -> List<Pattern> {
+  overlaps = self_overlaps(values[1..].reversed())
+  var patterns = List<Pattern>()
+  for period in 1..overlaps.size {
+    patterns.push(Pattern { start: values.size - period - overlaps[period], period })
+  }
+
+  patterns
+}
+
+// The Z algorithm. For each shift, returns how many items from there on match the first ones.
+fn self_overlaps(items: [u16]) -> List<Int> {
+  var overlaps = List.filled(items.size, items.size)
+  var from = 0, to = 0  // items[from..to] is the match that reaches furthest.
+  for shift in 1..items.size {
+    var length = if shift < to { min(to - shift, overlaps[shift - from]) } else { 0 }
+    while shift + length < items.size and items[length] == items[shift + length] { length += 1 }
+    overlaps[shift] = length
+    if shift + length > to { (from, to) = (shift, shift + length) }
+  }
+
+  overlaps
+}

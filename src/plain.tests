@@ -57,3 +57,28 @@ pub fn expanded(game: SmallGame) -> List<Rule> {
     outcome: rule.outcome,
   })
 }
+
+// Plays the whole game out, without any values, and says whether the player to move can win.
+pub fn can_win(rules: [Rule], heaps: [Int], edit known: Map<List<Int>, Bool>) -> Bool {
+  position = heaps.sorted()
+  if known.get(position) is some(answer) { return answer }
+
+  for at, heap in position {
+    for parts in moves(rules, heap) {
+      if not can_win(rules, after(position, at, parts), edit known) {
+        known[position] = true
+        return true
+      }
+    }
+  }
+
+  known[position] = false
+  false
+}
+
+pub fn after(heaps: [Int], at: Size, parts: [Int]) -> List<Int> {
+  var left = copy heaps
+  _ = left.remove(at)
+  left.extend(parts)
+  left
+}

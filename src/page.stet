@@ -1,0 +1,30 @@
+// Plain text in a narrow column.
+import unicode/wrapping
+
+pub const width = 60
+
+pub type Page { pub readonly text: Text = "" }
+
+pub fn Page.new() -> Page { Page {} }
+
+pub fn Page.line(edit self, line: Str) { @text.add("{line.trim_end()}\n") }
+
+pub fn Page.heading(edit self, title: Str) {
+  @line("")
+  @line("-- {title} ".pad_end(width, '-'))
+}
+
+// Wraps the text. The label goes before its first line, and the others are indented to match.
+pub fn Page.paragraph(edit self, text: Str, label: Str = "") {
+  for at, row in wrapping.at_spaces(text, F64(width - label.size), word => F64(word.size)) {
+    @line(if at == 0 { "{label}{row}" } else { "{" ".repeat(label.size)}{row}" })
+  }
+}
+
+// Lists items as in "1, 2 and 3".
+pub fn series(items: [Text], conjunction: Str) -> Text {
+  require not items.is_empty()
+
+  if items.size == 1 { return items[0] }
+  "{items[..items.size - 1].join(", ")} {conjunction} {items[items.size - 1]}"
+}

@@ -1,0 +1,135 @@
+// Lays out the cheat sheet.
+import ./game { Matches, Rule }
+import ./page { Page }
+import ./pattern { Finding, Pattern }
+import ./wording
+
+const columns = 10
+
+// Unless the user chooses, the table grows to hold a pattern of up to 20 rows. Otherwise it has 10.
+const longest_table_end = 199
+const usual_table_end = 99
+
+pub data Sheet { rules: List<Rule>, values: List<u16>, finding: Finding, table_end: Matches }
+  where table_end < values.size
+
+pub fn Sheet.new(take rules: List<Rule>, take values: List<u16>, table_end: Matches?) -> Sheet {
+  finding = pattern.find(rules, values)
+  end = table_end else min(pocket_table_end(finding), values.size - 1)
+  Sheet { rules, values, finding, table_end: end }
+}
+
+fn pocket_table_end(finding: Finding) -> Int {
+  match finding {
+    :forever(found) | :so_far(found) if found.end() <= longest_table_end =>
+      (found.end() + 1).round_up(columns) - 1
+    else => usual_table_end
+  }
+}
+
+// The largest heap whose value was worked out.
+fn Sheet.last(self) -> Int { @values.size - 1 }
+
+// The pattern, if the table holds all of it.
+fn Sheet.usable_pattern(self) -> Pattern? {
+  match @finding {
+    :forever(found) | :so_far(found) if found.end() <= @table_end => found
+    else => none
+  }
+}
+
+// The largest heap whose value a reader can find, or none if there's no limit.
+fn Sheet.largest_covered(self) -> Int? {
+  if @usable_pattern() is none { return @table_end }
+  if @finding is :forever(_) { none } else { @last() }
+}
+
+pub fn Sheet.text(self, name: Str) -> Text {
+  var sheet = Page.new()
+  sheet.line("=".repeat(page.width))
+  sheet.paragraph("MATCHSTICK CHEAT SHEET: {name}")
+  sheet.line("=".repeat(page.width))
+
+  sheet.line("On your turn, pick one heap and make one move:")
+  for move in wording.moves(@rules) { sheet.paragraph(move, " * ") }
+  sheet.line("Whoever moves last wins.")
+
+  sheet.heading("WHAT EACH HEAP IS WORTH")
+  @write_table(edit sheet)
+  sheet.line("")
+  sheet.paragraph(@pattern_status())
+  sheet.paragraph(@coverage())
+
+  sheet.heading("HOW TO WIN")
+  for at, step in @steps() { sheet.paragraph(step, "{at + 1}. ") }
+
+  sheet.text
+}
+
+fn Sheet.write_table(self, edit sheet: Page) {
+  shown = @values[..@table_end + 1]
+  label_width = max("{@table_end}".size, "heap".size)
+  cell_width = 1 + max(shown.map(value => "{value}".size).max() else panic("heap 0 is shown"), 3)
+
+  header = List.filled_by(columns, column => "+{column}".pad_start(cell_width)).join("")
+  sheet.line("{"heap".pad_start(label_width)} |{header}")
+  sheet.line("{"-".repeat(label_width)}-+{"-".repeat(header.size)}")
+  for row, values in shown.chunks(columns) {
+    cells = values.map(value => "{value}".pad_start(cell_width)).join("")
+    sheet.line("{"{row * columns}".pad_start(label_width)} |{cells}")
+  }
+}
+
+fn Sheet.pattern_status(self) -> Text {
+  last = @last().with_commas()
+  match @finding {
+    :forever(found) => "Proved to last forever: {repetition(found)}."
+    :so_far(found) => "Not proved, and only checked up to heap {last}: {repetition(found)}."
+    :no_pattern => "Checked up to heap {last}, and found no repeating pattern."
+  }
+}
+
+fn repetition(found: Pattern) -> Text {
+  "from heap {found.start.with_commas()} on, the values repeat every {found.period.with_commas()}"
+}
+
+fn Sheet.coverage(self) -> Text {
+  covered = @largest_covered()
+  var text = match covered {
+    some(heap) => "This sheet covers heaps of up to {heap.with_noun("match", "matches")}."
+    none => "This sheet covers heaps of any size."
+  }
+
+  if @finding is :forever(found) | :so_far(found) {
+    if found.end() > @table_end {
+      text.add(" To print the whole pattern, use --table {found.end()}.")
+    } else if covered != @table_end {
+      text.add(" For a heap above {@table_end.with_commas()}, keep subtracting")
+      text.add(" {found.period.with_commas()} until it is in the table.")
+    }
+  }
+
+  text
+}
+
+fn Sheet.steps(self) -> List<Text> {
+  [
+    "Look up each heap's value, and break it into different pieces from 1, 2, 4, 8, 16 and so on.",
+    "Combine the values: cross out equal pieces in pairs, and add up what is left. That is the"
+      + " total. So 5 (4+1) and 6 (4+2) combine to 3.",
+    "If the total is 0, you lose against perfect play. Make any move you can, and hope.",
+    "Otherwise pick a heap whose value has the total's largest piece. Combine its value with the"
+      + " total. That is your target.",
+    "Try that heap's moves until what you leave of it is worth the target. One always is."
+      + " An empty heap is worth 0.{@split_advice()}",
+  ]
+}
+
+// If both parts of a split are past the first repeat, moving a period's worth of matches from the
+// smaller to the larger changes neither value. So a reader's search is short, even in a huge heap.
+fn Sheet.split_advice(self) -> Text {
+  if not @rules.any(rule => rule.outcome.is_split) { return "" }
+  advice = " For a split, combine the values of both parts."
+  found = @usable_pattern() else return advice
+  "{advice} The smaller part never has to be above {found.end().with_commas()}."
+}

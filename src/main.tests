@@ -1,0 +1,32 @@
+// These tests run the real main on a simulated machine.
+import server/scenarios { CommandResult, run_command }
+
+fn with_tool(scene: fn()) { scenarios.run(main, autostart: false, scene) }
+
+test "a game's sheet is printed" with scenarios {
+  with_tool(() => {
+    result = run_command("1-3 --up-to 50")
+    expect result.exit_code == 0 and result.stderr == ""
+    expect result.stdout.contains("   0 |   0   1   2   3   0   1   2   3   0   1\n")
+  })
+}
+
+test "values are worked out as far as the table needs" with scenarios {
+  with_tool(() => {
+    expect run_command("1+ --up-to 5 --table 21").stdout.contains("  20 |  20  21\n")
+  })
+}
+
+test "a bad command line prints no sheet" with scenarios {
+  with_tool(() => {
+    expect run_command("1 3-2") == CommandResult {
+      exit_code: 2,
+      stderr: "matchsticks: bad rule \"3-2\": a range has to start with its smaller count\n",
+    }
+
+    for line in ["", "1 --up-to 0", "1 --up-to 100001", "1 --table 0"] {
+      result = run_command(line)
+      expect result.exit_code == 2 and result.stdout == ""
+    }
+  })
+}

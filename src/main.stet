@@ -22,18 +22,23 @@ data Options {
   rules: Words,
   up_to: Heap = 30_000,  // work out the values of heaps up to this size
   table: Heap?,          // end the table at this heap
+  heaps: Text?,          // work through this position in the example, such as 3,5,7
 }
 
-Options is cli.Cli { rules as "RULE" }
+Options is cli.Cli { rules as "RULE", heaps as "--heaps SIZES" }
 
 type Words = List<Text> where it.size > 0
 type Heap = Int where 1 <= it <= game.max_matches
 
 fn sheet_text(options: Options) -> Text {
   rules = notation.parse(options.rules)
-  last: Matches = max(options.up_to, options.table else 0)
+  position = if options.heaps is some(sizes) { some(notation.parse_heaps(sizes)) } else { none }
+
+  var last: Matches = max(options.up_to, options.table else 0)
+  for heap in position else [] { last = max(last, heap) }
+
   values = grundy.values(rules, last)
-  Sheet.new(rules, values, options.table).text(options.rules.join(" "))
+  Sheet.new(rules, values, options.table).text(options.rules.join(" "), position)
 }
 
 fn report(exit_code: u8, message: Str) -> u8 {
@@ -44,7 +49,7 @@ fn main() -> u8 {
   options = cli.read<Options>("matchsticks") catch e { return cli.report(e) }
   text = sheet_text(options) catch e {
     return match e {
-      notation.BadRule(bad) => report(2, "bad rule \"{bad.word}\": {bad.problem.message}")
+      notation.BadWord(bad) => report(2, "can't use \"{bad.word}\": {bad.problem.message}")
       grundy.Overflow(overflow) => report(
         1,
         "the value of heap {overflow.heap} is too large to hold; stop at {overflow.heap - 1}",

@@ -17,14 +17,22 @@ test "values are worked out as far as the table needs" with scenarios {
   })
 }
 
+test "the example can be the user's own position, even past the table" with scenarios {
+  with_tool(() => {
+    sheet = run_command("1+ --up-to 5 --heaps 2,150").stdout
+    expect sheet.contains("(This uses values that the sheet doesn't cover.)")
+    expect sheet.contains("=> Take 148 from heap 150, leaving 2, which is worth 2.")
+  })
+}
+
 test "a bad command line prints no sheet" with scenarios {
   with_tool(() => {
     expect run_command("1 3-2") == CommandResult {
       exit_code: 2,
-      stderr: "matchsticks: bad rule \"3-2\": a range has to start with its smaller count\n",
+      stderr: "matchsticks: can't use \"3-2\": a range has to start with its smaller count\n",
     }
 
-    for line in ["", "1 --up-to 0", "1 --up-to 100001", "1 --table 0"] {
+    for line in ["", "1 --up-to 0", "1 --up-to 100001", "1 --table 0", "1 --heaps 3,x"] {
       result = run_command(line)
       expect result.exit_code == 2 and result.stdout == ""
     }

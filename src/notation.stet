@@ -7,19 +7,32 @@ pub table Problem | message: Str {
   bad_outcome     | "after the colon, expected clear, shrink, split, uneven or any"
   passes          | "a move that takes no matches has to split the heap, as in 0:split"
   bad_octal       | "expected an octal code that starts with 0. or 4., such as 0.77"
+  bad_heaps       | "expected sizes such as 3,5,7, each from 1 to 100,000"
   no_moves        | "this code allows no moves"
 }
 
-pub data BadRule { word: Text, problem: Problem }
+pub data BadWord { word: Text, problem: Problem }
 
 // Returns the rules by outcome and then by count, with ranges that touch joined into one.
 pub fn parse(words: [Text]) -> List<Rule> {
   var rules = List<Rule>()
   for word in words {
-    rules.append(parse_word(word) catch problem { fail BadRule { word, problem } })
+    rules.append(parse_word(word) catch problem { fail BadWord { word, problem } })
   }
 
   joined(rules)
+}
+
+// Reads a position, such as 3,5,7.
+pub fn parse_heaps(word: Str) -> List<Matches> {
+  var heaps = List<Matches>()
+  for digits in word.split(',') {
+    heap = parse_count(digits) catch _ { fail BadWord { word, problem: :bad_heaps } }
+    if heap == 0 { fail BadWord { word, problem: :bad_heaps } }
+    heaps.push(heap)
+  }
+
+  heaps
 }
 
 fn parse_word(word: Str) -> List<Rule> {

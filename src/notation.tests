@@ -28,16 +28,21 @@ test "ranges that touch or overlap are joined" {
 test "rules that make no sense are refused" {
   expect parse([
     each("", "x", "1,", "-1", "1-", "1-2-3", "1-2+", "100001", "99999999999999999999"),
-  ]) fails BadRule { problem: :bad_count, .. }
-  expect rules_of("1 3-2") fails BadRule { word: "3-2", problem: :backwards }
-  expect rules_of(each("1:", "1:halve", "1:split,")) fails BadRule { problem: :bad_outcome, .. }
-  expect rules_of(each("0", "0-2:any", "0+:shrink")) fails BadRule { problem: :passes, .. }
-  expect rules_of(each("0.8", "1.7", "0.7.7", "0.7:split")) fails BadRule {
+  ]) fails BadWord { problem: :bad_count, .. }
+  expect rules_of("1 3-2") fails BadWord { word: "3-2", problem: :backwards }
+  expect rules_of(each("1:", "1:halve", "1:split,")) fails BadWord { problem: :bad_outcome, .. }
+  expect rules_of(each("0", "0-2:any", "0+:shrink")) fails BadWord { problem: :passes, .. }
+  expect rules_of(each("0.8", "1.7", "0.7.7", "0.7:split")) fails BadWord {
     problem: :bad_octal,
     ..,
   }
 
-  expect rules_of(each(".", "0.00")) fails BadRule { problem: :no_moves, .. }
+  expect rules_of(each(".", "0.00")) fails BadWord { problem: :no_moves, .. }
+}
+
+test "positions" {
+  expect parse_heaps("3,100000,3") == [3, 100_000, 3]
+  expect parse_heaps(each("", "0", "3,", "1-3", "100001")) fails BadWord { problem: :bad_heaps, .. }
 }
 
 test "any word is read or refused without a panic" (word: Text) {

@@ -1,4 +1,5 @@
 // Lays out the cheat sheet.
+import ./example
 import ./game { Matches, Rule }
 import ./page { Page }
 import ./pattern { Finding, Pattern }
@@ -44,7 +45,8 @@ fn Sheet.largest_covered(self) -> Int? {
   if @finding is :forever(_) { none } else { @last() }
 }
 
-pub fn Sheet.text(self, name: Str) -> Text {
+// The example works through `position`, or else through one that we choose.
+pub fn Sheet.text(self, name: Str, position: [Matches]? = none) -> Text {
   var sheet = Page.new()
   sheet.line("=".repeat(page.width))
   sheet.paragraph("MATCHSTICK CHEAT SHEET: {name}")
@@ -63,6 +65,14 @@ pub fn Sheet.text(self, name: Str) -> Text {
   sheet.heading("HOW TO WIN")
   for at, step in @steps() { sheet.paragraph(step, "{at + 1}. ") }
 
+  sheet.heading("EXAMPLE")
+  chosen = example.choose(@rules, @values, @table_end)
+  heaps = position else chosen
+  if @largest_covered() is some(covered) and heaps.any(heap => heap > covered) {
+    sheet.paragraph("(This uses values that the sheet doesn't cover.)")
+  }
+
+  example.write(@rules, @values, heaps, edit sheet)
   sheet.text
 }
 

@@ -1,5 +1,5 @@
 import ./grundy
-import ./plain { rules_of }
+import ./plain { SmallGame, rules_of }
 
 fn sheet_of(line: Str, last: Matches, table_end: Matches? = none) -> Sheet {
   rules = rules_of(line)
@@ -41,4 +41,94 @@ test "a table that is one heap short of the pattern isn't extended by it" {
 test "the sheet fits its column" {
   text = sheet_of(each("1+", "0.137", "1,3,5,7,9,11,13,15,17,19,21,23,25:any"), 120).text("game")
   expect text.lines().all(line => line.size <= page.width)
+}
+
+// A person who has nothing but the printed sheet.
+type Reader { table: List<Int>, period: Int?, largest_heap: Int?, largest_small_part: Int? }
+
+fn number_after(prose: Str, phrase: Str) -> Int? {
+  after = try prose.cut_text(phrase).1
+  (try after.words().first()).trim_chars(".").replace(",", "").to_int()
+}
+
+fn Reader.new(text: Str) -> Reader {
+  var table = List<Int>()
+  for line in text.lines() {
+    (label, some(cells)) = line.cut('|') else continue
+    first = label.trim().to_int() else continue
+    expect first == table.size
+    for cell in cells.words() {
+      table.push(cell.to_int() else panic("a cell isn't a number"))
+    }
+  }
+
+  prose = text.words().list().join(" ")
+  Reader {
+    table,
+    period: number_after(prose, "keep subtracting "),
+    largest_heap: number_after(prose, "covers heaps of up to "),
+    largest_small_part: number_after(prose, "never has to be above "),
+  }
+}
+
+fn Reader.value(self, heap: Int) -> Int {
+  var size = heap
+  while size >= @table.size {
+    size -= @period else panic("the sheet can't value heap {heap}")
+  }
+
+  @table[size]
+}
+
+fn Reader.total(self, heaps: [Int]) -> Int {
+  var sum = 0
+  for heap in heaps { sum ^= @value(heap) }
+  sum
+}
+
+fn Reader.would_try(self, parts: [Int]) -> Bool {
+  parts.size < 2 or parts[0] <= (@largest_small_part else parts[0])
+}
+
+const longest_heap = 120
+
+// Checks every value that the reader can look up, and every choice that step 4 leaves open.
+fn expect_good_advice(rules: [Rule], last: Matches, table_end: Matches?, position: [u8]) {
+  truth = grundy.values(rules, longest_heap)
+  reader = Reader.new(Sheet.new(rules, truth[..last + 1], table_end).text("game"))
+  largest = reader.largest_heap else longest_heap
+  true_values = truth.map(value => Int(value))
+  for heap in 0..=largest { expect reader.value(heap) == true_values[heap] }
+
+  heaps = position.map(size => largest - Int(size) % largest)
+  sum = reader.total(heaps)
+  if sum == 0 { return }
+
+  largest_piece = 1 << (sum.bit_width() - 1)
+  expect heaps.any(heap => (reader.value(heap) & largest_piece) != 0)
+  for at, heap in heaps {
+    if (reader.value(heap) & largest_piece) == 0 { continue }
+    target = reader.value(heap) ^ sum
+    parts = plain.moves(rules, heap)
+        .first_where(left => reader.would_try(left) and reader.total(left) == target)
+      else panic("no move from heap {heap} is worth {target}")
+    expect plain.total(true_values, plain.after(heaps, at, parts)) == 0
+  }
+}
+
+type Last = Int where 1 <= it <= 80
+type Position = List<u8> where it.size <= 3
+
+test "a reader who follows the printed sheet wins" (
+  game: SmallGame,
+  last: Last,
+  table_end: Last?,
+  position: Position,
+) {
+  expect_good_advice(plain.expanded(game), last, table_end.map(end => min(end, last)), position)
+}
+
+test "a reader wins with splits of heaps that are past the table" {
+  rules = rules_of(each("0.75", "0.26", "1 1:uneven", "4.3"))
+  for size in 0..8 { expect_good_advice(rules, 80, none, [u8(size), 117]) }
 }

@@ -1,0 +1,65 @@
+#!/usr/bin/env python3
+"""Runs the built program, $PROGRAM, at full size, and compares its tables with a plain version."""
+import os
+import subprocess
+from operator import xor
+
+
+def run(arguments):
+    return subprocess.run([os.environ["PROGRAM"], *arguments.split()], capture_output=True, text=True)
+
+
+def sheet(arguments):
+    result = run(arguments)
+    assert (result.returncode, result.stderr) == (0, ""), (arguments, result.stderr)
+    return result.stdout
+
+
+def table(rules, last):
+    rows = [line.split("|") for line in sheet(f"{rules} --up-to 1 --table {last}").splitlines()]
+    return [int(cell) for row in rows if row[0].strip().isdigit() for cell in row[1].split()]
+
+
+def expect_phrase(arguments, phrase):
+    assert phrase in " ".join(sheet(arguments).split()), (arguments, phrase)
+
+
+def plain_octal(digits, last):
+    values = []
+    for heap in range(last + 1):
+        reached = set()
+        for taken, digit in enumerate(map(int, digits), 1):
+            rest = heap - taken
+            if digit & 1 and rest == 0:
+                reached.add(0)
+            if digit & 2 and rest > 0:
+                reached.add(values[rest])
+            if digit & 4 and rest > 1:
+                reached.update(map(xor, values[1 : rest // 2 + 1], values[rest - 1 : 0 : -1]))
+        values.append(min(set(range(len(reached) + 1)) - reached))
+    return values
+
+
+# The values of the first game grow into the hundreds, and those of the second stay below 32.
+assert table("0.6", 20_000) == plain_octal("6", 20_000)
+assert table("0.156", 5_000) == plain_octal("156", 5_000)
+
+# Published periods that start late.
+expect_phrase("0.156", "forever: from heap 3,479 on, the values repeat every 349.")
+expect_phrase("0.356", "forever: from heap 7,315 on, the values repeat every 142.")
+expect_phrase("0.644", "forever: from heap 3,256 on, the values repeat every 442.")
+expect_phrase("0.165", "forever: from heap 5,181 on, the values repeat every 1,550.")
+expect_phrase("0.127 --up-to 100000", "forever: from heap 46,578 on, the values repeat every 4.")
+expect_phrase("0.127 --up-to 60000", "Not proved, and only checked up to heap 60,000: from heap 46,578")
+expect_phrase("0:uneven --up-to 100000", "Checked up to heap 100,000, and found no repeating pattern.")
+expect_phrase("0.6 --table 100000 --heaps 100000,99999,7", "The total is now 0")
+
+# Nim and Lasker's Nim have known values, which reach the largest that can be held.
+assert table("1+", 65_535) == list(range(65_536))
+lasker = [0] + [heap + {3: 1, 0: -1}.get(heap % 4, 0) for heap in range(1, 65_535)]
+assert table("1+ 0:split", 65_534) == lasker
+
+for rules, heap in [("1+", 65_536), ("1+ 0:split", 65_535)]:
+    result = run(f"{rules} --up-to 100000")
+    assert (result.returncode, result.stdout) == (1, ""), rules
+    assert f"the value of heap {heap} is too large to hold" in result.stderr, result.stderr

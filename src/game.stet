@@ -41,3 +41,24 @@ pub spec fn is_legal(rules: [Rule], heap: Int, small: Int, large: Int) -> Bool {
 
   any rule in rules { allows(rule, heap, small, large) }
 }
+
+// The combined value of the two parts that a move leaves.
+pub spec fn worth(values: [u16], small: Int, large: Int) -> u16 {
+  (values.get(small) else 0) ^ (values.get(large) else 0)
+}
+
+pub spec fn reaches(rules: [Rule], values: [u16], heap: Int, value: Int) -> Bool {
+  any large in 0..heap {
+    any small in 0..large + 1 {
+      is_legal(rules, heap, small, large) and worth(values, small, large) == value
+    }
+  }
+}
+
+// Whether these are the game's Sprague-Grundy values: each is the smallest that no move reaches.
+pub spec fn are_values(rules: [Rule], values: [u16]) -> Bool {
+  every heap in 0..values.size {
+    not reaches(rules, values, heap, values[heap])
+      and every lower in 0..Int(values[heap]) { reaches(rules, values, heap, lower) }
+  }
+}

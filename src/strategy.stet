@@ -1,38 +1,112 @@
 // Finds a winning move, by the steps that the sheet gives its reader.
-import ./game { Matches, Move, Outcome, Rule }
+import ./game { Matches, Move, Outcome, Rule, allows, are_values, is_legal, leaves, reaches, worth }
 
 // Make this move on the heap at index `at`.
 pub data Advice { at: Size, move: Move }
 
+pub spec fn nim_sum(values: [u16], heaps: [Matches]) -> u16 {
+  last = heaps.last() else return 0
+  nim_sum(values, heaps[..heaps.size - 1]) ^ (values.get(last) else 0)
+}
+
+// The nim-sum of the other heaps and the two parts that a move on `heaps[at]` leaves.
+pub spec fn sum_after(values: [u16], heaps: [Matches], at: Int, move: Move) -> u16 {
+  nim_sum(values, heaps.without(at)) ^ worth(values, move.small, move.large)
+}
+
 // The exclusive-or of the heaps' values. The player to move is lost exactly when it's 0.
 pub fn total(values: [u16], heaps: [Matches]) -> u16 {
+  claim result == nim_sum(values, heaps)
+
   var sum: u16 = 0
-  for heap in heaps { sum ^= values[heap] }
+  for at, heap in heaps {
+    invariant sum == nim_sum(values, heaps[..at])
+
+    sum ^= values[heap]
+  }
+
   sum
 }
 
-// Returns none if the position is lost. Every heap has to have a value.
+// Returns none if the position is lost.
 pub fn winning_move(rules: [Rule], values: [u16], heaps: [Matches]) -> Advice? {
+  require every heap in heaps { heap < values.size }
+
+  // The move is legal, and leaves a total of 0.
+  claim if result is some(advice) {
+    advice.at < heaps.size
+      and is_legal(rules, heaps[advice.at], advice.move.small, advice.move.large)
+      and sum_after(values, heaps, advice.at, advice.move) == 0
+  }
+
+  // Every other total has such a move.
+  claim if are_values(rules, values) { (result is none) == (nim_sum(values, heaps) == 0) }
+
   sum = total(values, heaps)
+  proof some_heap_can_drop(values, heaps, sum)
 
   // The heaps whose value this lowers are those that have the total's highest bit.
   at = try heaps.find_where(heap => (values[heap] ^ sum) < values[heap])
   heap = heaps[at]
+  proof sum_without(values, heaps, at)
   Advice { at, move: try move_to(rules, values, heap, values[heap] ^ sum) }
 }
 
 // Returns a move that leaves parts whose values combine to `target`, if there is one.
 fn move_to(rules: [Rule], values: [u16], heap: Matches, target: u16) -> Move? {
+  claim match result {
+    some(move) => is_legal(rules, heap, move.small, move.large)
+      and worth(values, move.small, move.large) == target
+    none => not reaches(rules, values, heap, target)
+  }
+
   for rule in rules {
-    for taken in rule.least..min(rule.most else heap, heap) + 1 {
-      if parts_worth(rule.outcome, values, heap - taken, target) is some(move) { return move }
+    if move_by_rule(rule, values, heap, target) is some(move) { return move }
+  }
+
+  none
+}
+
+fn move_by_rule(rule: Rule, values: [u16], heap: Matches, target: u16) -> Move? {
+  claim match result {
+    some(move) =>
+      allows(rule, heap, move.small, move.large) and worth(values, move.small, move.large) == target
+    none => every small: Int {
+      every large: Int {
+        not (allows(rule, heap, small, large) and worth(values, small, large) == target)
+      }
     }
+  }
+
+  for taken in rule.least..min(rule.most else heap, heap) + 1 {
+    invariant every small: Int {
+      every large: Int {
+        not (heap - small - large < taken
+          and allows(rule, heap, small, large)
+          and worth(values, small, large) == target)
+      }
+    }
+
+    if parts_worth(rule.outcome, values, heap - taken, target) is some(move) { return move }
   }
 
   none
 }
 
 fn parts_worth(outcome: Outcome, values: [u16], rest: Matches, target: u16) -> Move? {
+  claim match result {
+    some(move) => move.small + move.large == rest
+      and leaves(outcome, move.small, move.large)
+      and worth(values, move.small, move.large) == target
+    none => every small: Int {
+      every large: Int {
+        not (small + large == rest
+          and leaves(outcome, small, large)
+          and worth(values, small, large) == target)
+      }
+    }
+  }
+
   (first, last) = smaller_parts(outcome, rest)
   for small in first..last + 1 {
     if (values[small] ^ values[rest - small]) == target {
@@ -51,4 +125,46 @@ fn smaller_parts(outcome: Outcome, rest: Matches) -> (Int, Int) {
     :split => (1, rest / 2)
     :uneven => (1, (rest - 1) / 2)
   }
+}
+
+// The other half of the Sprague-Grundy theorem: whatever the opponent does with a total of 0, the
+// total is no longer 0. Every game ends, so the player who keeps restoring 0 moves last.
+pub proof fn zero_is_lost(rules: [Rule], values: [u16], heaps: [Matches], at: Size, move: Move) {
+  require are_values(rules, values), nim_sum(values, heaps) == 0
+  require at < heaps.size, heaps[at] < values.size
+  require is_legal(rules, heaps[at], move.small, move.large)
+  claim sum_after(values, heaps, at, move) != 0
+
+  sum_without(values, heaps, at)
+  prove reaches(rules, values, heaps[at], worth(values, move.small, move.large))
+}
+
+proof fn sum_without(values: [u16], heaps: [Matches], at: Int) {
+  require 0 <= at < heaps.size, heaps[at] < values.size
+  claim nim_sum(values, heaps.without(at)) == nim_sum(values, heaps) ^ values[heaps[at]]
+
+  earlier = heaps[..heaps.size - 1]
+  if at < earlier.size {
+    sum_without(values, earlier, at)
+    prove heaps.without(at)[..heaps.size - 2] == earlier.without(at)
+  } else {
+    prove heaps.without(at) == earlier
+  }
+}
+
+// If the nim-sum has the highest bit of `mask`, then so does some heap's value.
+proof fn some_heap_can_drop(values: [u16], heaps: [Matches], mask: u16) {
+  require every heap in heaps { heap < values.size }
+  claim if (nim_sum(values, heaps) ^ mask) < nim_sum(values, heaps) {
+    any heap in heaps { (values[heap] ^ mask) < values[heap] }
+  }
+
+  last = heaps.last() else return
+  earlier = heaps[..heaps.size - 1]
+  some_heap_can_drop(values, earlier, mask)
+  highest_bit_has_a_source(nim_sum(values, earlier), values[last], mask)
+}
+
+proof fn highest_bit_has_a_source(a: u16, b: u16, mask: u16) {
+  claim if (a ^ b ^ mask) < (a ^ b) { (a ^ mask) < a or (b ^ mask) < b } by bits
 }

@@ -15,12 +15,14 @@ test "a win by taking" {
       + " Crossing out pairs leaves a total of 2, so you can win. Its largest piece is 2, which heap"
       + " 3 has. The target is 3 combined with 2, which is 1."
       + " => Take 2 from heap 3, leaving 1, which is worth 1."
-      + " Your opponent faces heaps of 1, 4 and 5. The total is now 0, so they lose."
+      + " Your opponent faces heaps of 1, 4 and 5."
+      + " The total is now 0, so they lose."
 }
 
 test "the other kinds of move, and a lost position" {
   expect worked("1+", [7]).ends_with(
-    "Take 7 from heap 7, which clears it. Your opponent faces no heaps. The total is now 0, so they lose."
+    "Take 7 from heap 7, which clears it. Your opponent faces no heaps."
+      + " The total is now 0, so they lose."
   )
   expect worked("0.77", [5]).contains("Take 1 from heap 5 and split the rest into 2 and 2.")
   expect worked("0:uneven", [3])

@@ -1,3 +1,4 @@
+import ./game { are_values }
 import ./plain { SmallGame, rules_of }
 
 fn expect_plain(rules: [Rule], last: Matches) {
@@ -30,4 +31,17 @@ test "values that outgrow one word match the plain version" {
 
 test "counts that are larger than every heap" {
   expect_plain(rules_of("100000:any 2-100000:any"), each(0, 1, 2, 30))
+}
+
+type ShortLast = Int where 0 <= it <= 14
+
+// The proofs about patterns and advice assume `are_values`, so check that the solver meets it.
+fn solved(game: SmallGame, last: ShortLast) -> List<u16> {
+  tested claim if succeeds { are_values(plain.expanded(game), result) }
+
+  values(plain.expanded(game), last)
+}
+
+test "the values meet the definition that the proofs use" (game: SmallGame) {
+  expect solved(game, 14).size == 15
 }

@@ -1,5 +1,6 @@
 // Finds a repeating pattern in the values, and decides whether it is bound to last forever.
 import ./game { Matches, Rule, max_matches }
+import ./periodicity { is_far_out, repeats }
 
 // From heap `start` on, adding `period` matches doesn't change a heap's value. A pattern never
 // starts at 0, since an empty heap can't be one part of a split.
@@ -13,8 +14,22 @@ pub type Finding =
   | so_far(Pattern)  // It holds up to the last value, but that doesn't prove it.
   | no_pattern
 
+// A pattern that is called certain holds in every longer table of the game's values.
+pub proof fn forever_is_forever(rules: [Rule], values: [u16], longer: [u16]) {
+  require 1 <= values.size <= max_matches + 1, rules.size <= 1 << 48
+  require values.is_prefix_of(longer), game.are_values(rules, longer)
+  claim if find(rules, values) returns :forever(found) { repeats(longer, found, longer.size) }
+
+  if find(rules, values) returns :forever(found) {
+    periodicity.theorem(rules, longer, found, values.size, longer.size)
+  }
+}
+
 pub fn find(rules: [Rule], values: [u16]) -> Finding {
   require 1 <= values.size <= max_matches + 1
+  claim if result is :forever(found) | :so_far(found) { repeats(values, found, values.size) }
+
+  claim if result is :forever(found) { is_far_out(rules, found, values.size - found.period) }
 
   patterns = candidates(values)
   reach = longest_take(rules)
@@ -32,6 +47,10 @@ pub fn find(rules: [Rule], values: [u16]) -> Finding {
 
 // The most that any move takes, or none if there's no limit.
 fn longest_take(rules: [Rule]) -> Matches? {
+  claim if result is some(longest) {
+    every rule in rules { rule.most is some(most) and most <= longest }
+  }
+
   var longest: Matches = 0
   for rule in rules { longest = max(longest, try rule.most) }
   longest
@@ -54,6 +73,8 @@ fn is_striking(pattern: Pattern, size: Size) -> Bool {
 }
 
 fn checked(values: [u16], pattern: Pattern) -> Pattern {
+  claim result == pattern and repeats(values, pattern, values.size)
+
   for heap in pattern.start + pattern.period..values.size {
     if values[heap] != values[heap - pattern.period] { panic("a candidate doesn't repeat") }
   }

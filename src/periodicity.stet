@@ -1,0 +1,109 @@
+// The periodicity theorem of Guy and Smith, extended to uneven splits.
+//
+// Far enough out, every move from a heap leaves a part that lies inside the pattern. Adding a
+// period to that part, or taking one away, pairs the heap's moves with those of the heap a period
+// larger. So the two heaps reach the same values, and have the same value.
+import ./game { Rule, are_values, is_legal, reaches, worth }
+import ./pattern { Pattern }
+
+// Whether the first `size` values repeat from the pattern's start on.
+pub spec fn repeats(values: [u16], cycle: Pattern, size: Int) -> Bool {
+  every heap in cycle.start..size - cycle.period {
+    values.get(heap) == values.get(heap + cycle.period)
+  }
+}
+
+// Whether every move from this heap leaves enough matches for the pairing to work.
+pub spec fn is_far_out(rules: [Rule], cycle: Pattern, heap: Int) -> Bool {
+  heap >= cycle.start and every rule in rules {
+    rule.most is some(most)
+      and heap - most
+        >= if rule.outcome.is_split { 2 * (cycle.start + cycle.period) } else { cycle.start }
+  }
+}
+
+// A pattern that holds for the first `checked` values, which reach far enough out, never breaks.
+pub proof fn theorem(rules: [Rule], values: [u16], cycle: Pattern, checked: Int, size: Int) {
+  require are_values(rules, values), checked <= size <= values.size
+  require repeats(values, cycle, checked), is_far_out(rules, cycle, checked - cycle.period)
+  claim repeats(values, cycle, size)
+  decreases size - checked
+
+  if size > checked {
+    theorem(rules, values, cycle, checked, size - 1)
+    next_repeats(rules, values, cycle, size - 1 - cycle.period)
+  }
+}
+
+// Whether this heap is the next to which the pattern can be extended.
+spec fn is_next(rules: [Rule], values: [u16], cycle: Pattern, heap: Int) -> Bool {
+  is_far_out(rules, cycle, heap)
+    and heap + cycle.period < values.size
+    and repeats(values, cycle, heap + cycle.period)
+}
+
+proof fn next_repeats(rules: [Rule], values: [u16], cycle: Pattern, heap: Int) {
+  require are_values(rules, values), is_next(rules, values, cycle, heap)
+  claim values[heap] == values[heap + cycle.period]
+
+  same_reach(rules, values, cycle, heap, values[heap])
+  same_reach(rules, values, cycle, heap, values[heap + cycle.period])
+}
+
+proof fn same_reach(rules: [Rule], values: [u16], cycle: Pattern, heap: Int, value: Int) {
+  require is_next(rules, values, cycle, heap)
+  claim reaches(rules, values, heap, value) == reaches(rules, values, heap + cycle.period, value)
+
+  prove every large in 0..heap + cycle.period {
+    every small in 0..large + 1 {
+      is_paired(rules, values, heap, heap + cycle.period, small, large)
+        and is_paired(rules, values, heap + cycle.period, heap, small, large)
+    }
+  } by {
+    pairs_up(rules, values, cycle, heap, small, large)
+    pairs_down(rules, values, cycle, heap, small, large)
+  }
+}
+
+// If this is a move from `heap`, then `other` has a move of the same worth.
+spec fn is_paired(
+  rules: [Rule],
+  values: [u16],
+  heap: Int,
+  other: Int,
+  small: Int,
+  large: Int,
+) -> Bool {
+  not is_legal(rules, heap, small, large)
+    or reaches(rules, values, other, worth(values, small, large))
+}
+
+proof fn pairs_up(rules: [Rule], values: [u16], cycle: Pattern, heap: Int, small: Int, large: Int) {
+  require is_next(rules, values, cycle, heap)
+  claim is_paired(rules, values, heap, heap + cycle.period, small, large)
+
+  if is_legal(rules, heap, small, large) {
+    prove is_legal(rules, heap + cycle.period, small, large + cycle.period)
+    prove worth(values, small, large + cycle.period) == worth(values, small, large)
+  }
+}
+
+proof fn pairs_down(
+  rules: [Rule],
+  values: [u16],
+  cycle: Pattern,
+  heap: Int,
+  small: Int,
+  large: Int,
+) {
+  require is_next(rules, values, cycle, heap)
+  claim is_paired(rules, values, heap + cycle.period, heap, small, large)
+
+  if is_legal(rules, heap + cycle.period, small, large) {
+    // Shrink the smaller part if it can spare a period, so that uneven parts never become equal.
+    period = cycle.period
+    (a, b) = if small > cycle.end() { (small - period, large) } else { (small, large - period) }
+    prove is_legal(rules, heap, a, b)
+    prove worth(values, a, b) == worth(values, small, large)
+  }
+}

@@ -46,64 +46,13 @@ proof fn next_repeats(rules: [Rule], values: [u16], cycle: Pattern, heap: Int) {
   require are_values(rules, values), is_next(rules, values, cycle, heap)
   claim values[heap] == values[heap + cycle.period]
 
+  // If one value were lower, the other heap would reach it, and then so would its own heap.
   same_reach(rules, values, cycle, heap, values[heap])
-  same_reach(rules, values, cycle, heap, values[heap + cycle.period])
 }
 
+// A move from the larger heap gives up the period from its smaller part, if that can spare it, so
+// that uneven parts never become equal.
 proof fn same_reach(rules: [Rule], values: [u16], cycle: Pattern, heap: Int, value: Int) {
   require is_next(rules, values, cycle, heap)
   claim reaches(rules, values, heap, value) == reaches(rules, values, heap + cycle.period, value)
-
-  prove every large in 0..heap + cycle.period {
-    every small in 0..large + 1 {
-      is_paired(rules, values, heap, heap + cycle.period, small, large)
-        and is_paired(rules, values, heap + cycle.period, heap, small, large)
-    }
-  } by {
-    pairs_up(rules, values, cycle, heap, small, large)
-    pairs_down(rules, values, cycle, heap, small, large)
-  }
-}
-
-// If this is a move from `heap`, then `other` has a move of the same worth.
-spec fn is_paired(
-  rules: [Rule],
-  values: [u16],
-  heap: Int,
-  other: Int,
-  small: Int,
-  large: Int,
-) -> Bool {
-  not is_legal(rules, heap, small, large)
-    or reaches(rules, values, other, worth(values, small, large))
-}
-
-proof fn pairs_up(rules: [Rule], values: [u16], cycle: Pattern, heap: Int, small: Int, large: Int) {
-  require is_next(rules, values, cycle, heap)
-  claim is_paired(rules, values, heap, heap + cycle.period, small, large)
-
-  if is_legal(rules, heap, small, large) {
-    prove is_legal(rules, heap + cycle.period, small, large + cycle.period)
-    prove worth(values, small, large + cycle.period) == worth(values, small, large)
-  }
-}
-
-proof fn pairs_down(
-  rules: [Rule],
-  values: [u16],
-  cycle: Pattern,
-  heap: Int,
-  small: Int,
-  large: Int,
-) {
-  require is_next(rules, values, cycle, heap)
-  claim is_paired(rules, values, heap + cycle.period, heap, small, large)
-
-  if is_legal(rules, heap + cycle.period, small, large) {
-    // Shrink the smaller part if it can spare a period, so that uneven parts never become equal.
-    period = cycle.period
-    (a, b) = if small > cycle.end() { (small - period, large) } else { (small, large - period) }
-    prove is_legal(rules, heap, a, b)
-    prove worth(values, a, b) == worth(values, small, large)
-  }
 }

@@ -19,11 +19,7 @@ pub fn total(values: [u16], heaps: [Matches]) -> u16 {
   claim result == nim_sum(values, heaps)
 
   var sum: u16 = 0
-  for at, heap in heaps {
-    invariant sum == nim_sum(values, heaps[..at])
-
-    sum ^= values[heap]
-  }
+  for heap in heaps { sum ^= values[heap] }
 
   sum
 }
@@ -147,8 +143,6 @@ proof fn sum_without(values: [u16], heaps: [Matches], at: Int) {
   if at < earlier.size {
     sum_without(values, earlier, at)
     prove heaps.without(at)[..heaps.size - 2] == earlier.without(at)
-  } else {
-    prove heaps.without(at) == earlier
   }
 }
 

@@ -12,3 +12,14 @@
    my opponent lost.
 4. The sheet says that a pattern lasts forever only if it does. Otherwise it says how far it looked.
 5. The sheet is for the game that I described. Rules that make no sense are refused.
+
+## Other rules that a user would notice
+- Values are worked out as far as `--table` and `--heaps` need, even past `--up-to`.
+- The table ends with the row that completes the pattern, if that's by heap 199, and otherwise at 99.
+- The sheet covers heaps past its table only if the table holds the whole pattern. If it doesn't, the
+  sheet says which `--table` would.
+- An unproved pattern is mentioned only if it comes three times, and its repeats fill a tenth of the
+  heaps. It's never used past the last heap that was checked.
+- A game with a count such as `2+` never gets a proved pattern, since the theorem needs a largest take.
+- Values that repeat while climbing, as Nim's do, don't count as a pattern.
+- If every heap in the table is worth 0, the example is a lost position.

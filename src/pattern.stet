@@ -27,22 +27,34 @@ pub proof fn forever_is_forever(rules: [Rule], values: [u16], longer: [u16]) {
 
 pub fn find(rules: [Rule], values: [u16]) -> Finding {
   require 1 <= values.size <= max_matches + 1
-  claim if result is :forever(found) | :so_far(found) { repeats(values, found, values.size) }
+  tested claim if result is :forever(found) | :so_far(found) { repeats(values, found, values.size) }
 
-  claim if result is :forever(found) { is_far_out(rules, found, values.size - found.period) }
+  tested claim if result is :forever(found) { is_far_out(rules, found, values.size - found.period) }
 
-  patterns = candidates(values)
   reach = longest_take(rules)
   has_splits = rules.any(rule => rule.outcome.is_split)
-  for pattern in patterns {
+
+  // A longer period can't come three times, so it's neither certain with splits nor striking.
+  longest = if has_splits or reach is none { values.size / 3 } else { values.size - 2 }
+  var best: Pattern? = none, period = 1
+  while period <= longest {
+    overlap = count_repeated(values, period)
+    pattern = Pattern { start: values.size - period - overlap, period }
     if reach is some(most) and values.size >= values_needed(pattern, most, has_splits) {
       return :forever(checked(values, pattern))
     }
+
+    if is_striking(pattern, values.size) and pattern.end() < (best?.end() else values.size) {
+      best = pattern
+    }
+
+    // By Fine and Wilf's theorem, a longer period that fits in the overlap either starts where this
+    // one does, or repeats for less than this period. Neither is an improvement.
+    period = max(period, overlap) + 1
   }
 
-  striking = patterns.filter(pattern => is_striking(pattern, values.size))
-  best = striking.min_by(pattern => pattern.end()) else return :no_pattern
-  :so_far(checked(values, best))
+  found = best else return :no_pattern
+  :so_far(checked(values, found))
 }
 
 // The most that any move takes, or none if there's no limit.
@@ -82,27 +94,9 @@ fn checked(values: [u16], pattern: Pattern) -> Pattern {
   pattern
 }
 
-// Returns each period in turn, with the earliest start from which it holds to the last value.
-fn candidates(values: [u16]) -> List<Pattern> {
-  overlaps = self_overlaps(values[1..].reversed())
-  var patterns = List<Pattern>()
-  for period in 1..overlaps.size {
-    patterns.push(Pattern { start: values.size - period - overlaps[period], period })
-  }
-
-  patterns
-}
-
-// The Z algorithm. For each shift, returns how many items from there on match the first ones.
-fn self_overlaps(items: [u16]) -> List<Int> {
-  var overlaps = List.filled(items.size, items.size)
-  var from = 0, to = 0  // items[from..to] is the match that reaches furthest.
-  for shift in 1..items.size {
-    var length = if shift < to { min(to - shift, overlaps[shift - from]) } else { 0 }
-    while shift + length < items.size and items[length] == items[shift + length] { length += 1 }
-    overlaps[shift] = length
-    if shift + length > to { (from, to) = (shift, shift + length) }
-  }
-
-  overlaps
+// How many of the last values equal the one that's a period earlier, leaving out heap 0.
+fn count_repeated(values: [u16], period: Size) -> Size {
+  var heap = values.size - 1
+  while heap > period and values[heap] == values[heap - period] { heap -= 1 }
+  values.size - 1 - heap
 }

@@ -47,10 +47,45 @@ test "a pattern holds as far as it's said to" (game: SmallGame, last: Last) {
   expect longer[pattern.start..size - pattern.period] == longer[pattern.end() + 1..size]
 }
 
-test "overlaps match a plain count" (bits: List<Bool>) {
-  items = bits.map(bit => u16(bit))
-  for shift, overlap in self_overlaps(items) {
-    expect items[..overlap] == items[shift..shift + overlap]
-    expect items.get(overlap) != items.get(shift + overlap) or shift == 0
+// Tries every period, and skips none.
+fn plain_find(rules: [Rule], values: [u16]) -> Finding {
+  has_splits = rules.any(rule => rule.outcome.is_split)
+  var striking = List<Pattern>()
+  for period in 1..values.size - 1 {
+    var start = 1
+    while values[start..values.size - period] != values[start + period..] { start += 1 }
+    pattern = Pattern { start, period }
+    if longest_take(rules) is some(most)
+        and values.size >= values_needed(pattern, most, has_splits) {
+      return :forever(pattern)
+    }
+
+    if is_striking(pattern, values.size) { striking.push(pattern) }
   }
+
+  best = striking.min_by(pattern => pattern.end()) else return :no_pattern
+  :so_far(best)
+}
+
+test "every short row of two values has the plain finding" {
+  rules = rules_of(each("1", "1-4", "0:split", "2:any", "1+"))
+  for bits in 2..4096 {
+    values = List.filled_by(bits.bit_width() - 1, at => u16((bits >> at) & 1))
+    expect find(rules, values) == plain_find(rules, values)
+  }
+}
+
+type Repeats = Int where 1 <= it <= 5
+type Piece = List<Bool> where it.size <= 6
+
+test "patterns inside patterns have the plain finding" (
+  game: SmallGame,
+  pieces: (Piece, Piece, Piece),
+  inner: Repeats,
+  outer: Repeats,
+) {
+  cycle = pieces.1 + List.filled(inner, pieces.2).flatten()
+  bits = pieces.0 + [false] + List.filled(outer, cycle).flatten()
+  values = bits.map(bit => u16(bit))
+  expect find(plain.expanded(game), values) == plain_find(plain.expanded(game), values)
 }

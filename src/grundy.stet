@@ -5,6 +5,7 @@
 // counts reaches the same rest from a run of heaps, so each value records the last heap that can
 // leave it. That makes a range cost no more than a single count.
 import ./game { Matches, Rule }
+import ./pattern { Pattern }
 import ./xors { Marks, word_bits }
 
 // The value of this heap doesn't fit in 16 bits.
@@ -12,14 +13,39 @@ pub data Overflow { heap: Matches }
 
 // Returns the value of each heap from 0 to `last`.
 pub fn values(rules: [Rule], last: Matches) -> List<u16> {
-  var solver = Solver.new(rules, last)
+  var solver = Solver.new(rules, last), next_look = first_look
   for heap in 0..=last {
+    if heap == next_look {
+      if pattern.find(rules, solver.values[..heap]) is :forever(found) {
+        return repeated(solver.values[..heap], found, last)
+      }
+
+      next_look += next_look / 8
+    }
+
     solver.split_up(heap)
     for rule in rules { solver.offer_moves(rule, heap) }
     solver.record(heap, u16.of(solver.smallest_missing(heap)) else fail Overflow { heap })
   }
 
   take solver.values
+}
+
+// We look for a certain pattern here, and again whenever the table has grown by an eighth.
+const first_look = 256
+
+// Carries a certain pattern on to heap `last`.
+fn repeated(take known: List<u16>, found: Pattern, last: Matches) -> List<u16> {
+  var filled = known.size
+  known.grow_to(last + 1, 0)
+  while filled <= last {
+    from = found.start + (filled - found.start) % found.period
+    count = min(filled - from, last + 1 - filled)
+    known.copy_items(from, filled, count)
+    filled += count
+  }
+
+  known
 }
 
 const no_heap: i32 = -1

@@ -33,6 +33,10 @@ test "counts that are larger than every heap" {
   expect_plain(rules_of("100000:any 2-100000:any"), each(0, 1, 2, 30))
 }
 
+test "a certain pattern is carried on to the last heap" {
+  expect_plain(rules_of(each("0.77", "0.137", "1-3", "1,100", "2:clear")), each(256, 257, 700))
+}
+
 type ShortLast = Int where 0 <= it <= 14
 
 // The proofs about patterns and advice assume `are_values`, so check that the solver meets it.

@@ -18,6 +18,12 @@ pub table Outcome | is_split: Bool {
 pub data Rule { least: Matches, most: Matches?, outcome: Outcome }
   where (least > 0 or outcome.is_split) and least <= (most else least)
 
+// The most that the rule takes from any heap that we work out.
+pub fn Rule.largest(self) -> Matches { @most else max_matches }
+
+// How many different counts that allows.
+pub fn Rule.counts(self) -> Size { @largest() - @least + 1 }
+
 // A move on one heap, given by the two parts that it leaves. A part of 0 stands for no heap.
 pub data Move { small: Matches, large: Matches }
 

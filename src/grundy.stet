@@ -1,12 +1,9 @@
 // Works out Sprague-Grundy values. A heap's value is the smallest one that no move from it leaves.
-//
-// A move matters only by its rest, which is the number of matches that it doesn't take. So the ways
-// to split each rest are tried once, however many rules lead to it. And a rule for a range of
-// counts reaches the same rest from a run of heaps, so each value records the last heap that can
-// leave it. That makes a range cost no more than a single count.
 import ./game { Matches, Rule }
+import ./missing { Missing, page_size }
 import ./pattern { Pattern }
-import ./xors { Marks, word_bits }
+import ./reach { Reach }
+import ./xors { Marks }
 
 // The value of this heap doesn't fit in 16 bits.
 pub data Overflow { heap: Matches }
@@ -24,8 +21,8 @@ pub fn values(rules: [Rule], last: Matches) -> List<u16> {
     }
 
     solver.split_up(heap)
-    for rule in rules { solver.offer_moves(rule, heap) }
-    solver.record(heap, u16.of(solver.smallest_missing(heap)) else fail Overflow { heap })
+    value = solver.reach.smallest_missing(solver.values, heap)
+    solver.record(heap, u16.of(value) else fail Overflow { heap })
   }
 
   take solver.values
@@ -48,84 +45,47 @@ fn repeated(take known: List<u16>, found: Pattern, last: Matches) -> List<u16> {
   known
 }
 
-const no_heap: i32 = -1
-
 type Solver {
   last: Matches,
+  has_splits: Bool,
   values: List<u16>,
 
   // The values back to front, so that both parts of a run of splits are read forward.
   mirrored: List<u16>,
 
-  // For each value, the largest heap that is known to have a move to it. Its size is a power of two
-  // that's above every value so far.
-  reached_until: List<i32>,
-
-  // For each rest, the set of values that its uneven splits have. It's emptied once it's `delay`
-  // behind, since no rule will read it again. If no rule splits, `delay` is none.
-  split_sets: List<List<u32>> = [],
-  delay: Matches?,
+  // A power of two that's above every value so far.
+  width: Size = page_size,
+  reach: Reach,
   marks: Marks,
+  spare: Missing = Missing {},
 }
 
 fn Solver.new(rules: [Rule], last: Matches) -> Solver {
   Solver {
     last,
+    has_splits: rules.any(rule => rule.outcome.is_split),
     values: List.filled(last + 1, u16(0)),
     mirrored: List.filled(last + 1, u16(0)),
-    reached_until: List.filled(word_bits, no_heap),
-    delay: rules.filter(rule => rule.outcome.is_split).map(rule => rule.least).max(),
+    reach: Reach.new(rules),
     marks: Marks.new(),
   }
 }
 
 // Finds the values of (1, rest - 1), (2, rest - 2) and so on, while the first part is the smaller.
 fn Solver.split_up(edit self, rest: Matches) {
-  delay = @delay else return
+  if not @has_splits { return }
   count = max(rest - 1, 0) / 2
-  small = @values[1..][..count]
-  large = @mirrored[@last - rest + 1..][..count]
-  @split_sets.push(@marks.set_of_xors(small, large, @reached_until.size))
-  if rest > delay { @split_sets[rest - delay - 1] = [] }
-}
-
-// Adds the moves that take the rule's smallest count. Earlier heaps have added the larger counts.
-fn Solver.offer_moves(edit self, rule: Rule, heap: Matches) {
-  rest = heap - rule.least
-  if rest < 0 { return }
-
-  until = i32(rest + (rule.most else @last))
-  match rule.outcome {
-    :clear => if rest == 0 { @offer(0, until) }
-    :shrink => if rest > 0 { @offer(@values[rest], until) }
-    :uneven => offer_set(@split_sets[rest], until, edit @reached_until)
-    :split => {
-      offer_set(@split_sets[rest], until, edit @reached_until)
-      if rest > 0 and rest % 2 == 0 { @offer(0, until) }  // Equal parts cancel.
-    }
-  }
-}
-
-fn Solver.offer(edit self, value: u16, until: i32) {
-  @reached_until[value] = max(@reached_until[value], until)
-}
-
-simd fn offer_set(set: [u32], until: i32, edit reached_until: [i32]) {
-  for at, word in set {
-    edit row = reached_until[at * word_bits..(at + 1) * word_bits]
-    for k in 0..word_bits {
-      row[k] = max(row[k], if ((word >> k) & 1) == 1 { until } else { no_heap })
-    }
-  }
-}
-
-fn Solver.smallest_missing(self, heap: Matches) -> Size {
-  this_heap = i32(heap)
-  @reached_until.find_where(until => until < this_heap) else @reached_until.size
+  @spare.bytes.clear()
+  @spare.grow_to(@width)
+  @marks.remove_xors(@values[1..][..count], @mirrored[@last - rest + 1..][..count], edit @spare)
+  @reach.swap_in(rest, edit @spare)
 }
 
 fn Solver.record(edit self, heap: Matches, value: u16) {
   @values[heap] = value
   @mirrored[@last - heap] = value
-  if value == @reached_until.size { @reached_until.grow_by(value, no_heap) }
+  if value == @width {
+    @width *= 2
+    @reach.widen(@width)
+  }
 }

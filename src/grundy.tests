@@ -29,6 +29,11 @@ test "values that outgrow one word match the plain version" {
   expect_plain(rules, 300)
 }
 
+test "ranges on each side of wide, and of a stretch" {
+  most = each(33, 34, 257, 258)
+  expect_plain(rules_of("1 2-{most}:{each("split", "uneven")}"), most + 60)
+}
+
 test "counts that are larger than every heap" {
   expect_plain(rules_of("100000:any 2-100000:any"), each(0, 1, 2, 30))
 }

@@ -1,35 +1,19 @@
 // The hot loop: finds the set of `left[i] ^ right[i]`, for many i at once.
-
-// A set of values has one bit for each, in words of this many bits.
-pub const word_bits = 32
+import masks
+import ./missing { Missing }
 
 // A block's exclusive-ors stay in the first-level cache until they have been marked.
 const block_size = 1024
 
-// Scratch space for `set_of_xors`. Between calls, no value is marked.
+// Scratch space for `remove_xors`. Between calls, no value is marked.
 pub type Marks { seen: Box<[u8; 1 << 16]> }
 
 pub fn Marks.new() -> Marks { Marks { seen: Box.of([u8(0); 1 << 16]) } }
 
-// `width` is a power of two that is above every item, and so above every exclusive-or.
-pub fn Marks.set_of_xors(edit self, left: [u16], right: [u16], width: Size) -> List<u32> {
-  require left.size == right.size, word_bits <= width <= 1 << 16
-
-  if width == word_bits { return [small_xors(left, right)] }
-
+// The set has to have a bit for every exclusive-or.
+pub fn Marks.remove_xors(edit self, left: [u16], right: [u16], edit set: Missing) {
   mark_xors(left, right, edit @seen)
-  set = pack(@seen[..width])
-  @seen[..width].fill(0)
-  set
-}
-
-// If every value is below 32, the set fits in a lane, and nothing has to leave the vectors.
-simd fn small_xors(left: [u16], right: [u16]) -> u32 {
-  require left.size == right.size
-
-  var set: u32 = 0
-  for i in 0..left.size { set |= u32(1) << Int((left[i] ^ right[i]) & 31) }
-  set
+  remove_marked(edit @seen[set.start..set.end()], edit set.bytes)
 }
 
 // Vectors can't store to scattered places. Marking straight from their lanes was five times slower
@@ -61,17 +45,11 @@ fn mark(values: [u16], edit seen: [u8; 1 << 16]) {
   for value in values[at..] { seen[value] = 1 }
 }
 
-simd fn pack(seen: [u8]) -> List<u32> {
-  var set = List.filled(seen.size / word_bits, u32(0))
-  for at in 0..set.size {
-    marks = seen[at * word_bits..(at + 1) * word_bits]
-    var word: u32 = 0
-    for k in 0..word_bits {
-      word |= if marks[k] != 0 { u32(1) << k } else { 0 }
-    }
-
-    set[at] = word
+// Clears the marks too.
+simd fn remove_marked(edit seen: [u8], edit bits: [u8]) {
+  for at in 0..seen.size / 64 {
+    edit marks = seen[64 * at..][..64]
+    bits.store_le64(8 * at, bits.load_le64(8 * at) & masks.bitmask_x64(k => marks[k] == 0))
+    for k in 0..64 { marks[k] = 0 }
   }
-
-  set
 }

@@ -1,0 +1,57 @@
+// The values that some collection of moves doesn't reach, as a set of bits.
+import masks
+
+// Sets come in pages of this many values, which is the most that a vector can look up in one step.
+pub const page_size = 1024
+pub const page_bytes = page_size / 8
+
+// Bit k stands for the value `start + k`. Nothing below `start` is missing, and everything past the
+// last byte is.
+pub data Missing { start: Size = 0, bytes: List<u8> = [] }
+
+pub fn Missing.end(self) -> Int { @start + 8 * @bytes.size }
+
+pub fn Missing.grow_to(edit self, end: Size) { @bytes.grow_to((end - @start) / 8, 0xff) }
+
+// A value that has no bit here is left as it is.
+pub inline fn Missing.remove(edit self, value: u16) {
+  at = Int(value >> 3) - @start / 8
+  if 0 <= at < @bytes.size { @bytes[at] &= ~(u8(1) << Int(value & 7)) }
+}
+
+// The bits of the 64 values from `first` on, which is a multiple of 64.
+pub inline fn Missing.word(self, first: Size) -> u64 {
+  if first < @start { return 0 }
+  @bytes.le64((first - @start) / 8) else u64.max_value()
+}
+
+// Keeps the values that `other` is missing too.
+pub simd fn Missing.intersect(edit self, other: Missing) {
+  from = min(max(@start, other.start), @end())
+  @bytes[..(from - @start) / 8].fill(0)
+
+  count = (min(@end(), other.end()) - from) / 8
+  if count <= 0 { return }
+  edit ours = @bytes[(from - @start) / 8..][..count]
+  theirs = other.bytes[(from - other.start) / 8..][..count]
+  for i in 0..count { ours[i] &= theirs[i] }
+}
+
+// One vector's worth of a set.
+pub type Row = [u8; 64]
+pub const row_size = 512
+
+// The bits of the values from `first` on, which is a multiple of `row_size`.
+pub inline fn Missing.row(self, first: Size) -> Row {
+  var row = [u8(0); 64]
+  if first >= @end() {
+    row = [u8(0xff); 64]
+  } else if first >= @start {
+    bytes = @bytes[(first - @start) / 8..][..64]
+    for k in 0..64 { row[k] = bytes[k] }
+  }
+
+  row
+}
+
+pub inline fn nonzero_bytes(row: Row) -> u64 { masks.bitmask_x64(k => row[k] != 0) }

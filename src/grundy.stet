@@ -3,7 +3,8 @@ import ./game { Matches, Rule }
 import ./missing { Missing, page_size }
 import ./pattern { Pattern }
 import ./reach { Reach }
-import ./xors { Marks }
+import ./splits { Block, block_size }
+import ./xors { Parts }
 
 // The value of this heap doesn't fit in 16 bits.
 pub data Overflow { heap: Matches }
@@ -11,18 +12,16 @@ pub data Overflow { heap: Matches }
 // Returns the value of each heap from 0 to `last`.
 pub fn values(rules: [Rule], last: Matches) -> List<u16> {
   var solver = Solver.new(rules, last), next_look = first_look
-  for heap in 0..=last {
-    if heap == next_look {
-      if pattern.find(rules, solver.values[..heap]) is :forever(found) {
-        return repeated(solver.values[..heap], found, last)
+  while solver.values.size <= last {
+    if solver.values.size >= next_look {
+      if pattern.find(rules, solver.values) is :forever(found) {
+        return repeated(take solver.values, found, last)
       }
 
-      next_look += next_look / 8
+      next_look = solver.values.size + solver.values.size / 8
     }
 
-    solver.split_up(heap)
-    value = solver.reach.smallest_missing(solver.values, heap)
-    solver.record(heap, u16.of(value) else fail Overflow { heap })
+    solver.work_through(solver.next_block())
   }
 
   take solver.values
@@ -47,45 +46,58 @@ fn repeated(take known: List<u16>, found: Pattern, last: Matches) -> List<u16> {
 
 type Solver {
   last: Matches,
-  has_splits: Bool,
   values: List<u16>,
 
-  // The values back to front, so that both parts of a run of splits are read forward.
-  mirrored: List<u16>,
+  // The most that a move can take and still split, or none if no move splits.
+  longest_split: Matches?,
 
   // A power of two that's above every value so far.
   width: Size = page_size,
   reach: Reach,
-  marks: Marks,
-  spare: Missing = Missing {},
+  parts: Parts,
+  sets: List<Missing>,
 }
 
 fn Solver.new(rules: [Rule], last: Matches) -> Solver {
+  var known = List<u16>()
+  known.reserve(last + 1)
   Solver {
     last,
-    has_splits: rules.any(rule => rule.outcome.is_split),
-    values: List.filled(last + 1, u16(0)),
-    mirrored: List.filled(last + 1, u16(0)),
+    values: known,
+    longest_split: rules.filter(rule => rule.outcome.is_split).map(rule => rule.largest()).max(),
     reach: Reach.new(rules),
-    marks: Marks.new(),
+    parts: Parts.new(),
+    sets: List.filled(block_size, Missing {}),
   }
 }
 
-// Finds the values of (1, rest - 1), (2, rest - 2) and so on, while the first part is the smaller.
-fn Solver.split_up(edit self, rest: Matches) {
-  if not @has_splits { return }
-  count = max(rest - 1, 0) / 2
-  @spare.bytes.clear()
-  @spare.grow_to(@width)
-  @marks.remove_xors(@values[1..][..count], @mirrored[@last - rest + 1..][..count], edit @spare)
-  @reach.swap_in(rest, edit @spare)
+fn Solver.next_block(self) -> Block {
+  known = @values.size
+  size = min(block_size, @last + 1 - known)
+  last_reader = min(known + size - 1 + (@longest_split else 0), @last)
+  Block { first_rest: known, size, known, open: @reach.open_until(last_reader) }
 }
 
-fn Solver.record(edit self, heap: Matches, value: u16) {
-  @values[heap] = value
-  @mirrored[@last - heap] = value
-  if value == @width {
-    @width *= 2
-    @reach.widen(@width)
+// Stops early at a value that the block's sets have no room for.
+fn Solver.work_through(edit self, block: Block) {
+  has_splits = @longest_split is not none
+  if has_splits { block.search_ahead(@parts, edit @sets[..block.size]) }
+
+  for at in 0..block.size {
+    heap: Matches = block.first_rest + at
+    if has_splits {
+      block.finish(@parts, heap, edit @sets[at])
+      @reach.swap_in(heap, edit @sets[at])
+    }
+
+    value = u16.of(@reach.smallest_missing(@values, heap)) else fail Overflow { heap }
+    if value >= @width {
+      @width *= 2
+      @reach.widen(@width)
+      return
+    }
+
+    @values.push(value)
+    if has_splits { @parts.record(heap, value) }
   }
 }

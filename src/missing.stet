@@ -13,6 +13,12 @@ pub fn Missing.end(self) -> Int { @start + 8 * @bytes.size }
 
 pub fn Missing.grow_to(edit self, end: Size) { @bytes.grow_to((end - @start) / 8, 0xff) }
 
+pub fn Missing.copy_from(edit self, other: Missing) {
+  @start = other.start
+  @bytes.clear()
+  @bytes.extend(other.bytes)
+}
+
 // A value that has no bit here is left as it is.
 pub inline fn Missing.remove(edit self, value: u16) {
   at = Int(value >> 3) - @start / 8

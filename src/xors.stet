@@ -1,55 +1,89 @@
-// The hot loop: finds the set of `left[i] ^ right[i]`, for many i at once.
+// The hot loops, which exclusive-or the values of the two parts of many splits at once.
+//
+// A rest's splits are numbered from 0, and split number n has a smaller part of n + 1. A *run* is
+// 64 splits in a row, and is named by the first of them.
+import hint
 import masks
+import ./game { Matches, max_matches }
 import ./missing { Missing }
 
-// A block's exclusive-ors stay in the first-level cache until they have been marked.
-const block_size = 1024
+pub const run_size = 64
 
-// Scratch space for `remove_xors`. Between calls, no value is marked.
-pub type Marks { seen: Box<[u8; 1 << 16]> }
+// The number of ways to split a rest into two heaps of different sizes.
+pub fn split_count(rest: Matches) -> Size { max(rest - 1, 0) / 2 }
 
-pub fn Marks.new() -> Marks { Marks { seen: Box.of([u8(0); 1 << 16]) } }
+// These have room for a run that starts at any u16, so that the loops need no bounds checks.
+const small_room = (1 << 16) + 2 * run_size
+const large_room = (max_matches / run_size + 1) * run_size + small_room
 
-// The set has to have a bit for every exclusive-or.
-pub fn Marks.remove_xors(edit self, left: [u16], right: [u16], edit set: Missing) {
-  mark_xors(left, right, edit @seen)
-  remove_marked(edit @seen[set.start..set.end()], edit set.bytes)
-}
+type Side<n> { values: [u16; n] }
 
-// Vectors can't store to scattered places. Marking straight from their lanes was five times slower
-// than writing out a block of results first.
-simd fn mark_xors(left: [u16], right: [u16], edit seen: [u8; 1 << 16]) {
-  require left.size == right.size
+fn Side.put(edit self, at: Size, value: u16) { @values[at] = value }
 
-  var block = [u16(0); block_size]
-  for start in 0..left.size by block_size {
-    size = min(block_size, left.size - start)
-    xor_pairs(left[start..start + size], right[start..start + size], edit block[..size])
-    mark(block[..size], edit seen)
+// The values so far. The larger parts are back to front, so that both sides of a run read forward.
+pub type Parts { small: Box<Side<small_room>>, large: Box<Side<large_room>> }
+
+pub fn Parts.new() -> Parts {
+  Parts {
+    small: Box.of(Side<small_room> { values: [0; small_room] }),
+    large: Box.of(Side<large_room> { values: [0; large_room] }),
   }
 }
 
-inline fn xor_pairs(left: [u16], right: [u16], edit out: [u16]) {
-  require left.size == out.size, right.size == out.size
-
-  for i in 0..out.size { out[i] = left[i] ^ right[i] }
+pub fn Parts.record(edit self, heap: Matches, value: u16) {
+  if 1 <= heap <= max_matches / 2 { @small.put(heap - 1, value) }
+  @large.put(max_matches - heap, value)
 }
 
-fn mark(values: [u16], edit seen: [u8; 1 << 16]) {
-  var at: Size = 0
-  while at + 8 <= values.size {
-    for k in 0..8 { seen[values[at + k]] = 1 }
-    at += 8
+// Where the larger part of a rest's first split is.
+inline fn offset(rest: Matches) -> Size { max_matches + 1 - rest }
+
+inline fn Parts.xor(self, rest: Matches, split: Size) -> u16 {
+  @small.values[split] ^ @large.values[offset(rest) + split]
+}
+
+// For the few splits that don't make up a run.
+pub fn Parts.remove_each(self, rest: Matches, from: Size, to: Size, edit set: Missing) {
+  for split in from..to { set.remove(@xor(rest, split)) }
+}
+
+// Scratch space, with a byte for each value.
+pub type Marks = [u8; 1 << 16]
+
+// This many runs of results stay in the first-level cache until they have been marked.
+const buffered_runs = 16
+
+// Removes the value of each split in the runs. Vectors can't store to scattered places, and marking
+// straight from their lanes was five times slower than writing out the results first.
+pub simd fn Parts.mark(self, rest: Matches, runs: [u16], edit marks: Marks, edit set: Missing) {
+  marks[set.start..set.end()].fill(0)
+  var buffer = [u16(0); buffered_runs * run_size]
+  for batch in runs.chunks(buffered_runs) {
+    for at, run in batch {
+      var results = [u16(0); run_size]
+      for k in 0..run_size { results[k] = @xor(rest, Int(run) + k) }
+      edit out = buffer[at * run_size..][..run_size]
+      for k in 0..run_size { out[k] = results[k] }
+    }
+
+    mark_each(buffer[..batch.size * run_size], edit marks)
   }
 
-  for value in values[at..] { seen[value] = 1 }
+  remove_marked(marks[set.start..set.end()], edit set.bytes)
 }
 
-// Clears the marks too.
-simd fn remove_marked(edit seen: [u8], edit bits: [u8]) {
-  for at in 0..seen.size / 64 {
-    edit marks = seen[64 * at..][..64]
-    bits.store_le64(8 * at, bits.load_le64(8 * at) & masks.bitmask_x64(k => marks[k] == 0))
-    for k in 0..64 { marks[k] = 0 }
+fn mark_each(values: [u16], edit marks: Marks) {
+  require values.size % 16 == 0
+
+  hint.no_inline()
+  for at in 0..values.size / 16 {
+    for k in 0..16 { marks[values[16 * at + k]] = 1 }
+  }
+}
+
+inline fn remove_marked(marks: [u8], edit bits: [u8]) {
+  for at in 0..marks.size / 64 {
+    row = marks[64 * at..][..64]
+    bits.store_le64(8 * at, bits.load_le64(8 * at) & masks.bitmask_x64(k => row[k] == 0))
   }
 }

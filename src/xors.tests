@@ -1,36 +1,49 @@
 import random
 
-fn everything(width: Size) -> Missing { Missing { bytes: List.filled(width / 8, u8(0xff)) } }
+fn parts_of(values: [u16]) -> Parts {
+  var parts = Parts.new()
+  for heap, value in values { parts.record(heap, value) }
+  parts
+}
 
-fn plain_set(left: [u16], right: [u16], width: Size) -> Missing {
-  var set = everything(width)
-  for i, item in left { set.remove(item ^ right[i]) }
+fn everything(start: Size, end: Size) -> Missing {
+  var set = Missing { start }
+  set.grow_to(max(end, missing.page_size))
   set
 }
 
-fn Marks.set_of_xors(edit self, left: [u16], right: [u16], width: Size) -> Missing {
-  var set = everything(width)
-  @remove_xors(left, right, edit set)
+fn plain_removal(values: [u16], runs: [u16], take set: Missing) -> Missing {
+  for run in runs {
+    for small in run + 1..=run + 64 { set.remove(values[small] ^ values[values.size - small]) }
+  }
+
   set
 }
 
-test "every width, and sizes around the ends of a vector and a block" {
-  width = each(64, 512, 65_536)
-  var marks = Marks.new(), rng = random.new(1)  // One is reused, to show that it's left clean.
-  for size in [2049, 0, 1, 7, 8, 9, 15, 16, 17, 63, 64, 65, 1023, 1024, 1025] {
-    left = List.filled_by(size, _ => u16(rng.below(width)))
-    right = List.filled_by(size, _ => u16(rng.below(width)))
-    expect marks.set_of_xors(left, right, width) == plain_set(left, right, width)
+test "marking, at every width and with counts around the end of the buffer" {
+  (start, width) = each((0, 32), (0, 64), (0, 512), (1024, 4096), (0, 65_536))
+  var marks: Marks = [1; 1 << 16], rng = random.new(1)  // Old marks mustn't matter.
+  values = List.filled_by(3000, _ => u16(rng.below(width)))
+  parts = parts_of(values)
+  for count in [33, 0, 1, 15, 16, 17] {
+    runs = List.filled_by(count, _ => u16(rng.below(1400)))
+    var set = everything(start, width)
+    parts.mark(values.size, runs, edit marks, edit set)
+    expect set == plain_removal(values, runs, everything(start, width))
   }
 }
 
-test "a value that only one pair makes is found, wherever that pair is" {
-  width = each(64, 65_536)
-  var marks = Marks.new()
-  zeros = List.filled(1100, u16(0))
-  for at in 0..zeros.size {
-    var left = copy zeros
-    left[at] = u16(width - 1)
-    expect marks.set_of_xors(left, zeros, width) == plain_set([0, left[at]], [0, 0], width)
+test "a value that only one split makes is found, wherever that split is" {
+  width = each(32, 65_536)
+  var marks: Marks = [0; 1 << 16], parts = Parts.new(), expected = everything(0, width)
+  expected.remove(0)
+  expected.remove(u16(width - 1))
+  runs = List.filled_by(18, at => u16(at * run_size))
+  for heap in 1..=runs.size * run_size {
+    parts.record(heap, u16(width - 1))
+    var set = everything(0, width)
+    parts.mark(max_matches, runs, edit marks, edit set)
+    expect set == expected
+    parts.record(heap, 0)
   }
 }

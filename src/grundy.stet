@@ -1,10 +1,10 @@
 // Works out Sprague-Grundy values. A heap's value is the smallest one that no move from it leaves.
 import ./game { Matches, Rule }
-import ./missing { Missing, page_size }
+import ./missing { Missing }
 import ./pattern { Pattern }
 import ./reach { Reach }
 import ./splits { Block, block_size }
-import ./xors { Parts }
+import ./xors { Hits, Parts, Sieve, most_sieved_runs }
 
 // The value of this heap doesn't fit in 16 bits.
 pub data Overflow { heap: Matches }
@@ -52,7 +52,7 @@ type Solver {
   longest_split: Matches?,
 
   // A power of two that's above every value so far.
-  width: Size = page_size,
+  width: Size = 16,
   reach: Reach,
   parts: Parts,
   sets: List<Missing>,
@@ -75,7 +75,10 @@ fn Solver.next_block(self) -> Block {
   known = @values.size
   size = min(block_size, @last + 1 - known)
   last_reader = min(known + size - 1 + (@longest_split else 0), @last)
-  Block { first_rest: known, size, known, open: @reach.open_until(last_reader) }
+  open = @reach.open_until(last_reader)
+  var sought = open
+  sought.remove_from(@width)
+  Block { first_rest: known, size, known, open, sieve: Sieve.new(sought, @width) }
 }
 
 // Stops early at a value that the block's sets have no room for.
@@ -83,10 +86,11 @@ fn Solver.work_through(edit self, block: Block) {
   has_splits = @longest_split is not none
   if has_splits { block.search_ahead(@parts, edit @sets[..block.size]) }
 
+  var hits: Hits = [0; most_sieved_runs]
   for at in 0..block.size {
     heap: Matches = block.first_rest + at
     if has_splits {
-      block.finish(@parts, heap, edit @sets[at])
+      block.finish(@parts, heap, edit hits, edit @sets[at])
       @reach.swap_in(heap, edit @sets[at])
     }
 

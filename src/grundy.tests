@@ -42,6 +42,11 @@ test "a certain pattern is carried on to the last heap" {
   expect_plain(rules_of(each("0.77", "0.137", "1-3", "1,100", "2:clear")), each(256, 257, 700))
 }
 
+test "games that are long enough to sift" {
+  rules = rules_of(each("0.6", "0.007", "0:uneven", "1,3,4 2:split", "0.56", "0.127", "1+ 0:split"))
+  expect values(rules, 1800) == plain.many_values(rules, 1800)
+}
+
 type ShortLast = Int where 0 <= it <= 14
 
 // The proofs about patterns and advice assume `are_values`, so check that the solver meets it.

@@ -25,6 +25,31 @@ pub inline fn Missing.remove(edit self, value: u16) {
   if 0 <= at < @bytes.size { @bytes[at] &= ~(u8(1) << Int(value & 7)) }
 }
 
+// Clears the bits from this value on.
+pub fn Missing.remove_from(edit self, first: Size) {
+  kept = max(first - @start, 0)
+  if kept >= 8 * @bytes.size { return }
+  @bytes[kept / 8] &= (u8(1) << (kept % 8)) - 1
+  @bytes[kept / 8 + 1..].fill(0)
+}
+
+// How many bits the two sets share, and on how many pages. They have to have the same pages.
+pub simd fn Missing.count_shared(self, other: Missing) -> (Size, Size) {
+  var values: Size = 0, pages: Size = 0
+  for start in 0..@bytes.size by page_bytes {
+    (ours, theirs) = (@bytes[start..][..page_bytes], other.bytes[start..][..page_bytes])
+    var count = 0
+    for k in 0..page_bytes / 8 {
+      count += (ours.load_le64(8 * k) & theirs.load_le64(8 * k)).count_ones()
+    }
+
+    values += count
+    pages += Int(count > 0)
+  }
+
+  (values, pages)
+}
+
 // The bits of the 64 values from `first` on, which is a multiple of 64.
 pub inline fn Missing.word(self, first: Size) -> u64 {
   if first < @start { return 0 }

@@ -41,6 +41,29 @@ pub fn values(rules: [Rule], last: Int) -> List<Int> {
   known
 }
 
+// The same without a list for each move, which is quick enough for a few thousand heaps.
+pub fn many_values(rules: [Rule], last: Int) -> List<u16> {
+  var known = List<u16>(), reached_from = List.filled(1 << 16, -1)
+  for heap in 0..=last {
+    for rule in rules {
+      for taken in rule.least..=min(rule.most else heap, heap) {
+        rest = heap - taken
+        match rule.outcome {
+          :clear => if rest == 0 { reached_from[0] = heap }
+          :shrink => if rest > 0 { reached_from[known[rest]] = heap }
+          :split | :uneven => for part in 1..=(rest - Int(rule.outcome is :uneven)) / 2 {
+            reached_from[known[part] ^ known[rest - part]] = heap
+          }
+        }
+      }
+    }
+
+    known.push(u16(reached_from.find_where(from => from != heap) else panic("too large")))
+  }
+
+  known
+}
+
 type Count = Int where 0 <= it <= 7
 
 // A rule for tests to generate. Its counts are small, so that rules overlap and patterns show

@@ -4,12 +4,19 @@
 // of time, on all cores. The first few splits of each rest have to wait for their larger part.
 import ./game { Matches }
 import ./missing { Missing }
-import ./xors { Marks, Parts, run_size, split_count }
+import ./xors { Hits, Marks, Parts, Sieve, most_sieved_runs, run_size, split_count }
 
 pub const block_size = 256
 
 // One core takes this many rests in a row. They read almost the same memory.
 const group_size = 32
+
+// Marking costs about 0.4 ns a split, and a sieve 0.04 ns for each page, plus 4 ns for each hit. So
+// we mark a sample, with a run for each this many sought values, and sift the other runs.
+const values_per_sampled_run = 20
+const most_sieved_pages = 8
+
+const first_runs: List<u16> = runs_between(0, block_size)
 
 pub data Block {
   first_rest: Matches,
@@ -20,6 +27,9 @@ pub data Block {
 
   // No other values matter to the heaps that can leave these rests.
   open: Missing,
+
+  // The sets are exact for the values that this seeks. They may keep others that a split reaches.
+  sieve: Sieve,
 }
 
 // `sets` has one for each rest of the block.
@@ -30,8 +40,13 @@ pub fn Block.search_ahead(self, parts: Parts, edit sets: [Missing]) {
 }
 
 // Adds the splits that had to wait. Every heap below `rest` has to have its value by now.
-pub fn Block.finish(self, parts: Parts, rest: Matches, edit set: Missing) {
-  parts.remove_each(rest, 0, min(@waiting_splits(rest), split_count(rest)), edit set)
+pub fn Block.finish(self, parts: Parts, rest: Matches, edit hits: Hits, edit set: Missing) {
+  waiting = @waiting_splits(rest)
+  if waiting > split_count(rest) or @sieve.pages > most_sieved_pages {
+    parts.remove_each(rest, 0, min(waiting, split_count(rest)), edit set)
+  } else {
+    parts.sift(rest, first_runs[..waiting / run_size], @sieve, edit hits, edit set)
+  }
 }
 
 // How many splits are left for `finish`. It's a whole number of runs, and the same for a group.
@@ -42,15 +57,46 @@ fn Block.waiting_splits(self, rest: Matches) -> Size {
 
 fn Block.search_group(self, parts: Parts, first_rest: Matches, edit sets: [Missing]) {
   from = @waiting_splits(first_rest)
-  runs = runs_between(from, split_count(first_rest))
+  runs = scattered(runs_between(from, split_count(first_rest)))
   after_runs = if runs.is_empty() { from } else { split_count(first_rest) }
 
-  var marks: Marks = [0; 1 << 16]
+  sampled = if @sieve.pages > most_sieved_pages {
+    runs.size
+  } else {
+    min(@sieve.size / values_per_sampled_run + 1, runs.size)
+  }
+
+  var marks: Marks = [0; 1 << 16], hits: Hits = [0; most_sieved_runs]
   for at, edit set in sets {
     set.copy_from(@open)
     parts.remove_each(first_rest + at, after_runs, split_count(first_rest + at), edit set)
-    parts.mark(first_rest + at, runs, edit marks, edit set)
+    parts.mark(first_rest + at, runs[..sampled], edit marks, edit set)
   }
+
+  // Every rest takes its turn with a few runs while they're in the first-level cache. A value can
+  // be hit many times in one turn, so the turns start short.
+  var done = sampled
+  while done < runs.size {
+    turn = runs[done..].first_items(min(done, most_sieved_runs))
+    for at, edit set in sets {
+      parts.sift(first_rest + at, turn, @sieve, edit hits, edit set)
+    }
+
+    done += turn.size
+  }
+}
+
+// Nearby runs have much the same values, so this orders them by steps of the golden ratio. However
+// many have been searched, they're then spread evenly.
+fn scattered(runs: [u16]) -> List<u16> {
+  var step = runs.size * 618 / 1000, at = 0
+  while step.gcd(runs.size) != 1 { step += 1 }
+  List.filled_by(runs.size, _ => {
+    run = runs[at]
+    at += step
+    at -= runs.size * Int(at >= runs.size)
+    run
+  })
 }
 
 // Runs that cover exactly these splits, or none if there are too few. The last two may overlap.

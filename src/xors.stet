@@ -2,10 +2,12 @@
 //
 // A rest's splits are numbered from 0, and split number n has a smaller part of n + 1. A *run* is
 // 64 splits in a row, and is named by the first of them.
+part sieve
+
 import hint
 import masks
 import ./game { Matches, max_matches }
-import ./missing { Missing }
+import ./missing { Missing, page_bytes, page_size }
 
 pub const run_size = 64
 
@@ -16,17 +18,39 @@ pub fn split_count(rest: Matches) -> Size { max(rest - 1, 0) / 2 }
 const small_room = (1 << 16) + 2 * run_size
 const large_room = (max_matches / run_size + 1) * run_size + small_room
 
-type Side<n> { values: [u16; n] }
+// Each value is also kept as three bytes, which say where its bit is in a set. The bytes of an
+// exclusive-or are the exclusive-ors of the bytes.
+type Side<n> {
+  values: [u16; n],
+  pages: [u8; n],
+  bytes: [u8; n],  // The byte within two pages.
+  bits: [u8; n],   // The bit within the byte, and above it the low three bits of the page.
+}
 
-fn Side.put(edit self, at: Size, value: u16) { @values[at] = value }
+fn Side.put(edit self, at: Size, value: u16) {
+  @values[at] = value
+  @pages[at] = u8(value / page_size)
+  @bytes[at] = u8(value / 8 % 256)
+  @bits[at] = u8(value % 8 + value / page_size % 8 * 8)
+}
 
 // The values so far. The larger parts are back to front, so that both sides of a run read forward.
 pub type Parts { small: Box<Side<small_room>>, large: Box<Side<large_room>> }
 
 pub fn Parts.new() -> Parts {
   Parts {
-    small: Box.of(Side<small_room> { values: [0; small_room] }),
-    large: Box.of(Side<large_room> { values: [0; large_room] }),
+    small: Box.of(Side<small_room> {
+      values: [0; small_room],
+      pages: [0; small_room],
+      bytes: [0; small_room],
+      bits: [0; small_room],
+    }),
+    large: Box.of(Side<large_room> {
+      values: [0; large_room],
+      pages: [0; large_room],
+      bytes: [0; large_room],
+      bits: [0; large_room],
+    }),
   }
 }
 

@@ -47,3 +47,27 @@ test "a value that only one split makes is found, wherever that split is" {
     parts.record(heap, 0)
   }
 }
+
+test "a sieve removes just the sought values that the splits have" {
+  (start, limit, width) = each(
+    (0, 16, 16),
+    (0, 300, 512),
+    (0, 700, 1024),
+    (0, 1024, 8192),
+    (0, 1025, 8192),
+    (0, 2049, 4096),
+    (0, 900, 16_384),
+    (33_792, 40_000, 65_536),
+  )
+  var hits: Hits = [0; most_sieved_runs], rng = random.new(1), sought = everything(start, width)
+  sought.remove_from(limit)
+  values = List.filled_by(3000, _ => u16(rng.below(width)))
+  (parts, sieve) = (parts_of(values), Sieve.new(sought, width))
+  for count in [64, 0, 1, 9, 63] {
+    runs = List.filled_by(count, _ => u16(rng.below(1400)))
+    var set = everything(start, width), expected = plain_removal(values, runs, set)
+    for at, edit byte in expected.bytes { byte |= ~sought.bytes[at] }
+    parts.sift(values.size, runs, sieve, edit hits, edit set)
+    expect set == expected
+  }
+}

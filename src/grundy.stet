@@ -1,8 +1,9 @@
 // Works out Sprague-Grundy values. A heap's value is the smallest one that no move from it leaves.
+import ./ceiling
 import ./game { Matches, Rule }
 import ./missing { Missing }
 import ./pattern { Pattern }
-import ./reach { Reach }
+import ./reach { Reach, most_narrow_counts }
 import ./splits { Block, block_size }
 import ./xors { Hits, Parts, Sieve, most_sieved_runs }
 
@@ -21,7 +22,8 @@ pub fn values(rules: [Rule], last: Matches) -> List<u16> {
       next_look = solver.values.size + solver.values.size / 8
     }
 
-    solver.work_through(solver.next_block())
+    block = solver.next_block()
+    solver.work_through(block)
   }
 
   take solver.values
@@ -53,6 +55,11 @@ type Solver {
 
   // A power of two that's above every value so far.
   width: Size = 16,
+
+  // The latest sets give the right value for a heap if it's below this guess. If it isn't, we try
+  // again with a guess of `width`.
+  limit: Size = 0,
+  was_too_low: Bool = false,
   reach: Reach,
   parts: Parts,
   sets: List<Missing>,
@@ -71,17 +78,33 @@ fn Solver.new(rules: [Rule], last: Matches) -> Solver {
   }
 }
 
-fn Solver.next_block(self) -> Block {
+fn Solver.next_block(edit self) -> Block {
   known = @values.size
-  size = min(block_size, @last + 1 - known)
-  last_reader = min(known + size - 1 + (@longest_split else 0), @last)
-  open = @reach.open_until(last_reader)
+  previous_limit = @limit
+  @limit = if @was_too_low { @width } else { min(ceiling.guess(@values), @width) }
+
+  // If a rest is only read by the next few heaps, we ignore its values above the limit, and search
+  // it again if the limit rises. Otherwise its set has to be exact for every value.
+  longest = @longest_split else 0
+  is_brief = longest < most_narrow_counts
+  first_rest = if is_brief and @limit > previous_limit { max(known - longest, 0) } else { known }
+  last_rest = min(first_rest + block_size - 1, @last)
+  end = if is_brief { @limit } else { min(ceiling.of_splits(@values, @limit, last_rest), @width) }
+
+  var open = @reach.open_until(min(last_rest + longest, @last))
+  open.forget_pages_from(end)
   var sought = open
-  sought.remove_from(@width)
-  Block { first_rest: known, size, known, open, sieve: Sieve.new(sought, @width) }
+  sought.remove_from(end)
+  Block {
+    first_rest,
+    size: last_rest + 1 - first_rest,
+    known,
+    open,
+    sieve: Sieve.new(sought, @width),
+  }
 }
 
-// Stops early at a value that the block's sets have no room for.
+// Stops early at a heap whose value isn't below the limit.
 fn Solver.work_through(edit self, block: Block) {
   has_splits = @longest_split is not none
   if has_splits { block.search_ahead(@parts, edit @sets[..block.size]) }
@@ -94,13 +117,17 @@ fn Solver.work_through(edit self, block: Block) {
       @reach.swap_in(heap, edit @sets[at])
     }
 
+    if heap < block.known { continue }
+
+    // Even above the limit, this is no more than the heap's value.
     value = u16.of(@reach.smallest_missing(@values, heap)) else fail Overflow { heap }
+    @was_too_low = value >= @limit
     if value >= @width {
       @width *= 2
       @reach.widen(@width)
-      return
     }
 
+    if @was_too_low { return }
     @values.push(value)
     if has_splits { @parts.record(heap, value) }
   }

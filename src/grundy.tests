@@ -47,6 +47,11 @@ test "games that are long enough to sift" {
   expect values(rules, 1800) == plain.many_values(rules, 1800)
 }
 
+test "values that leap past the guess at how large they'll be" {
+  rules = rules_of(each("1-2:any 900+", "3,31:any 700-760", "1-3:uneven 1 800-1000", "40:any 900+"))
+  expect values(rules, 1300) == plain.many_values(rules, 1300)
+}
+
 type ShortLast = Int where 0 <= it <= 14
 
 // The proofs about patterns and advice assume `are_values`, so check that the solver meets it.

@@ -13,6 +13,11 @@ pub fn Missing.end(self) -> Int { @start + 8 * @bytes.size }
 
 pub fn Missing.grow_to(edit self, end: Size) { @bytes.grow_to((end - @start) / 8, 0xff) }
 
+// Drops the pages that have no value below this one, so that all of their values are missing.
+pub fn Missing.forget_pages_from(edit self, first: Size) {
+  @bytes.truncate(max(first - @start, 0).ceil_div(page_size) * page_bytes)
+}
+
 pub fn Missing.copy_from(edit self, other: Missing) {
   @start = other.start
   @bytes.clear()

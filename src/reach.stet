@@ -9,7 +9,7 @@ import ./game { Matches, Rule }
 import ./missing { Missing, nonzero_bytes, page_size, row_size }
 
 // A rule with more counts than this is wide. A narrow one is quicker to follow a count at a time.
-const most_narrow_counts = 32
+pub const most_narrow_counts = 32
 const longest_stretch = 256
 const no_heap: i32 = -1
 

@@ -4,8 +4,8 @@ import ./game { Matches, Rule }
 import ./missing { Missing }
 import ./pattern { Pattern }
 import ./reach { Reach, most_narrow_counts }
-import ./splits { Block, block_size }
-import ./xors { Hits, Parts, Sieve, most_sieved_runs }
+import ./splits { Block, block_size, groups_in_block }
+import ./xors { Hits, Marks, Parts, Sieve, most_sieved_runs }
 
 // The value of this heap doesn't fit in 16 bits.
 pub data Overflow { heap: Matches }
@@ -62,6 +62,7 @@ type Solver {
   was_too_low: Bool = false,
   reach: Reach,
   parts: Parts,
+  marks: List<Box<Marks>>,
   sets: List<Missing>,
 }
 
@@ -74,6 +75,7 @@ fn Solver.new(rules: [Rule], last: Matches) -> Solver {
     longest_split: rules.filter(rule => rule.outcome.is_split).map(rule => rule.largest()).max(),
     reach: Reach.new(rules),
     parts: Parts.new(),
+    marks: List.filled_by(groups_in_block, _ => Marks.new()),
     sets: List.filled(block_size, Missing {}),
   }
 }
@@ -107,7 +109,9 @@ fn Solver.next_block(edit self) -> Block {
 // Stops early at a heap whose value isn't below the limit.
 fn Solver.work_through(edit self, block: Block) {
   has_splits = @longest_split is not none
-  if has_splits { block.search_ahead(@parts, edit @sets[..block.size]) }
+  if has_splits {
+    block.search_ahead(@parts, edit @marks, edit @sets[..block.size])
+  }
 
   var hits: Hits = [0; most_sieved_runs]
   for at in 0..block.size {

@@ -2,14 +2,17 @@
 //
 // Nearly all of a block's splits are into heaps from before the block, so those are searched ahead
 // of time, on all cores. The first few splits of each rest have to wait for their larger part.
+import parallel
 import ./game { Matches }
 import ./missing { Missing }
 import ./xors { Hits, Marks, Parts, Sieve, most_sieved_runs, run_size, split_count }
 
 pub const block_size = 256
 
-// One core takes this many rests in a row. They read almost the same memory.
-const group_size = 32
+// One core takes this many rests in a row, which read almost the same memory. With larger groups,
+// a core that finishes first waits long enough to fall asleep, and is slow to wake.
+const group_size = 16
+pub const groups_in_block = block_size / group_size
 
 // Marking costs about 0.4 ns a split, and a sieve 0.04 ns for each page, plus 4 ns for each hit. So
 // we mark a sample, with a run for each this many sought values, and sift the other runs.
@@ -32,10 +35,18 @@ pub data Block {
   sieve: Sieve,
 }
 
-// `sets` has one for each rest of the block.
-pub fn Block.search_ahead(self, parts: Parts, edit sets: [Missing]) {
-  sets.parallel_chunks(group_size, (at, edit group) => {
-    @search_group(parts, @first_rest + at, edit group)
+// `sets` has one for each rest of the block, and `marks` has one for each group.
+pub fn Block.search_ahead(self, parts: Parts, edit marks: [Box<Marks>], edit sets: [Missing]) {
+  shared_end = max(split_count(@first_rest) / run_size * run_size, block_size)
+  shared = scattered(runs_between(block_size, shared_end))
+  parallel.each_index(sets.size.ceil_div(group_size), at => {
+    @search_group(
+      parts,
+      @first_rest + at * group_size,
+      shared,
+      edit marks[at],
+      edit sets.chunk_up_to(at, group_size),
+    )
   })
 }
 
@@ -55,29 +66,44 @@ fn Block.waiting_splits(self, rest: Matches) -> Size {
   max(group_end - @known, 1).round_up(run_size)
 }
 
-fn Block.search_group(self, parts: Parts, first_rest: Matches, edit sets: [Missing]) {
-  from = @waiting_splits(first_rest)
-  runs = scattered(runs_between(from, split_count(first_rest)))
-  after_runs = if runs.is_empty() { from } else { split_count(first_rest) }
-
-  sampled = if @sieve.pages > most_sieved_pages {
-    runs.size
+// Every rest of the block has the `shared` runs. A group's own splits come before and after them.
+fn Block.search_group(
+  self,
+  parts: Parts,
+  first_rest: Matches,
+  shared: [u16],
+  edit marks: Marks,
+  edit sets: [Missing],
+) {
+  (from, to) = (@waiting_splits(first_rest), split_count(first_rest))
+  var sample = if shared.is_empty() {
+    runs_between(from, to)
   } else {
-    min(@sieve.size / values_per_sampled_run + 1, runs.size)
+    runs_between(from, block_size)
+      + runs_between(min(block_size + shared.size * run_size, to - run_size), to)
   }
 
-  var marks: Marks = [0; 1 << 16], hits: Hits = [0; most_sieved_runs]
+  after_runs = if sample.is_empty() { from } else { to }
+
+  sampled = if @sieve.pages > most_sieved_pages {
+    shared.size
+  } else {
+    (@sieve.size / values_per_sampled_run - sample.size).clamp(0, shared.size)
+  }
+
+  sample.extend(shared[..sampled])
+
   for at, edit set in sets {
     set.copy_from(@open)
     parts.remove_each(first_rest + at, after_runs, split_count(first_rest + at), edit set)
-    parts.mark(first_rest + at, runs[..sampled], edit marks, edit set)
+    parts.mark(first_rest + at, sample, edit marks, edit set)
   }
 
   // Every rest takes its turn with a few runs while they're in the first-level cache. A value can
   // be hit many times in one turn, so the turns start short.
-  var done = sampled
-  while done < runs.size {
-    turn = runs[done..].first_items(min(done, most_sieved_runs))
+  var hits: Hits = [0; most_sieved_runs], done = sampled
+  while done < shared.size {
+    turn = shared[done..].first_items(min(done + 4, most_sieved_runs))
     for at, edit set in sets {
       parts.sift(first_rest + at, turn, @sieve, edit hits, edit set)
     }

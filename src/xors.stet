@@ -71,37 +71,40 @@ pub fn Parts.remove_each(self, rest: Matches, from: Size, to: Size, edit set: Mi
   for split in from..to { set.remove(@xor(rest, split)) }
 }
 
-// Scratch space, with a byte for each value.
-pub type Marks = [u8; 1 << 16]
-
 // This many runs of results stay in the first-level cache until they have been marked.
 const buffered_runs = 16
+
+// Scratch space. `seen` has a byte for each value.
+pub type Marks { results: [u16; buffered_runs * run_size], seen: [u8; 1 << 16] }
+
+pub fn Marks.new() -> Box<Marks> {
+  Box.of(Marks { results: [0; buffered_runs * run_size], seen: [0; 1 << 16] })
+}
 
 // Removes the value of each split in the runs. Vectors can't store to scattered places, and marking
 // straight from their lanes was five times slower than writing out the results first.
 pub simd fn Parts.mark(self, rest: Matches, runs: [u16], edit marks: Marks, edit set: Missing) {
-  marks[set.start..set.end()].fill(0)
-  var buffer = [u16(0); buffered_runs * run_size]
+  marks.seen[set.start..set.end()].fill(0)
   for batch in runs.chunks(buffered_runs) {
     for at, run in batch {
       var results = [u16(0); run_size]
       for k in 0..run_size { results[k] = @xor(rest, Int(run) + k) }
-      edit out = buffer[at * run_size..][..run_size]
+      edit out = marks.results[at * run_size..][..run_size]
       for k in 0..run_size { out[k] = results[k] }
     }
 
-    mark_each(buffer[..batch.size * run_size], edit marks)
+    mark_each(marks.results[..batch.size * run_size], edit marks.seen)
   }
 
-  remove_marked(marks[set.start..set.end()], edit set.bytes)
+  remove_marked(marks.seen[set.start..set.end()], edit set.bytes)
 }
 
-fn mark_each(values: [u16], edit marks: Marks) {
+fn mark_each(values: [u16], edit seen: [u8; 1 << 16]) {
   require values.size % 16 == 0
 
   hint.no_inline()
   for at in 0..values.size / 16 {
-    for k in 0..16 { marks[values[16 * at + k]] = 1 }
+    for k in 0..16 { seen[values[16 * at + k]] = 1 }
   }
 }
 

@@ -22,7 +22,7 @@ fn plain_removal(values: [u16], runs: [u16], take set: Missing) -> Missing {
 
 test "marking, at every width and with counts around the end of the buffer" {
   (start, width) = each((0, 32), (0, 64), (0, 512), (1024, 4096), (0, 65_536))
-  var marks: Marks = [1; 1 << 16], rng = random.new(1)  // Old marks mustn't matter.
+  var marks = Marks.new(), rng = random.new(1)  // It's reused, since old marks mustn't matter.
   values = List.filled_by(3000, _ => u16(rng.below(width)))
   parts = parts_of(values)
   for count in [33, 0, 1, 15, 16, 17] {
@@ -35,7 +35,7 @@ test "marking, at every width and with counts around the end of the buffer" {
 
 test "a value that only one split makes is found, wherever that split is" {
   width = each(32, 65_536)
-  var marks: Marks = [0; 1 << 16], parts = Parts.new(), expected = everything(0, width)
+  var marks = Marks.new(), parts = Parts.new(), expected = everything(0, width)
   expected.remove(0)
   expected.remove(u16(width - 1))
   runs = List.filled_by(18, at => u16(at * run_size))

@@ -52,6 +52,7 @@ type Solver {
 
   // The most that a move can take and still split, or none if no move splits.
   longest_split: Matches?,
+  spacing: Size,
 
   // A power of two that's above every value so far.
   width: Size = 16,
@@ -67,12 +68,14 @@ type Solver {
 }
 
 fn Solver.new(rules: [Rule], last: Matches) -> Solver {
+  splitting = rules.filter(rule => rule.outcome.is_split)
   var known = List<u16>()
   known.reserve(last + 1)
   Solver {
     last,
     values: known,
-    longest_split: rules.filter(rule => rule.outcome.is_split).map(rule => rule.largest()).max(),
+    longest_split: splitting.map(rule => rule.largest()).max(),
+    spacing: splitting.map(rule => rule.counts()).min() else 1,
     reach: Reach.new(rules),
     parts: Parts.new(),
     marks: List.filled_by(groups_in_block, _ => Marks.new()),
@@ -103,6 +106,7 @@ fn Solver.next_block(edit self) -> Block {
     known,
     open,
     sieve: Sieve.new(sought, @width),
+    spacing: @spacing,
   }
 }
 

@@ -52,6 +52,11 @@ test "values that leap past the guess at how large they'll be" {
   expect values(rules, 1300) == plain.many_values(rules, 1300)
 }
 
+test "ranges of counts, whose rests lean on their neighbors" {
+  rules = rules_of(each("0.76", "1-3:any", "1-10:any", "1 2-4:uneven 9-13:split"))
+  expect values(rules, 1100) == plain.many_values(rules, 1100)
+}
+
 type ShortLast = Int where 0 <= it <= 14
 
 // The proofs about patterns and advice assume `are_values`, so check that the solver meets it.

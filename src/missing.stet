@@ -73,6 +73,13 @@ pub simd fn Missing.intersect(edit self, other: Missing) {
   for i in 0..count { ours[i] &= theirs[i] }
 }
 
+// The two sets have to have the same pages.
+pub simd fn Missing.become_union(edit self, left: Missing, right: Missing) {
+  @copy_from(left)
+  theirs = right.bytes[..@bytes.size]
+  for i, edit byte in @bytes { byte |= theirs[i] }
+}
+
 // One vector's worth of a set.
 pub type Row = [u8; 64]
 pub const row_size = 512

@@ -2,7 +2,7 @@
 // run's values in the set with a few vector shuffles, and only the hits are handled one by one.
 part of xors
 
-pub const most_sieved_runs = 64
+pub const most_sieved_runs = 32
 
 // Scratch space, with a bit for each split of each run. It's all 0 between calls.
 pub type Hits = [u64; most_sieved_runs]
@@ -15,8 +15,8 @@ pub type Sieve {
   mesh: Mesh,
 }
 
-// Where the sought values are. The first three are quicker, but only tell eight pages apart.
-type Mesh = half_page | one_page | two_pages | any_pages
+// Where the sought values are. The first two are quicker, but only tell eight pages apart.
+type Mesh = half_page | first_pages(Size) | any_pages
 
 // `width` is a power of two that's above every part's value.
 pub fn Sieve.new(take sought: Missing, width: Size) -> Sieve {
@@ -25,12 +25,8 @@ pub fn Sieve.new(take sought: Missing, width: Size) -> Sieve {
     :any_pages
   } else if width <= page_size / 2 {
     :half_page
-  } else if end <= page_size {
-    :one_page
-  } else if end <= 2 * page_size {
-    :two_pages
   } else {
-    :any_pages
+    :first_pages(end.ceil_div(page_size))
   }
 
   (size, pages) = sought.count_shared(sought)
@@ -46,17 +42,23 @@ pub inline fn Parts.sift(
   edit hits: Hits,
   edit set: Missing,
 ) {
+  sought = sieve.sought.bytes
   match sieve.mesh {
-    :half_page => sift_first<64, 1>(self, rest, runs, sieve.sought.bytes, edit hits, edit set.bytes)
-    :one_page => sift_first<128, 1>(self, rest, runs, sieve.sought.bytes, edit hits, edit set.bytes)
-    :two_pages =>
-      sift_first<128, 2>(self, rest, runs, sieve.sought.bytes, edit hits, edit set.bytes)
-    :any_pages => sift_any(self, rest, runs, sieve.sought.bytes, edit hits, edit set)
+    :half_page => sift_first<64, 1>(self, rest, runs, sought, edit hits, edit set.bytes)
+    :first_pages(1) => sift_first<128, 1>(self, rest, runs, sought, edit hits, edit set.bytes)
+    :first_pages(2) => sift_first<128, 2>(self, rest, runs, sought, edit hits, edit set.bytes)
+    :first_pages(3) => sift_first<128, 3>(self, rest, runs, sought, edit hits, edit set.bytes)
+    :first_pages(4) => sift_first<128, 4>(self, rest, runs, sought, edit hits, edit set.bytes)
+    :first_pages(5) => sift_first<128, 5>(self, rest, runs, sought, edit hits, edit set.bytes)
+    :first_pages(6) => sift_first<128, 6>(self, rest, runs, sought, edit hits, edit set.bytes)
+    :first_pages(7) => sift_first<128, 7>(self, rest, runs, sought, edit hits, edit set.bytes)
+    :first_pages(8) => sift_first<128, 8>(self, rest, runs, sought, edit hits, edit set.bytes)
+    else => sift_any(self, rest, runs, sought, edit hits, edit set)
   }
 }
 
-// For each of the first two pages, a table from `bits` to a value's bit, or to 0 on other pages.
-const bit_tables = [bit_table(0), bit_table(1)]
+// For each of the first pages, a table from `bits` to a value's bit, or to 0 on other pages.
+const bit_tables: List<[u8; 64]> = List.filled_by(8, page => bit_table(page))
 const any_page_bits: [u8; 8] = [1, 2, 4, 8, 16, 32, 64, 128]
 
 fn bit_table(page: Size) -> [u8; 64] {
@@ -91,7 +93,9 @@ simd fn sift_first<size, n>(
 
   small = parts.small
   large = parts.large
-  selectors = bit_tables
+  var selectors = [[u8(0); 64]; n]
+  for page in 0..n { selectors[page] = bit_tables[page] }
+
   for at, run in runs {
     (i, j) = (Int(run), offset(rest) + run)
     var bytes = [u8(0); 64], bits = [u8(0); 64], found = [u8(0); 64]
@@ -108,8 +112,9 @@ simd fn sift_first<size, n>(
 
   edit first_pages = set[..size * n]
   for_each_hit(runs, edit hits, split => {
-    byte = small.bytes[split] ^ large.bytes[offset(rest) + split]
+    var byte: Size = small.bytes[split] ^ large.bytes[offset(rest) + split]
     bit = small.bits[split] ^ large.bits[offset(rest) + split]
+    if n > 2 { byte += Int(bit / 16) * 256 }
     first_pages[byte] &= other_bits[bit]
   })
 }

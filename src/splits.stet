@@ -33,6 +33,10 @@ pub data Block {
 
   // The sets are exact for the values that this seeks. They may keep others that a split reaches.
   sieve: Sieve,
+
+  // The fewest counts in any rule that splits. A heap that can split one rest can split this many
+  // rests in a row.
+  spacing: Size,
 }
 
 // `sets` has one for each rest of the block, and `marks` has one for each group.
@@ -40,13 +44,8 @@ pub fn Block.search_ahead(self, parts: Parts, edit marks: [Box<Marks>], edit set
   shared_end = max(split_count(@first_rest) / run_size * run_size, block_size)
   shared = scattered(runs_between(block_size, shared_end))
   parallel.each_index(sets.size.ceil_div(group_size), at => {
-    @search_group(
-      parts,
-      @first_rest + at * group_size,
-      shared,
-      edit marks[at],
-      edit sets.chunk_up_to(at, group_size),
-    )
+    group = @group(@first_rest + at * group_size, shared)
+    @search(parts, group, edit marks[at], edit sets.chunk_up_to(at, group_size))
   })
 }
 
@@ -66,49 +65,96 @@ fn Block.waiting_splits(self, rest: Matches) -> Size {
   max(group_end - @known, 1).round_up(run_size)
 }
 
-// Every rest of the block has the `shared` runs. A group's own splits come before and after them.
-fn Block.search_group(
-  self,
-  parts: Parts,
+// The splits that a group of rests can search ahead of time.
+type Group {
   first_rest: Matches,
+
+  // Every rest of the block has the shared runs. The group's own come before and after those.
   shared: [u16],
-  edit marks: Marks,
-  edit sets: [Missing],
-) {
+  own: List<u16>,
+
+  // Each rest may have a few more splits, from this one on.
+  after_runs: Size,
+}
+
+fn Block.group(self, first_rest: Matches, shared: [u16]) -> Group {
   (from, to) = (@waiting_splits(first_rest), split_count(first_rest))
-  var sample = if shared.is_empty() {
+  own = if shared.is_empty() {
     runs_between(from, to)
   } else {
-    runs_between(from, block_size)
-      + runs_between(min(block_size + shared.size * run_size, to - run_size), to)
+    shared_end = block_size + shared.size * run_size
+    runs_between(from, block_size) + runs_between(min(shared_end, to - run_size), to)
   }
 
-  after_runs = if sample.is_empty() { from } else { to }
+  Group { first_rest, shared, after_runs: if own.is_empty() { from } else { to }, own }
+}
 
-  sampled = if @sieve.pages > most_sieved_pages {
-    shared.size
+// A heap that can split a rest can also split one of any two that lie on both sides of it, if they
+// are at most `spacing` apart. So a value that both of those reach needn't be sought in between.
+fn Block.search(self, parts: Parts, group: Group, edit marks: Marks, edit sets: [Missing]) {
+  can_sift = @sieve.pages <= most_sieved_pages
+  wanted = if can_sift {
+    @sieve.size / values_per_sampled_run - group.own.size
   } else {
-    (@sieve.size / values_per_sampled_run - sample.size).clamp(0, shared.size)
+    group.shared.size
   }
 
-  sample.extend(shared[..sampled])
+  sampled = wanted.clamp(0, group.shared.size)
+  sample = group.own + group.shared[..sampled]
 
-  for at, edit set in sets {
-    set.copy_from(@open)
-    parts.remove_each(first_rest + at, after_runs, split_count(first_rest + at), edit set)
-    parts.mark(first_rest + at, sample, edit marks, edit set)
+  var searched = List<Size>()
+  for at in 0..sets.size {
+    if not can_sift or at % @spacing == 0 or at == sets.size - 1 { searched.push(at) }
   }
 
-  // Every rest takes its turn with a few runs while they're in the first-level cache. A value can
-  // be hit many times in one turn, so the turns start short.
-  var hits: Hits = [0; most_sieved_runs], done = sampled
-  while done < shared.size {
-    turn = shared[done..].first_items(min(done + 4, most_sieved_runs))
-    for at, edit set in sets {
-      parts.sift(first_rest + at, turn, @sieve, edit hits, edit set)
+  for at in searched {
+    sets[at].copy_from(@open)
+    parts.mark(group.first_rest + at, sample, edit marks, edit sets[at])
+  }
+
+  @sift(parts, group, searched, group.shared[sampled..], sample.size, edit sets)
+  if searched.size == sets.size { return }
+
+  all_runs = group.own + group.shared
+  while searched.size < sets.size {
+    var middles = List<Size>()
+    for k in 1..searched.size {
+      (before, after) = (searched[k - 1], searched[k])
+      if after - before < 2 { continue }
+      middle = (before + after) / 2
+      sets.edit_three(middle, before, after, (set, left, right) => set.become_union(left, right))
+      middles.push(middle)
+    }
+
+    @sift(parts, group, middles, all_runs, most_sieved_runs / 4, edit sets)
+    searched = (searched + middles).sorted()
+  }
+}
+
+// Finishes the search of the chosen rests. Each takes its turn with a few runs while those are in
+// the first-level cache. A value can be hit many times in one turn, so the turns start short.
+fn Block.sift(
+  self,
+  parts: Parts,
+  group: Group,
+  chosen: [Size],
+  runs: [u16],
+  first_turn: Size,
+  edit sets: [Missing],
+) {
+  var hits: Hits = [0; most_sieved_runs], done = 0
+  while done < runs.size {
+    turn = runs[done..].first_items(min(first_turn + done, most_sieved_runs))
+    for at in chosen {
+      parts.sift(group.first_rest + at, turn, @sieve, edit hits, edit sets[at])
     }
 
     done += turn.size
+  }
+
+  for at in chosen {
+    rest = group.first_rest + at
+    parts.remove_each(rest, group.after_runs, split_count(rest), edit sets[at])
   }
 }
 

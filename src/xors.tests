@@ -56,6 +56,11 @@ test "a sieve removes just the sought values that the splits have" {
     (0, 1024, 8192),
     (0, 1025, 8192),
     (0, 2049, 4096),
+    (0, 4096, 4096),
+    (0, 5000, 8192),
+    (0, 6000, 8192),
+    (0, 7000, 8192),
+    (0, 8192, 8192),
     (0, 900, 16_384),
     (33_792, 40_000, 65_536),
   )
@@ -63,7 +68,7 @@ test "a sieve removes just the sought values that the splits have" {
   sought.remove_from(limit)
   values = List.filled_by(3000, _ => u16(rng.below(width)))
   (parts, sieve) = (parts_of(values), Sieve.new(sought, width))
-  for count in [64, 0, 1, 9, 63] {
+  for count in [most_sieved_runs, 0, 1, 9, most_sieved_runs - 1] {
     runs = List.filled_by(count, _ => u16(rng.below(1400)))
     var set = everything(start, width), expected = plain_removal(values, runs, set)
     for at, edit byte in expected.bytes { byte |= ~sought.bytes[at] }

@@ -11,6 +11,6 @@ test "the ceiling on splits is above each one, wherever the large values are" {
 
 test "Nim's splits are worth little more than their rest" {
   nim = List.filled_by(5000, heap => u16(heap))
-  expect 5256 <= guess(nim) < 5500
-  expect of_splits(nim, guess(nim), 5255) < 6000
+  expect 5000 + block_size <= guess(nim) < 5000 + 2 * block_size
+  expect of_splits(nim, guess(nim), 4999 + block_size) < 5000 + 4 * block_size
 }

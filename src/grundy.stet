@@ -4,14 +4,25 @@ import ./game { Matches, Rule }
 import ./missing { Missing }
 import ./pattern { Pattern }
 import ./reach { Reach, most_narrow_counts }
-import ./splits { Block, block_size, groups_in_block }
-import ./xors { Hits, Marks, Parts, Sieve, most_sieved_runs }
+import ./splits { Block, Found, Searcher, block_size }
+import ./xors { Hits, Parts, Sieve, most_sieved_runs }
 
 // The value of this heap doesn't fit in 16 bits.
 pub data Overflow { heap: Matches }
 
 // Returns the value of each heap from 0 to `last`.
 pub fn values(rules: [Rule], last: Matches) -> List<u16> {
+  var searcher = Searcher.new()
+  solve(rules, last, (block, group, _, parts) => searcher.search(block, group, parts))
+}
+
+// The same, but it leaves each group's search to the caller, who is also given the values so far.
+// A block's groups are asked for in order, from 0, but it may be abandoned part of the way through.
+pub fn solve(
+  rules: [Rule],
+  last: Matches,
+  search: fn(Block, Size, [u16], Parts) -> Found,
+) -> List<u16> {
   var solver = Solver.new(rules, last), next_look = first_look
   while solver.values.size <= last {
     if solver.values.size >= next_look {
@@ -23,7 +34,16 @@ pub fn values(rules: [Rule], last: Matches) -> List<u16> {
     }
 
     block = solver.next_block()
-    solver.work_through(block)
+    for group in 0..block.groups() {
+      found = if solver.has_splits() {
+        search(block, group, solver.values, solver.parts)
+      } else {
+        Found()
+      }
+
+      solver.work_through(block, group, found)
+      if solver.was_too_low { break }
+    }
   }
 
   take solver.values
@@ -63,8 +83,7 @@ type Solver {
   was_too_low: Bool = false,
   reach: Reach,
   parts: Parts,
-  marks: List<Box<Marks>>,
-  sets: List<Missing>,
+  spare_set: Missing = Missing {},
 }
 
 fn Solver.new(rules: [Rule], last: Matches) -> Solver {
@@ -78,15 +97,16 @@ fn Solver.new(rules: [Rule], last: Matches) -> Solver {
     spacing: splitting.map(rule => rule.counts()).min() else 1,
     reach: Reach.new(rules),
     parts: Parts.new(),
-    marks: List.filled_by(groups_in_block, _ => Marks.new()),
-    sets: List.filled(block_size, Missing {}),
   }
 }
+
+fn Solver.has_splits(self) -> Bool { @longest_split is not none }
 
 fn Solver.next_block(edit self) -> Block {
   known = @values.size
   previous_limit = @limit
   @limit = if @was_too_low { @width } else { min(ceiling.guess(@values), @width) }
+  @was_too_low = false
 
   // If a rest is only read by the next few heaps, we ignore its values above the limit, and search
   // it again if the limit rises. Otherwise its set has to be exact for every value.
@@ -107,22 +127,18 @@ fn Solver.next_block(edit self) -> Block {
     open,
     sieve: Sieve.new(sought, @width),
     spacing: @spacing,
+    shared_runs: if @has_splits() { splits.shared_runs(first_rest) } else { [] },
   }
 }
 
 // Stops early at a heap whose value isn't below the limit.
-fn Solver.work_through(edit self, block: Block) {
-  has_splits = @longest_split is not none
-  if has_splits {
-    block.search_ahead(@parts, edit @marks, edit @sets[..block.size])
-  }
-
+fn Solver.work_through(edit self, block: Block, group: Size, found: Found) {
   var hits: Hits = [0; most_sieved_runs]
-  for at in 0..block.size {
-    heap: Matches = block.first_rest + at
-    if has_splits {
-      block.finish(@parts, heap, edit hits, edit @sets[at])
-      @reach.swap_in(heap, edit @sets[at])
+  (first, end) = block.rests(group)
+  for heap in first..end {
+    if @has_splits() {
+      block.finish(@parts, heap, found, edit hits, edit @spare_set)
+      @reach.swap_in(heap, edit @spare_set)
     }
 
     if heap < block.known { continue }
@@ -137,6 +153,6 @@ fn Solver.work_through(edit self, block: Block) {
 
     if @was_too_low { return }
     @values.push(value)
-    if has_splits { @parts.record(heap, value) }
+    if @has_splits() { @parts.record(heap, value) }
   }
 }

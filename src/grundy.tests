@@ -57,6 +57,11 @@ test "ranges of counts, whose rests lean on their neighbors" {
   expect values(rules, 1100) == plain.many_values(rules, 1100)
 }
 
+test "more than a whole group of rests is searched again after a guess was too low" {
+  rules = rules_of("2:any 1-297 1902+:shrink 26:uneven")
+  expect values(rules, 2500) == plain.many_values(rules, 2500)
+}
+
 type ShortLast = Int where 0 <= it <= 14
 
 // The proofs about patterns and advice assume `are_values`, so check that the solver meets it.

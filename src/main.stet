@@ -1,6 +1,7 @@
 import cli
 import io
 import system
+import ./crew
 import ./game { Matches }
 import ./grundy
 import ./notation
@@ -37,7 +38,7 @@ fn sheet_text(options: Options) -> Text {
   var last: Matches = max(options.up_to, options.table else 0)
   for heap in position else [] { last = max(last, heap) }
 
-  values = grundy.values(rules, last)
+  values = crew.values(rules, last)
   Sheet.new(rules, values, options.table).text(options.rules.join(" "), position)
 }
 

@@ -1,18 +1,15 @@
 // Finds the values that each rest's uneven splits don't reach, for a block of rests at a time.
 //
-// Nearly all of a block's splits are into heaps from before the block, so those are searched ahead
-// of time, on all cores. The first few splits of each rest have to wait for their larger part.
-import parallel
+// Nearly all of a block's splits are into heaps from before the block, so those can be searched
+// ahead of time, on any core. Each rest's first few splits have to wait for their larger part.
 import ./game { Matches }
 import ./missing { Missing }
 import ./xors { Hits, Marks, Parts, Sieve, most_sieved_runs, run_size, split_count }
 
-pub const block_size = 256
+pub const block_size = 512
 
-// One core takes this many rests in a row, which read almost the same memory. With larger groups,
-// a core that finishes first waits long enough to fall asleep, and is slow to wake.
-const group_size = 16
-pub const groups_in_block = block_size / group_size
+// One core takes this many rests in a row, which read almost the same memory.
+pub const group_size = 16
 
 // Marking costs about 0.4 ns a split, and a sieve 0.04 ns for each page, plus 4 ns for each hit. So
 // we mark a sample, with a run for each this many sought values, and sift the other runs.
@@ -37,20 +34,55 @@ pub data Block {
   // The fewest counts in any rule that splits. A heap that can split one rest can split this many
   // rests in a row.
   spacing: Size,
+  shared_runs: List<u16>,
 }
 
-// `sets` has one for each rest of the block, and `marks` has one for each group.
-pub fn Block.search_ahead(self, parts: Parts, edit marks: [Box<Marks>], edit sets: [Missing]) {
-  shared_end = max(split_count(@first_rest) / run_size * run_size, block_size)
-  shared = scattered(runs_between(block_size, shared_end))
-  parallel.each_index(sets.size.ceil_div(group_size), at => {
-    group = @group(@first_rest + at * group_size, shared)
-    @search(parts, group, edit marks[at], edit sets.chunk_up_to(at, group_size))
-  })
+// The runs that every rest of a block can search ahead of time, in the order to search them.
+pub fn shared_runs(first_rest: Matches) -> List<u16> {
+  scattered(runs_between(block_size, split_count(first_rest) / run_size * run_size))
 }
 
-// Adds the splits that had to wait. Every heap below `rest` has to have its value by now.
-pub fn Block.finish(self, parts: Parts, rest: Matches, edit hits: Hits, edit set: Missing) {
+pub fn Block.groups(self) -> Size { @size.ceil_div(group_size) }
+
+// A group's first rest, and the one after its last.
+pub fn Block.rests(self, group: Size) -> (Matches, Size) {
+  (@first_rest + group * group_size, @first_rest + min((group + 1) * group_size, @size))
+}
+
+// The bytes of a group's sets, one after another.
+pub type Found = List<u8>
+
+// One core's scratch space.
+pub type Searcher { marks: Box<Marks>, sets: List<Missing> }
+
+pub fn Searcher.new() -> Searcher {
+  Searcher { marks: Marks.new(), sets: List.filled(group_size, Missing {}) }
+}
+
+pub fn Searcher.search(edit self, block: Block, group: Size, parts: Parts) -> Found {
+  (first, end) = block.rests(group)
+  block.search(parts, block.group(first), edit @marks, edit @sets[..end - first])
+
+  var found = Found()
+  found.reserve((end - first) * block.open.bytes.size)
+  for set in @sets[..end - first] { found.extend(set.bytes) }
+  found
+}
+
+// Makes a rest's set from what its group found and the splits that had to wait. Every heap below
+// `rest` has to have its value by now.
+pub fn Block.finish(
+  self,
+  parts: Parts,
+  rest: Matches,
+  found: Found,
+  edit hits: Hits,
+  edit set: Missing,
+) {
+  set.start = @open.start
+  set.bytes.clear()
+  set.bytes.extend(found.chunk((rest - @first_rest) % group_size, @open.bytes.size))
+
   waiting = @waiting_splits(rest)
   if waiting > split_count(rest) or @sieve.pages > most_sieved_pages {
     parts.remove_each(rest, 0, min(waiting, split_count(rest)), edit set)
@@ -69,24 +101,23 @@ fn Block.waiting_splits(self, rest: Matches) -> Size {
 type Group {
   first_rest: Matches,
 
-  // Every rest of the block has the shared runs. The group's own come before and after those.
-  shared: [u16],
+  // These come before and after the block's shared runs.
   own: List<u16>,
 
   // Each rest may have a few more splits, from this one on.
   after_runs: Size,
 }
 
-fn Block.group(self, first_rest: Matches, shared: [u16]) -> Group {
+fn Block.group(self, first_rest: Matches) -> Group {
   (from, to) = (@waiting_splits(first_rest), split_count(first_rest))
-  own = if shared.is_empty() {
+  own = if @shared_runs.is_empty() {
     runs_between(from, to)
   } else {
-    shared_end = block_size + shared.size * run_size
+    shared_end = block_size + @shared_runs.size * run_size
     runs_between(from, block_size) + runs_between(min(shared_end, to - run_size), to)
   }
 
-  Group { first_rest, shared, after_runs: if own.is_empty() { from } else { to }, own }
+  Group { first_rest, after_runs: if own.is_empty() { from } else { to }, own }
 }
 
 // A heap that can split a rest can also split one of any two that lie on both sides of it, if they
@@ -96,11 +127,11 @@ fn Block.search(self, parts: Parts, group: Group, edit marks: Marks, edit sets: 
   wanted = if can_sift {
     @sieve.size / values_per_sampled_run - group.own.size
   } else {
-    group.shared.size
+    @shared_runs.size
   }
 
-  sampled = wanted.clamp(0, group.shared.size)
-  sample = group.own + group.shared[..sampled]
+  sampled = wanted.clamp(0, @shared_runs.size)
+  sample = group.own + @shared_runs[..sampled]
 
   var searched = List<Size>()
   for at in 0..sets.size {
@@ -112,10 +143,10 @@ fn Block.search(self, parts: Parts, group: Group, edit marks: Marks, edit sets: 
     parts.mark(group.first_rest + at, sample, edit marks, edit sets[at])
   }
 
-  @sift(parts, group, searched, group.shared[sampled..], sample.size, edit sets)
+  @sift(parts, group, searched, @shared_runs[sampled..], sample.size, edit sets)
   if searched.size == sets.size { return }
 
-  all_runs = group.own + group.shared
+  all_runs = group.own + @shared_runs
   while searched.size < sets.size {
     var middles = List<Size>()
     for k in 1..searched.size {

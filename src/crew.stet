@@ -1,0 +1,160 @@
+// Shares the search of each block's groups among the cores.
+//
+// The leader runs the solver, and takes the groups in order as they come in, so its own work
+// overlaps with the search. Helpers keep their own copies of the parts, and poll for work. A
+// parallel loop would let them fall asleep between blocks, and waking a core can take longer than a
+// whole block. The leader never depends on a helper: it searches a group itself if that's late.
+import cores
+import tasks
+import ./game { Matches, Rule }
+import ./grundy
+import ./splits { Block, Found, Searcher }
+import ./xors { Parts }
+
+// A game that ends or settles before this heap is done before a thread would have paid for itself.
+const first_shared_heap = 8192
+
+// The leader can't keep up with more helpers than this.
+const most_helpers = 7
+
+// After this many polls, which take under a microsecond each, the leader gives up on a group and a
+// helper takes a nap. Either means that the other thread has lost its core.
+const patience = 1000
+
+locked port Helpers = cores.Crew<Size>
+locked port Jobs = Board { open, close, collect, next_job, hand_in }
+
+// Returns the same as `grundy.values`.
+pub fn values(rules: [Rule], last: Matches) -> List<u16> {
+  values_with(rules, last, min(cores.count() - 1, most_helpers), first_shared_heap)
+}
+
+fn values_with(rules: [Rule], last: Matches, helpers: Size, from_heap: Matches) -> List<u16> {
+  if helpers == 0 or last < from_heap or not rules.any(rule => rule.outcome.is_split) {
+    return grundy.values(rules, last)
+  }
+
+  with Helpers = cores.Crew<Size>.new(helpers), Jobs = Board {} {
+    cores.with_threads(Helpers, () => lead(rules, last, helpers, from_heap), _ => help())
+  }
+}
+
+fn lead(rules: [Rule], last: Matches, helpers: Size, from_heap: Matches) -> List<u16> {
+  var searcher = Searcher.new(), shared_values: Size = 0
+  solved = grundy.solve(rules, last, (block, group, known, parts) => {
+    if block.known < from_heap { return searcher.search(block, group, parts) }
+    if group == 0 {
+      Jobs.open(block, known[shared_values..])
+
+      // If a helper can't be started, the others do its share.
+      if shared_values == 0 {
+        for helper in 0..helpers { _ = Helpers.start(helper) }
+      }
+
+      shared_values = known.size
+    }
+
+    collect(block, group, parts, edit searcher)
+  }) catch overflow {
+    Jobs.close()
+    fail overflow
+  }
+
+  Jobs.close()
+  solved
+}
+
+// Searches later groups while it waits for this one.
+fn collect(block: Block, group: Size, parts: Parts, edit searcher: Searcher) -> Found {
+  for _ in 0..patience {
+    match take Jobs.collect(group) {
+      :ready(found) => return found
+      :meanwhile(ticket) if ticket.group == group => break
+      :meanwhile(ticket) => Jobs.hand_in(ticket, searcher.search(block, ticket.group, parts))
+      :pending => pause()
+    }
+  }
+
+  searcher.search(block, group, parts)
+}
+
+fn help() {
+  var searcher = Searcher.new(), parts = Parts.new(), known: Size = 0
+  var current: Block? = none, round: Size = 0, idle_polls = 0
+  loop {
+    match take Jobs.next_job(round, known) {
+      :catch_up(news) => {
+        for at, value in news.values { parts.record(known + at, value) }
+        (known, round) = (known + news.values.size, news.round)
+        current = take news.block
+      }
+      :search(ticket) => {
+        block = current else panic("a helper catches up before it searches")
+        Jobs.hand_in(ticket, searcher.search(block, ticket.group, parts))
+        idle_polls = 0
+      }
+      :wait if idle_polls < patience => {
+        idle_polls += 1
+        pause()
+      }
+      :wait => if tasks.sleep(200us) is not :woke { return }
+      :stop => return
+    }
+  }
+}
+
+// Keeps off the board's lock for a moment, without giving up the core.
+fn pause() {
+  for _ in 0..20 { _ = Clock.monotonic() }
+}
+
+// Each block that's opened is a new round.
+data Ticket { round: Size, group: Size }
+data News { round: Size, block: Block, values: List<u16> }
+type Job = catch_up(News) | search(Ticket) | wait | stop
+type Collected = ready(Found) | meanwhile(Ticket) | pending
+
+type Board {
+  round: Size = 0,
+
+  // It's none once the leader has finished.
+  block: Block? = none,
+  values: List<u16> = [],
+  next_group: Size = 0,
+  handed_in: List<Found?> = [],
+}
+
+fn Board.open(edit self, take block: Block, new_values: [u16]) {
+  @round += 1
+  @values.extend(new_values)
+  @next_group = 0
+  @handed_in = List.filled(block.groups(), none)
+  @block = block
+}
+
+fn Board.close(edit self) { @block = none }
+
+fn Board.collect(edit self, group: Size) -> Collected {
+  if @handed_in[group].take() is some(found) { return :ready(found) }
+  if @next_ticket() is some(ticket) { :meanwhile(ticket) } else { :pending }
+}
+
+// The helper has the block of this round, and the values of the heaps below `known`.
+fn Board.next_job(edit self, round: Size, known: Size) -> Job {
+  block = @block else return :stop
+  if round < @round {
+    return :catch_up(News { round: @round, block, values: @values[known..] })
+  }
+
+  if @next_ticket() is some(ticket) { :search(ticket) } else { :wait }
+}
+
+fn Board.next_ticket(edit self) -> Ticket? {
+  if @next_group == @handed_in.size { return none }
+  @next_group += 1
+  Ticket { round: @round, group: @next_group - 1 }
+}
+
+fn Board.hand_in(edit self, ticket: Ticket, take found: Found) {
+  if ticket.round == @round { @handed_in[ticket.group] = found }
+}

@@ -62,6 +62,15 @@ test "more than a whole group of rests is searched again after a guess was too l
   expect values(rules, 2500) == plain.many_values(rules, 2500)
 }
 
+test "games that leave whole pages of values behind" {
+  rules = rules_of(each("1+ 0:split", "1+ 0,40:uneven"))
+  expect values(rules, 2600) == plain.many_values(rules, 2600)
+}
+
+test "splitting doesn't change Nim if it always takes a match" {
+  expect values(rules_of("1+:any"), 9000) == List.filled_by(9001, heap => u16(heap))
+}
+
 type ShortLast = Int where 0 <= it <= 14
 
 // The proofs about patterns and advice assume `are_values`, so check that the solver meets it.

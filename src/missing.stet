@@ -38,29 +38,6 @@ pub fn Missing.remove_from(edit self, first: Size) {
   @bytes[kept / 8 + 1..].fill(0)
 }
 
-// How many bits the two sets share, and on how many pages. They have to have the same pages.
-pub simd fn Missing.count_shared(self, other: Missing) -> (Size, Size) {
-  var values: Size = 0, pages: Size = 0
-  for start in 0..@bytes.size by page_bytes {
-    (ours, theirs) = (@bytes[start..][..page_bytes], other.bytes[start..][..page_bytes])
-    var count = 0
-    for k in 0..page_bytes / 8 {
-      count += (ours.load_le64(8 * k) & theirs.load_le64(8 * k)).count_ones()
-    }
-
-    values += count
-    pages += Int(count > 0)
-  }
-
-  (values, pages)
-}
-
-// The bits of the 64 values from `first` on, which is a multiple of 64.
-pub inline fn Missing.word(self, first: Size) -> u64 {
-  if first < @start { return 0 }
-  @bytes.le64((first - @start) / 8) else u64.max_value()
-}
-
 // Keeps the values that `other` is missing too.
 pub simd fn Missing.intersect(edit self, other: Missing) {
   from = min(max(@start, other.start), @end())

@@ -143,24 +143,31 @@ fn Reach.start_stretch(edit self) {
 // Goes back through the stretch that's ending, so that only a value's latest rest is recorded.
 simd fn Reach.record_wide_splits(edit self, rule: Rule) {
   end = @stretch_end - rule.least
-  var unrecorded = Missing {}
-  unrecorded.grow_to(@reached_until.size)
+  var unrecorded = List.filled(@reached_until.size / 8, u8(0xff))
   for rest in reverse max(end - @stretch_size, 0)..max(end, 0) {
     set = @splits[rest % @splits.size]
     until = i32(rest + rule.largest())
-    for row_start in set.start..set.end() by row_size {
-      (wanted, unreached) = (unrecorded.row(row_start), set.row(row_start))
-      if masks.bitmask_x64(k => (wanted[k] & ~unreached[k]) != 0) == 0 { continue }
-      for first in row_start..row_start + row_size by 64 {
-        var bits = unrecorded.word(first) & ~set.word(first)
-        while bits != 0 {
-          edit latest = @reached_until[first + masks.first_set_bit(bits)]
-          latest = max(latest, until)
-          bits = masks.clear_first_set_bit(bits)
-        }
+    for first in set.start..set.end() by row_size {
+      edit wanted = unrecorded[first / 8..][..64]
+      unreached = set.row(first)
+      var fresh = [u8(0); 64]
+      for k in 0..64 { fresh[k] = wanted[k] & ~unreached[k] }
+      for k in 0..64 { wanted[k] &= unreached[k] }
 
-        unrecorded.bytes.store_le64(first / 8, unrecorded.word(first) & set.word(first))
+      var bytes = nonzero_bytes(fresh)
+      while bytes != 0 {
+        at = masks.first_set_bit(bytes)
+        raise(edit @reached_until[first + 8 * at..][..8], fresh[at], until)
+        bytes = masks.clear_first_set_bit(bytes)
       }
     }
+  }
+}
+
+inline fn raise(edit untils: [i32], chosen: u32, until: i32) {
+  require untils.size == 8
+
+  for k in 0..8 {
+    untils[k] = max(untils[k], if ((chosen >> k) & 1) == 1 { until } else { no_heap })
   }
 }

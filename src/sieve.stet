@@ -29,7 +29,8 @@ pub fn Sieve.new(take sought: Missing, width: Size) -> Sieve {
     :first_pages(end.ceil_div(page_size))
   }
 
-  (size, pages) = sought.count_shared(sought)
+  size = sought.bytes.sum(byte => byte.count_ones())
+  pages = sought.bytes.chunks(page_bytes).filter(page => page.any(byte => byte != 0)).size
   Sieve { sought, size, pages, mesh }
 }
 

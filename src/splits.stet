@@ -61,7 +61,7 @@ pub fn Searcher.new() -> Searcher {
 
 pub fn Searcher.search(edit self, block: Block, group: Size, parts: Parts) -> Found {
   (first, end) = block.rests(group)
-  block.search(parts, block.group(first), edit @marks, edit @sets[..end - first])
+  block.search(parts, block.group(parts, first, end - 1), edit @marks, edit @sets[..end - first])
 
   var found = Found()
   found.reserve((end - first) * block.open.bytes.size)
@@ -84,7 +84,7 @@ pub fn Block.finish(
   set.bytes.extend(found.chunk((rest - @first_rest) % group_size, @open.bytes.size))
 
   waiting = @waiting_splits(rest)
-  if waiting > split_count(rest) or @sieve.pages > most_sieved_pages {
+  if waiting > split_count(rest) or not @can_sift() {
     parts.remove_each(rest, 0, min(waiting, split_count(rest)), edit set)
   } else {
     parts.sift(rest, first_runs[..waiting / run_size], @sieve, edit hits, edit set)
@@ -101,14 +101,15 @@ fn Block.waiting_splits(self, rest: Matches) -> Size {
 type Group {
   first_rest: Matches,
 
-  // These come before and after the block's shared runs.
+  // The group's own runs come before and after those that it shares with the rest of the block.
+  shared: List<u16>,
   own: List<u16>,
 
   // Each rest may have a few more splits, from this one on.
   after_runs: Size,
 }
 
-fn Block.group(self, first_rest: Matches) -> Group {
+fn Block.group(self, parts: Parts, first_rest: Matches, last_rest: Matches) -> Group {
   (from, to) = (@waiting_splits(first_rest), split_count(first_rest))
   own = if @shared_runs.is_empty() {
     runs_between(from, to)
@@ -117,25 +118,44 @@ fn Block.group(self, first_rest: Matches) -> Group {
     runs_between(from, block_size) + runs_between(min(shared_end, to - run_size), to)
   }
 
-  Group { first_rest, after_runs: if own.is_empty() { from } else { to }, own }
+  shared = @useful_runs(parts, first_rest, last_rest)
+  Group { first_rest, shared, after_runs: if own.is_empty() { from } else { to }, own }
+}
+
+// In a game such as Lasker's Nim, only the largest values are open, and few runs can reach those.
+simd fn Block.useful_runs(
+  self,
+  parts: Parts,
+  first_rest: Matches,
+  last_rest: Matches,
+) -> List<u16> {
+  if @open.start == 0 { return @shared_runs }
+  var useful = List<u16>()
+  for run in @shared_runs {
+    if parts.most_in_run(first_rest, last_rest, run) >= @open.start { useful.push(run) }
+  }
+
+  useful
+}
+
+fn Block.can_sift(self) -> Bool { @sieve.pages <= most_sieved_pages }
+
+// How many of the shared runs to mark. If only the largest values are open, a sample finds few.
+fn Block.runs_to_sample(self, group: Group) -> Size {
+  if not @can_sift() { return group.shared.size }
+  if @open.start > 0 { return 0 }
+  (@sieve.size / values_per_sampled_run - group.own.size).clamp(0, group.shared.size)
 }
 
 // A heap that can split a rest can also split one of any two that lie on both sides of it, if they
 // are at most `spacing` apart. So a value that both of those reach needn't be sought in between.
 fn Block.search(self, parts: Parts, group: Group, edit marks: Marks, edit sets: [Missing]) {
-  can_sift = @sieve.pages <= most_sieved_pages
-  wanted = if can_sift {
-    @sieve.size / values_per_sampled_run - group.own.size
-  } else {
-    @shared_runs.size
-  }
-
-  sampled = wanted.clamp(0, @shared_runs.size)
-  sample = group.own + @shared_runs[..sampled]
+  sampled = @runs_to_sample(group)
+  sample = group.own + group.shared[..sampled]
 
   var searched = List<Size>()
   for at in 0..sets.size {
-    if not can_sift or at % @spacing == 0 or at == sets.size - 1 { searched.push(at) }
+    if not @can_sift() or at % @spacing == 0 or at == sets.size - 1 { searched.push(at) }
   }
 
   for at in searched {
@@ -143,10 +163,10 @@ fn Block.search(self, parts: Parts, group: Group, edit marks: Marks, edit sets: 
     parts.mark(group.first_rest + at, sample, edit marks, edit sets[at])
   }
 
-  @sift(parts, group, searched, @shared_runs[sampled..], sample.size, edit sets)
+  @sift(parts, group, searched, group.shared[sampled..], sample.size, edit sets)
   if searched.size == sets.size { return }
 
-  all_runs = group.own + @shared_runs
+  all_runs = group.own + group.shared
   while searched.size < sets.size {
     var middles = List<Size>()
     for k in 1..searched.size {

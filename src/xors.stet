@@ -71,6 +71,23 @@ pub fn Parts.remove_each(self, rest: Matches, from: Size, to: Size, edit set: Mi
   for split in from..to { set.remove(@xor(rest, split)) }
 }
 
+// A number that no value in this run is above, for any rest from `first` to `last`. It has the bits
+// in which the parts' values aren't all the same.
+pub inline fn Parts.most_in_run(self, first: Matches, last: Matches, run: u16) -> u16 {
+  require last - first <= run_size
+
+  (i, j, later) = (Int(run), offset(first) + run, offset(last) + run)
+  one = @small.values[i]
+  var differing: u16 = 0
+  for k in 0..run_size {
+    differing |= (@small.values[i + k] ^ one)
+      | (@large.values[j + k] ^ one)
+      | (@large.values[later + k] ^ one)
+  }
+
+  differing
+}
+
 // This many runs of results stay in the first-level cache until they have been marked.
 const buffered_runs = 16
 

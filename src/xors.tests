@@ -76,3 +76,13 @@ test "a sieve removes just the sought values that the splits have" {
     expect set == expected
   }
 }
+
+test "a run's bound allows for each of its parts" {
+  var parts = Parts.new()
+  expect parts.most_in_run(1000, 1015, 64) == 0
+  for heap in List.filled_by(64, k => 65 + k) + List.filled_by(79, k => 872 + k) {
+    parts.record(heap, 2048)
+    expect parts.most_in_run(1000, 1015, 64) == 2048
+    parts.record(heap, 0)
+  }
+}

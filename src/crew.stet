@@ -21,6 +21,9 @@ const most_helpers = 7
 // helper takes a nap. Either means that the other thread has lost its core.
 const patience = 1000
 
+// Results that wait for the leader take memory, so the search only gets this many groups ahead.
+const most_groups_ahead = 12
+
 locked port Helpers = cores.Crew<Size>
 locked port Jobs = Board { open, close, collect, next_job, hand_in }
 
@@ -34,15 +37,15 @@ fn values_with(rules: [Rule], last: Matches, helpers: Size, from_heap: Matches) 
     return grundy.values(rules, last)
   }
 
-  with Helpers = cores.Crew<Size>.new(helpers), Jobs = Board {} {
-    cores.with_threads(Helpers, () => lead(rules, last, helpers, from_heap), _ => help())
+  with Helpers = cores.Crew<Size>.new(helpers), Jobs = Board.new() {
+    cores.with_threads(Helpers, () => lead(rules, last, helpers, from_heap), _ => help(last))
   }
 }
 
 fn lead(rules: [Rule], last: Matches, helpers: Size, from_heap: Matches) -> List<u16> {
   var searcher = Searcher.new(), shared_values: Size = 0
-  solved = grundy.solve(rules, last, (block, group, known, parts) => {
-    if block.known < from_heap { return searcher.search(block, group, parts) }
+  solved = grundy.solve(rules, last, (block, group, known, parts, edit found) => {
+    if block.known < from_heap { return searcher.search(block, group, parts, edit found) }
     if group == 0 {
       Jobs.open(block, known[shared_values..])
 
@@ -54,7 +57,7 @@ fn lead(rules: [Rule], last: Matches, helpers: Size, from_heap: Matches) -> List
       shared_values = known.size
     }
 
-    collect(block, group, parts, edit searcher)
+    collect(block, group, parts, edit searcher, edit found)
   }) catch overflow {
     Jobs.close()
     fail overflow
@@ -65,21 +68,27 @@ fn lead(rules: [Rule], last: Matches, helpers: Size, from_heap: Matches) -> List
 }
 
 // Searches later groups while it waits for this one.
-fn collect(block: Block, group: Size, parts: Parts, edit searcher: Searcher) -> Found {
+fn collect(block: Block, group: Size, parts: Parts, edit searcher: Searcher, edit found: Found) {
+  (first, end) = block.rests(group)
+  size = (end - first) * block.open.bytes.size
   for _ in 0..patience {
-    match take Jobs.collect(group) {
-      :ready(found) => return found
+    found.grow_to(size, 0)
+    match Jobs.collect(group, edit found[..size]) {
+      :ready => return
       :meanwhile(ticket) if ticket.group == group => break
-      :meanwhile(ticket) => Jobs.hand_in(ticket, searcher.search(block, ticket.group, parts))
+      :meanwhile(ticket) => {
+        searcher.search(block, ticket.group, parts, edit found)
+        Jobs.hand_in(ticket, found)
+      }
       :pending => pause()
     }
   }
 
-  searcher.search(block, group, parts)
+  searcher.search(block, group, parts, edit found)
 }
 
-fn help() {
-  var searcher = Searcher.new(), parts = Parts.new(), known: Size = 0
+fn help(last: Matches) {
+  var searcher = Searcher.new(), parts = Parts.new([], last), found = Found(), known: Size = 0
   var current: Block? = none, round: Size = 0, idle_polls = 0
   loop {
     match take Jobs.next_job(round, known) {
@@ -90,7 +99,8 @@ fn help() {
       }
       :search(ticket) => {
         block = current else panic("a helper catches up before it searches")
-        Jobs.hand_in(ticket, searcher.search(block, ticket.group, parts))
+        searcher.search(block, ticket.group, parts, edit found)
+        Jobs.hand_in(ticket, found)
         idle_polls = 0
       }
       :wait if idle_polls < patience => {
@@ -112,7 +122,9 @@ fn pause() {
 data Ticket { round: Size, group: Size }
 data News { round: Size, block: Block, values: List<u16> }
 type Job = catch_up(News) | search(Ticket) | wait | stop
-type Collected = ready(Found) | meanwhile(Ticket) | pending
+type Collected = ready | meanwhile(Ticket) | pending
+
+type Slot { ticket: Ticket? = none, found: Found = [] }
 
 type Board {
   round: Size = 0,
@@ -121,21 +133,31 @@ type Board {
   block: Block? = none,
   values: List<u16> = [],
   next_group: Size = 0,
-  handed_in: List<Found?> = [],
+  awaited_group: Size = 0,
+
+  // A ring of the groups that have been handed in.
+  slots: List<Slot>,
 }
+
+fn Board.new() -> Board { Board { slots: List.filled(most_groups_ahead, Slot {}) } }
 
 fn Board.open(edit self, take block: Block, new_values: [u16]) {
   @round += 1
   @values.extend(new_values)
-  @next_group = 0
-  @handed_in = List.filled(block.groups(), none)
+  (@next_group, @awaited_group) = (0, 0)
   @block = block
 }
 
 fn Board.close(edit self) { @block = none }
 
-fn Board.collect(edit self, group: Size) -> Collected {
-  if @handed_in[group].take() is some(found) { return :ready(found) }
+fn Board.collect(edit self, group: Size, edit found: [u8]) -> Collected {
+  @awaited_group = group
+  slot = @slots[group % most_groups_ahead]
+  if slot.ticket == (Ticket { round: @round, group }) {
+    found.copy_from(slot.found)
+    return :ready
+  }
+
   if @next_ticket() is some(ticket) { :meanwhile(ticket) } else { :pending }
 }
 
@@ -150,11 +172,17 @@ fn Board.next_job(edit self, round: Size, known: Size) -> Job {
 }
 
 fn Board.next_ticket(edit self) -> Ticket? {
-  if @next_group == @handed_in.size { return none }
+  groups = try @block?.groups()
+  if @next_group >= min(groups, @awaited_group + most_groups_ahead) { return none }
   @next_group += 1
   Ticket { round: @round, group: @next_group - 1 }
 }
 
-fn Board.hand_in(edit self, ticket: Ticket, take found: Found) {
-  if ticket.round == @round { @handed_in[ticket.group] = found }
+// Ignores work that the leader has gone on without.
+fn Board.hand_in(edit self, ticket: Ticket, found: [u8]) {
+  if ticket.round < @round or ticket.group < @awaited_group { return }
+  edit slot = @slots[ticket.group % most_groups_ahead]
+  slot.ticket = ticket
+  slot.found.clear()
+  slot.found.extend(found)
 }

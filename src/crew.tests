@@ -16,7 +16,7 @@ fn small_block() -> Block {
 }
 
 test "each group is handed out once, and work for an abandoned block is ignored" {
-  var board = Board {}
+  var board = Board.new(), found = [u8(0)]
   board.open(small_block(), [0, 1])
   expect board.next_job(1, 2) is :search(Ticket { round: 1, group: 0 })
 
@@ -24,11 +24,11 @@ test "each group is handed out once, and work for an abandoned block is ignored"
   expect board.next_job(1, 2) is :catch_up(news) and news.round == 2 and news.values == [2]
   expect board.next_job(2, 3) is :search(Ticket { round: 2, group: 0 })
   board.hand_in(Ticket { round: 1, group: 0 }, [1])
-  expect board.collect(0) == :meanwhile(Ticket { round: 2, group: 1 })
-  expect board.collect(0) == :pending and board.next_job(2, 3) is :wait
+  expect board.collect(0, edit found) == :meanwhile(Ticket { round: 2, group: 1 })
+  expect board.collect(0, edit found) == :pending and board.next_job(2, 3) is :wait
 
   board.hand_in(Ticket { round: 2, group: 0 }, [2])
-  expect board.collect(0) == :ready([2])
+  expect board.collect(0, edit found) == :ready and found == [2]
   board.close()
   expect board.next_job(2, 3) is :stop
 }

@@ -13,7 +13,11 @@ pub data Overflow { heap: Matches }
 // Returns the value of each heap from 0 to `last`.
 pub fn values(rules: [Rule], last: Matches) -> List<u16> {
   var searcher = Searcher.new()
-  solve(rules, last, (block, group, _, parts) => searcher.search(block, group, parts))
+  solve(
+    rules,
+    last,
+    (block, group, _, parts, edit found) => searcher.search(block, group, parts, edit found),
+  )
 }
 
 // The same, but it leaves each group's search to the caller, who is also given the values so far.
@@ -21,13 +25,13 @@ pub fn values(rules: [Rule], last: Matches) -> List<u16> {
 pub fn solve(
   rules: [Rule],
   last: Matches,
-  search: fn(Block, Size, [u16], Parts) -> Found,
+  search: fn(Block, Size, [u16], Parts, edit Found),
 ) -> List<u16> {
-  var solver = Solver.new(rules, last), next_look = first_look
+  var solver = Solver.new(rules, last), found = Found(), next_look = first_look
   while solver.values.size <= last {
     if solver.values.size >= next_look {
-      if pattern.find(rules, solver.values) is :forever(found) {
-        return repeated(take solver.values, found, last)
+      if pattern.find(rules, solver.values) is :forever(cycle) {
+        return repeated(take solver.values, cycle, last)
       }
 
       next_look = solver.values.size + solver.values.size / 8
@@ -35,10 +39,8 @@ pub fn solve(
 
     block = solver.next_block()
     for group in 0..block.groups() {
-      found = if solver.has_splits() {
-        search(block, group, solver.values, solver.parts)
-      } else {
-        Found()
+      if solver.has_splits() {
+        search(block, group, solver.values, solver.parts, edit found)
       }
 
       solver.work_through(block, group, found)
@@ -51,6 +53,9 @@ pub fn solve(
 
 // We look for a certain pattern here, and again whenever the table has grown by an eighth.
 const first_look = 256
+
+// Most games that settle have done so by this heap, so the parts start with only this much room.
+const first_room = 4096
 
 // Carries a certain pattern on to heap `last`.
 fn repeated(take known: List<u16>, found: Pattern, last: Matches) -> List<u16> {
@@ -78,7 +83,7 @@ type Solver {
   width: Size = 16,
 
   // The latest sets give the right value for a heap if it's below this guess. If it isn't, we try
-  // again with a guess of `width`.
+  // again with a higher one.
   limit: Size = 0,
   was_too_low: Bool = false,
   reach: Reach,
@@ -87,7 +92,8 @@ type Solver {
 }
 
 fn Solver.new(rules: [Rule], last: Matches) -> Solver {
-  splitting = rules.filter(rule => rule.outcome.is_split)
+  usable = rules.filter(rule => rule.least <= last)
+  splitting = usable.filter(rule => rule.outcome.is_split)
   var known = List<u16>()
   known.reserve(last + 1)
   Solver {
@@ -95,8 +101,8 @@ fn Solver.new(rules: [Rule], last: Matches) -> Solver {
     values: known,
     longest_split: splitting.map(rule => rule.largest()).max(),
     spacing: splitting.map(rule => rule.counts()).min() else 1,
-    reach: Reach.new(rules),
-    parts: Parts.new(),
+    reach: Reach.new(usable),
+    parts: Parts.new([], min(last, first_room)),
   }
 }
 
@@ -105,7 +111,8 @@ fn Solver.has_splits(self) -> Bool { @longest_split is not none }
 fn Solver.next_block(edit self) -> Block {
   known = @values.size
   previous_limit = @limit
-  @limit = if @was_too_low { @width } else { min(ceiling.guess(@values), @width) }
+  guess = min(ceiling.guess(@values), @width)
+  @limit = if @was_too_low and guess <= previous_limit { @width } else { guess }
   @was_too_low = false
 
   // If a rest is only read by the next few heaps, we ignore its values above the limit, and search
@@ -114,6 +121,8 @@ fn Solver.next_block(edit self) -> Block {
   is_brief = longest < most_narrow_counts
   first_rest = if is_brief and @limit > previous_limit { max(known - longest, 0) } else { known }
   last_rest = min(first_rest + block_size - 1, @last)
+  if @has_splits() and last_rest > @parts.last { @parts = Parts.new(@values, @last) }
+
   end = if is_brief { @limit } else { min(ceiling.of_splits(@values, @limit, last_rest), @width) }
 
   var open = @reach.open_until(min(last_rest + longest, @last))

@@ -68,6 +68,14 @@ fn bit_table(page: Size) -> [u8; 64] {
   table
 }
 
+inline fn xor_run(codes: Pairs<u8>, run: Size) -> [u8; run_size] {
+  small = codes.small[run..run + run_size]
+  large = codes.large[run..run + run_size]
+  var row = [u8(0); run_size]
+  for k in 0..run_size { row[k] = small[k] ^ large[k] }
+  row
+}
+
 // Looks in the first `n` pages, or in the first `size` bytes of one.
 simd fn sift_first<size, n>(
   parts: Parts,
@@ -92,16 +100,14 @@ simd fn sift_first<size, n>(
 
   if missing.nonzero_bytes(left) == 0 { return }
 
-  small = parts.small
-  large = parts.large
+  byte_codes = parts.bytes(rest)
+  bit_codes = parts.bits(rest)
   var selectors = [[u8(0); 64]; n]
   for page in 0..n { selectors[page] = bit_tables[page] }
 
   for at, run in runs {
-    (i, j) = (Int(run), offset(rest) + run)
-    var bytes = [u8(0); 64], bits = [u8(0); 64], found = [u8(0); 64]
-    for k in 0..64 { bytes[k] = small.bytes[i + k] ^ large.bytes[j + k] }
-    for k in 0..64 { bits[k] = small.bits[i + k] ^ large.bits[j + k] }
+    (bytes, bits) = (xor_run(byte_codes, run), xor_run(bit_codes, run))
+    var found = [u8(0); 64]
     for page in 0..n {
       for k in 0..64 {
         found[k] |= tables[page][Int(bytes[k] & u8(size - 1))] & selectors[page][Int(bits[k] & 63)]
@@ -113,9 +119,9 @@ simd fn sift_first<size, n>(
 
   edit first_pages = set[..size * n]
   for_each_hit(runs, edit hits, split => {
-    var byte: Size = small.bytes[split] ^ large.bytes[offset(rest) + split]
-    bit = small.bits[split] ^ large.bits[offset(rest) + split]
-    if n > 2 { byte += Int(bit / 16) * 256 }
+    var byte: Size = byte_codes.small[split] ^ byte_codes.large[split]
+    bit = bit_codes.small[split] ^ bit_codes.large[split]
+    if n > 1 { byte += Int(bit / 8) * page_bytes }
     first_pages[byte] &= other_bits[bit]
   })
 }
@@ -139,8 +145,8 @@ simd fn sift_any(
 ) {
   require runs.size <= most_sieved_runs
 
-  small = parts.small
-  large = parts.large
+  byte_codes = parts.bytes(rest)
+  bit_codes = parts.bits(rest)
   for start in 0..sought.size by page_bytes {
     (ours, wanted) = (set.bytes[start..][..page_bytes], sought[start..][..page_bytes])
     if masks.bitmask_x64(k => ((ours[k] & wanted[k]) | (ours[k + 64] & wanted[k + 64])) != 0) == 0 {
@@ -149,22 +155,24 @@ simd fn sift_any(
 
     var table = [u8(0); page_bytes]
     for k in 0..page_bytes { table[k] = ours[k] & wanted[k] }
-    page = u8((set.start + 8 * start) / page_size)
+    first = u16(set.start + 8 * start)
+    (first_byte, first_bit) = (byte_code(first), bit_code(first))
     for at, run in runs {
-      (i, j) = (Int(run), offset(rest) + run)
-      var bytes = [u8(0); 64], bits = [u8(0); 64], found = [u8(0); 64]
-      for k in 0..64 { bytes[k] = small.bytes[i + k] ^ large.bytes[j + k] }
-      for k in 0..64 { bits[k] = small.bits[i + k] ^ large.bits[j + k] }
+      (bytes, bits) = (xor_run(byte_codes, run), xor_run(bit_codes, run))
+      var found = [u8(0); 64]
       for k in 0..64 {
         found[k] = table[Int(bytes[k] & 127)] & any_page_bits[Int(bits[k] & 7)]
       }
 
-      on_page = masks.bitmask_x64(k => (small.pages[i + k] ^ large.pages[j + k]) == page)
+      on_page = masks.bitmask_x64(
+        k => (((bytes[k] ^ first_byte) & 0x80) | ((bits[k] ^ first_bit) & 0xf8)) == 0
+      )
       hits[at] |= missing.nonzero_bytes(found) & on_page
     }
   }
 
-  for_each_hit(runs, edit hits, split => set.remove(parts.xor(rest, split)))
+  values = parts.values(rest)
+  for_each_hit(runs, edit hits, split => set.remove(values.small[split] ^ values.large[split]))
 }
 
 // Takes the first hit of every run, then the second, and so on. A loop over each run's hits in turn

@@ -53,20 +53,18 @@ pub fn Block.rests(self, group: Size) -> (Matches, Size) {
 pub type Found = List<u8>
 
 // One core's scratch space.
-pub type Searcher { marks: Box<Marks>, sets: List<Missing> }
+pub type Searcher { marks: Marks, sets: List<Missing> }
 
 pub fn Searcher.new() -> Searcher {
   Searcher { marks: Marks.new(), sets: List.filled(group_size, Missing {}) }
 }
 
-pub fn Searcher.search(edit self, block: Block, group: Size, parts: Parts) -> Found {
+pub fn Searcher.search(edit self, block: Block, group: Size, parts: Parts, edit found: Found) {
   (first, end) = block.rests(group)
   block.search(parts, block.group(parts, first, end - 1), edit @marks, edit @sets[..end - first])
 
-  var found = Found()
-  found.reserve((end - first) * block.open.bytes.size)
+  found.clear()
   for set in @sets[..end - first] { found.extend(set.bytes) }
-  found
 }
 
 // Makes a rest's set from what its group found and the splits that had to wait. Every heap below
@@ -118,24 +116,14 @@ fn Block.group(self, parts: Parts, first_rest: Matches, last_rest: Matches) -> G
     runs_between(from, block_size) + runs_between(min(shared_end, to - run_size), to)
   }
 
-  shared = @useful_runs(parts, first_rest, last_rest)
-  Group { first_rest, shared, after_runs: if own.is_empty() { from } else { to }, own }
-}
-
-// In a game such as Lasker's Nim, only the largest values are open, and few runs can reach those.
-simd fn Block.useful_runs(
-  self,
-  parts: Parts,
-  first_rest: Matches,
-  last_rest: Matches,
-) -> List<u16> {
-  if @open.start == 0 { return @shared_runs }
-  var useful = List<u16>()
-  for run in @shared_runs {
-    if parts.most_in_run(first_rest, last_rest, run) >= @open.start { useful.push(run) }
+  // In a game such as Lasker's Nim, only the largest values are open, and few runs can reach those.
+  shared = if @open.start == 0 {
+    copy @shared_runs
+  } else {
+    parts.runs_that_may_reach(@open.start, first_rest, last_rest, @shared_runs)
   }
 
-  useful
+  Group { first_rest, shared, after_runs: if own.is_empty() { from } else { to }, own }
 }
 
 fn Block.can_sift(self) -> Bool { @sieve.pages <= most_sieved_pages }

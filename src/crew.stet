@@ -12,17 +12,18 @@ import ./splits { Block, Found, Searcher }
 import ./xors { Parts }
 
 // A game that ends or settles before this heap is done before a thread would have paid for itself.
-const first_shared_heap = 8192
+const first_shared_heap = 4096
 
 // The leader can't keep up with more helpers than this.
 const most_helpers = 7
 
-// After this many polls, which take under a microsecond each, the leader gives up on a group and a
-// helper takes a nap. Either means that the other thread has lost its core.
-const patience = 1000
+// After this many polls, which take under a microsecond each, the leader gives up on a group, and a
+// helper takes a nap. Either suggests that the other thread has lost its core.
+const leader_patience = 150
+const helper_patience = 2000
 
 // Results that wait for the leader take memory, so the search only gets this many groups ahead.
-const most_groups_ahead = 12
+const most_groups_ahead = 16
 
 locked port Helpers = cores.Crew<Size>
 locked port Jobs = Board { open, close, collect, next_job, hand_in }
@@ -71,7 +72,7 @@ fn lead(rules: [Rule], last: Matches, helpers: Size, from_heap: Matches) -> List
 fn collect(block: Block, group: Size, parts: Parts, edit searcher: Searcher, edit found: Found) {
   (first, end) = block.rests(group)
   size = (end - first) * block.open.bytes.size
-  for _ in 0..patience {
+  for _ in 0..leader_patience {
     found.grow_to(size, 0)
     match Jobs.collect(group, edit found[..size]) {
       :ready => return
@@ -103,7 +104,7 @@ fn help(last: Matches) {
         Jobs.hand_in(ticket, found)
         idle_polls = 0
       }
-      :wait if idle_polls < patience => {
+      :wait if idle_polls < helper_patience => {
         idle_polls += 1
         pause()
       }

@@ -12,7 +12,16 @@ test "helpers and their leader agree with one core, however they take turns" {
 fn small_block() -> Block {
   open = missing.Missing {}
   sieve = xors.Sieve.new(open, 16)
-  Block { first_rest: 2, size: 17, known: 2, open, sieve, spacing: 1, shared_runs: [] }
+  Block {
+    first_rest: 2,
+    size: 17,
+    known: 2,
+    open,
+    sieve,
+    can_sift: true,
+    spacing: 1,
+    shared_runs: [],
+  }
 }
 
 test "each group is handed out once, and work for an abandoned block is ignored" {

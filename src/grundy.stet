@@ -1,4 +1,5 @@
 // Works out Sprague-Grundy values. A heap's value is the smallest one that no move from it leaves.
+import chip { VectorWidth }
 import ./ceiling
 import ./game { Matches, Rule }
 import ./missing { Missing }
@@ -10,12 +11,13 @@ import ./xors { Hits, Parts, Sieve, most_sieved_runs }
 // The value of this heap doesn't fit in 16 bits.
 pub data Overflow { heap: Matches }
 
-// Returns the value of each heap from 0 to `last`.
-pub fn values(rules: [Rule], last: Matches) -> List<u16> {
+// Returns the value of each heap from 0 to `last`. `vectors` only affects the speed.
+pub fn values(rules: [Rule], last: Matches, vectors: VectorWidth = :bytes64) -> List<u16> {
   var searcher = Searcher.new()
   solve(
     rules,
     last,
+    vectors,
     (block, group, _, parts, edit found) => searcher.search(block, group, parts, edit found),
   )
 }
@@ -25,10 +27,12 @@ pub fn values(rules: [Rule], last: Matches) -> List<u16> {
 pub fn solve(
   rules: [Rule],
   last: Matches,
+  vectors: VectorWidth,
   search: fn(Block, Size, [u16], Parts, edit Found),
 ) -> List<u16> {
-  var solver = Solver.new(rules, last), found = Found(), next_look = first_look
+  var solver = Solver.new(rules, last), found = Found(), next_look = block_size
   while solver.values.size <= last {
+    // We look for a certain pattern whenever the table has grown by an eighth.
     if solver.values.size >= next_look {
       if pattern.find(rules, solver.values) is :forever(cycle) {
         return repeated(take solver.values, cycle, last)
@@ -37,7 +41,7 @@ pub fn solve(
       next_look = solver.values.size + solver.values.size / 8
     }
 
-    block = solver.next_block()
+    block = solver.next_block(vectors)
     for group in 0..block.groups() {
       if solver.has_splits() {
         search(block, group, solver.values, solver.parts, edit found)
@@ -50,9 +54,6 @@ pub fn solve(
 
   take solver.values
 }
-
-// We look for a certain pattern here, and again whenever the table has grown by an eighth.
-const first_look = 256
 
 // Most games that settle have done so by this heap, so the parts start with only this much room.
 const first_room = 4096
@@ -108,7 +109,7 @@ fn Solver.new(rules: [Rule], last: Matches) -> Solver {
 
 fn Solver.has_splits(self) -> Bool { @longest_split is not none }
 
-fn Solver.next_block(edit self) -> Block {
+fn Solver.next_block(edit self, vectors: VectorWidth) -> Block {
   known = @values.size
   previous_limit = @limit
   guess = min(ceiling.guess(@values), @width)
@@ -129,12 +130,14 @@ fn Solver.next_block(edit self) -> Block {
   open.forget_pages_from(end)
   var sought = open
   sought.remove_from(end)
+  sieve = Sieve.new(sought, @width)
   Block {
     first_rest,
     size: last_rest + 1 - first_rest,
     known,
     open,
-    sieve: Sieve.new(sought, @width),
+    can_sift: sieve.pages <= splits.most_sieved_pages(vectors),
+    sieve,
     spacing: @spacing,
     shared_runs: if @has_splits() { splits.shared_runs(first_rest) } else { [] },
   }

@@ -39,12 +39,16 @@ test "counts that are larger than every heap" {
 }
 
 test "a certain pattern is carried on to the last heap" {
-  expect_plain(rules_of(each("0.77", "0.137", "1-3", "1,100", "2:clear")), each(256, 257, 700))
+  expect_plain(
+    rules_of(each("0.77", "0.137", "1-3", "1,100", "2:clear")),
+    each(256, 257, 512, 513, 700, 1100),
+  )
 }
 
 test "games that are long enough to sift" {
   rules = rules_of(each("0.6", "0.007", "0:uneven", "1,3,4 2:split", "0.56", "0.127", "1+ 0:split"))
-  expect values(rules, 1800) == plain.many_values(rules, 1800)
+  expected = plain.many_values(rules, 1800)
+  for vectors in VectorWidth.all { expect values(rules, 1800, vectors) == expected }
 }
 
 test "values that leap past the guess at how large they'll be" {

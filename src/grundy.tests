@@ -1,3 +1,4 @@
+import sim
 import ./game { are_values }
 import ./plain { SmallGame, rules_of }
 
@@ -73,6 +74,23 @@ test "games that leave whole pages of values behind" {
 
 test "splitting doesn't change Nim if it always takes a match" {
   expect values(rules_of("1+:any"), 9000) == List.filled_by(9001, heap => u16(heap))
+}
+
+fn any_rule(last: Matches) -> Text {
+  least = Sim.below(sim.one_of([4, 4, 36, last]))
+  if least > 0 and Sim.below(2) == 0 {
+    return sim.one_of(["{least}", "{least}+", "{least}-{least + Sim.below(last)}", "{least}:clear"])
+  }
+
+  "{least}-{least + sim.one_of([0, 0, 0, 1, 2, 5, 33])}:{sim.one_of(["split", "uneven"])}"
+}
+
+test "generated games of several blocks" (extra: u8, vectors: VectorWidth) {
+  set_time_limit(120s)
+  last = 1100 + Int(extra)
+  line = List.filled_by(1 + Sim.below(4), _ => any_rule(last)).join(" ")
+  trace(line)
+  expect values(rules_of(line), last, vectors) == plain.many_values(rules_of(line), last)
 }
 
 type ShortLast = Int where 0 <= it <= 14

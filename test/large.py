@@ -2,6 +2,7 @@
 """Runs the built program, $PROGRAM, at full size, and compares its tables with a plain version."""
 import os
 import subprocess
+import zlib
 from operator import xor
 
 
@@ -43,6 +44,21 @@ def plain_octal(digits, last):
 # The values of the first game grow into the hundreds, and those of the second stay below 32.
 assert table("0.6", 20_000) == plain_octal("6", 20_000)
 assert table("0.156", 5_000) == plain_octal("156", 5_000)
+
+# Checksums of whole tables, from the solver before it was tuned, which tried every split.
+for rules, last, checksum in [
+    ("0.6", 100_000, 0xF31D6986),
+    ("0.007", 100_000, 0xF22C2B4C),
+    ("0:uneven", 100_000, 0x042E7D38),
+    ("1,3,4 2:split", 100_000, 0xD9679BF0),
+    ("0.76", 100_000, 0x95583ECC),
+    ("0.127", 100_000, 0x1CD5DEE5),
+    ("1-10:any", 100_000, 0x88AB3722),
+    ("1-20:any", 60_000, 0x9181BD7F),
+    ("1-1000:any", 50_000, 0xA1CBBAAD),
+    ("1+ 0,40:uneven", 50_000, 0x839BC9CB),
+]:
+    assert zlib.crc32(str(table(rules, last)).encode()) == checksum, rules
 
 # Published periods that start late.
 expect_phrase("0.156", "forever: from heap 3,479 on, the values repeat every 349.")

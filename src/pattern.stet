@@ -36,8 +36,16 @@ pub fn find(rules: [Rule], values: [u16]) -> Finding {
 
   // A longer period can't come three times, so it's neither certain with splits nor striking.
   longest = if has_splits or reach is none { values.size / 3 } else { values.size - 2 }
-  var best: Pattern? = none, period = 1
+  var best: Pattern? = none, period = 1, overlap = 0
   while period <= longest {
+    // A longer period is no improvement unless it gets past the heap that stopped the last one.
+    obstacle = values.size - 1 - overlap
+    if obstacle <= period { break }
+    if values[obstacle] != values[obstacle - period] {
+      period += 1
+      continue
+    }
+
     overlap = count_repeated(values, period)
     pattern = Pattern { start: values.size - period - overlap, period }
     if reach is some(most) and values.size >= values_needed(pattern, most, has_splits) {

@@ -31,6 +31,13 @@ test "games with no known period" {
   expect finding(each("0.6", "0:uneven", "1+"), 500) == :no_pattern
 }
 
+// Every long period matches the zeros at the end, so counting those for each would time out.
+test "a long run of zeros is only counted once" {
+  var values = List.filled(100_001, u16(0))
+  values[50_001] = 1
+  expect find(rules_of("50001:clear"), values) == :so_far(Pattern { start: 50_002, period: 1 })
+}
+
 test "too few values" { expect finding("1-3", each(0, 1, 2)) == :no_pattern }
 
 type Last = Int where 0 <= it <= 80

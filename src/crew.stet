@@ -35,7 +35,7 @@ pub fn values(rules: [Rule], last: Matches) -> List<u16> {
 
 fn values_with(rules: [Rule], last: Matches, helpers: Size, from_heap: Matches) -> List<u16> {
   if helpers == 0 or last < from_heap or not rules.any(rule => rule.outcome.is_split) {
-    return grundy.values(rules, last, Chip.vector_width())
+    return grundy.values(rules, last)
   }
 
   with Helpers = cores.Crew<Size>.new(helpers), Jobs = Board.new() {
@@ -44,27 +44,22 @@ fn values_with(rules: [Rule], last: Matches, helpers: Size, from_heap: Matches) 
 }
 
 fn lead(rules: [Rule], last: Matches, helpers: Size, from_heap: Matches) -> List<u16> {
-  var searcher = Searcher.new(), shared_values: Size = 0
-  solved = grundy.solve(
-    rules,
-    last,
-    Chip.vector_width(),
-    (block, group, known, parts, edit found) => {
-      if block.known < from_heap { return searcher.search(block, group, parts, edit found) }
-      if group == 0 {
-        Jobs.open(block, known[shared_values..])
+  var searcher = Searcher.new(), shared_values: Size? = none
+  solved = grundy.solve(rules, last, (block, group, known, parts, edit found) => {
+    if block.known < from_heap { return searcher.search(block, group, parts, edit found) }
+    if group == 0 {
+      Jobs.open(block, known[(shared_values else 0)..])
 
-        // If a helper can't be started, the others do its share.
-        if shared_values == 0 {
-          for helper in 0..helpers { _ = Helpers.start(helper) }
-        }
-
-        shared_values = known.size
+      // If a helper can't be started, the others do its share.
+      if shared_values is none {
+        for helper in 0..helpers { _ = Helpers.start(helper) }
       }
 
-      collect(block, group, parts, edit searcher, edit found)
-    },
-  ) catch overflow {
+      shared_values = known.size
+    }
+
+    collect(block, group, parts, edit searcher, edit found)
+  }) catch overflow {
     Jobs.close()
     fail overflow
   }

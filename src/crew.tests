@@ -9,19 +9,18 @@ test "helpers and their leader agree with one core, however they take turns" {
   })
 }
 
+test "helpers stop, even if the leader finishes almost at once" {
+  rules = rules_of("0.6")
+  expected = grundy.values(rules, 70)
+  simulate(() => {
+    expect values_with(rules, 70, helpers: 2, from_heap: 0) == expected
+  })
+}
+
 fn small_block() -> Block {
   open = missing.Missing {}
   sieve = xors.Sieve.new(open, 16)
-  Block {
-    first_rest: 2,
-    size: 17,
-    known: 2,
-    open,
-    sieve,
-    can_sift: true,
-    spacing: 1,
-    shared_runs: [],
-  }
+  Block { first_rest: 2, size: 17, known: 2, open, sieve, spacing: 1, shared_runs: [] }
 }
 
 test "each group is handed out once, and work for an abandoned block is ignored" {

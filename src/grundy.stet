@@ -1,5 +1,4 @@
 // Works out Sprague-Grundy values. A heap's value is the smallest one that no move from it leaves.
-import chip { VectorWidth }
 import ./ceiling
 import ./game { Matches, Rule }
 import ./missing { Missing }
@@ -11,13 +10,12 @@ import ./xors { Hits, Parts, Sieve, most_sieved_runs }
 // The value of this heap doesn't fit in 16 bits.
 pub data Overflow { heap: Matches }
 
-// Returns the value of each heap from 0 to `last`. `vectors` only affects the speed.
-pub fn values(rules: [Rule], last: Matches, vectors: VectorWidth = :bytes64) -> List<u16> {
+// Returns the value of each heap from 0 to `last`.
+pub fn values(rules: [Rule], last: Matches) -> List<u16> {
   var searcher = Searcher.new()
   solve(
     rules,
     last,
-    vectors,
     (block, group, _, parts, edit found) => searcher.search(block, group, parts, edit found),
   )
 }
@@ -27,7 +25,6 @@ pub fn values(rules: [Rule], last: Matches, vectors: VectorWidth = :bytes64) -> 
 pub fn solve(
   rules: [Rule],
   last: Matches,
-  vectors: VectorWidth,
   search: fn(Block, Size, [u16], Parts, edit Found),
 ) -> List<u16> {
   var solver = Solver.new(rules, last), found = Found(), next_look = block_size
@@ -41,7 +38,7 @@ pub fn solve(
       next_look = solver.values.size + solver.values.size / 8
     }
 
-    block = solver.next_block(vectors)
+    block = solver.next_block()
     for group in 0..block.groups() {
       if solver.has_splits() {
         search(block, group, solver.values, solver.parts, edit found)
@@ -109,7 +106,7 @@ fn Solver.new(rules: [Rule], last: Matches) -> Solver {
 
 fn Solver.has_splits(self) -> Bool { @longest_split is not none }
 
-fn Solver.next_block(edit self, vectors: VectorWidth) -> Block {
+fn Solver.next_block(edit self) -> Block {
   known = @values.size
   previous_limit = @limit
   guess = min(ceiling.guess(@values), @width)
@@ -130,14 +127,12 @@ fn Solver.next_block(edit self, vectors: VectorWidth) -> Block {
   open.forget_pages_from(end)
   var sought = open
   sought.remove_from(end)
-  sieve = Sieve.new(sought, @width)
   Block {
     first_rest,
     size: last_rest + 1 - first_rest,
     known,
     open,
-    can_sift: sieve.pages <= splits.most_sieved_pages(vectors),
-    sieve,
+    sieve: Sieve.new(sought, @width),
     spacing: @spacing,
     shared_runs: if @has_splits() { splits.shared_runs(first_rest) } else { [] },
   }

@@ -48,8 +48,7 @@ test "a certain pattern is carried on to the last heap" {
 
 test "games that are long enough to sift" {
   rules = rules_of(each("0.6", "0.007", "0:uneven", "1,3,4 2:split", "0.56", "0.127", "1+ 0:split"))
-  expected = plain.many_values(rules, 1800)
-  for vectors in VectorWidth.all { expect values(rules, 1800, vectors) == expected }
+  expect values(rules, 1800) == plain.many_values(rules, 1800)
 }
 
 test "values that leap past the guess at how large they'll be" {
@@ -85,12 +84,12 @@ fn any_rule(last: Matches) -> Text {
   "{least}-{least + sim.one_of([0, 0, 0, 1, 2, 5, 33])}:{sim.one_of(["split", "uneven"])}"
 }
 
-test "generated games of several blocks" (extra: u8, vectors: VectorWidth) {
+test "generated games of several blocks" (extra: u8) {
   set_time_limit(120s)
   last = 1100 + Int(extra)
   line = List.filled_by(1 + Sim.below(4), _ => any_rule(last)).join(" ")
   trace(line)
-  expect values(rules_of(line), last, vectors) == plain.many_values(rules_of(line), last)
+  expect values(rules_of(line), last) == plain.many_values(rules_of(line), last)
 }
 
 type ShortLast = Int where 0 <= it <= 14

@@ -27,9 +27,9 @@ pub proof fn forever_is_forever(rules: [Rule], values: [u16], longer: [u16]) {
 
 pub fn find(rules: [Rule], values: [u16]) -> Finding {
   require 1 <= values.size <= max_matches + 1
-  tested claim if result is :forever(found) | :so_far(found) { repeats(values, found, values.size) }
+  claim if result is :forever(found) | :so_far(found) { repeats(values, found, values.size) }
 
-  tested claim if result is :forever(found) { is_far_out(rules, found, values.size - found.period) }
+  claim if result is :forever(found) { is_far_out(rules, found, values.size - found.period) }
 
   reach = longest_take(rules)
   has_splits = rules.any(rule => rule.outcome.is_split)

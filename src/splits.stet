@@ -2,7 +2,6 @@
 //
 // Nearly all of a block's splits are into heaps from before the block, so those can be searched
 // ahead of time, on any core. Each rest's first few splits have to wait for their larger part.
-import chip { VectorWidth }
 import ./game { Matches }
 import ./missing { Missing }
 import ./xors { Hits, Marks, Parts, Sieve, most_sieved_runs, run_size, split_count }
@@ -16,13 +15,8 @@ pub const group_size = 16
 // we mark a sample, with a run for each this many sought values, and sift the other runs.
 const values_per_sampled_run = 20
 
-// With more pages than this, it's quicker to mark every split. Narrow vectors need many shuffles to
-// look in one page.
-pub table most_sieved_pages(vectors: VectorWidth) -> Size {
-  :bytes64 => 8
-  :bytes32 => 1
-  :bytes16 => 0
-}
+// With more pages than this, it's quicker to mark every split. These figures are for AVX-512.
+const most_sieved_pages = 8
 
 const first_runs: List<u16> = runs_between(0, block_size)
 
@@ -38,7 +32,6 @@ pub data Block {
 
   // The sets are exact for the values that this seeks. They may keep others that a split reaches.
   sieve: Sieve,
-  can_sift: Bool,
 
   // The fewest counts in any rule that splits. A heap that can split one rest can split this many
   // rests in a row.
@@ -91,7 +84,7 @@ pub fn Block.finish(
   set.bytes.extend(found.chunk((rest - @first_rest) % group_size, @open.bytes.size))
 
   waiting = @waiting_splits(rest)
-  if waiting > split_count(rest) or not @can_sift {
+  if waiting > split_count(rest) or not @can_sift() {
     parts.remove_each(rest, 0, min(waiting, split_count(rest)), edit set)
   } else {
     parts.sift(rest, first_runs[..waiting / run_size], @sieve, edit hits, edit set)
@@ -135,9 +128,11 @@ fn Block.group(self, parts: Parts, first_rest: Matches, last_rest: Matches) -> G
   Group { first_rest, shared, after_runs: if own.is_empty() { from } else { to }, own }
 }
 
+fn Block.can_sift(self) -> Bool { @sieve.pages <= most_sieved_pages }
+
 // How many of the shared runs to mark. If only the largest values are open, a sample finds few.
 fn Block.runs_to_sample(self, group: Group) -> Size {
-  if not @can_sift { return group.shared.size }
+  if not @can_sift() { return group.shared.size }
   if @open.start > 0 { return 0 }
   (@sieve.size / values_per_sampled_run - group.own.size).clamp(0, group.shared.size)
 }
@@ -150,7 +145,7 @@ fn Block.search(self, parts: Parts, group: Group, edit marks: Marks, edit sets: 
 
   var searched = List<Size>()
   for at in 0..sets.size {
-    if not @can_sift or at % @spacing == 0 or at == sets.size - 1 { searched.push(at) }
+    if not @can_sift() or at % @spacing == 0 or at == sets.size - 1 { searched.push(at) }
   }
 
   for at in searched {

@@ -4,7 +4,6 @@
 // 64 splits in a row, and is named by the first of them.
 part sieve
 
-import hint
 import masks
 import ./game { Matches }
 import ./missing { Missing, page_bytes, page_size }
@@ -158,7 +157,6 @@ pub simd fn Parts.mark(self, rest: Matches, runs: [u16], edit marks: Marks, edit
 fn mark_each(values: [u16], edit seen: [u8]) {
   require values.size % 16 == 0, seen.size == 1 << 16
 
-  hint.no_inline()
   for at in 0..values.size / 16 {
     for k in 0..16 { seen[values[16 * at + k]] = 1 }
   }

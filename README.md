@@ -30,8 +30,23 @@ octal code.
 | `--table N` | Ends the table at heap N. Otherwise it's sized for a pocket |
 | `--heaps 3,5,7` | Works through your own position in the example |
 
-30,000 heaps take about a tenth of a second, and 100,000 a second or two. The exit code is 1 if a
-value is above 65,535, 2 for a bad command line, and 3 if the sheet couldn't be written.
+The exit code is 1 if a value is above 65,535, 2 for a bad command line, and 3 if the sheet couldn't
+be written.
+
+## Speed
+On four cores with AVX-512, a game that never settles takes about 0.02 s for 30,000 heaps, and 0.1 s
+and 7 MB for 100,000. Values in the thousands take several times as long, and so does a processor
+without AVX-512. A game that settles early takes a millisecond or two. It uses up to eight cores, or
+fewer if `STET_CORES` says so. `bench/batch.py OLD NEW` compares builds on forty games.
+
+| In src/ | What it does for speed |
+|-|-|
+| grundy.stet | Works in blocks of heaps, and stops as soon as a pattern is certain |
+| reach.stet, missing.stet | Keep the values that moves reach in bit sets |
+| ceiling.stet | Bounds the values that a block has to look for |
+| splits.stet | Marks a sample of the splits, and sifts the others for what's still missing |
+| xors.stet, sieve.stet | Exclusive-or 64 splits at a time with SIMD, to mark or sift them |
+| crew.stet | Shares each block among the cores |
 
 ## How sure it is
 **Proved,** for any game, provided that the computed values are right:
@@ -44,7 +59,8 @@ value is above 65,535, 2 for a bad command line, and 3 if the sheet couldn't be 
 heap that was worked out.
 
 **Only tested:**
-- The values themselves, including the SIMD code in src/xors.stet. They are compared with plain
-  versions, on generated games and up to heap 20,000, and with published values and periods.
+- The values themselves, including the SIMD code and the sharing among cores. They are compared
+  with plain versions, on generated games and up to heap 20,000, with published values and periods,
+  and up to heap 100,000 with checksums from a solver that tried every split.
 - Reading the rules, and finding a pattern when there is one.
 - The sheet's text. A simulated reader, who has only the printed sheet, follows its steps and wins.

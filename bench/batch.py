@@ -11,7 +11,7 @@ import time
 GAMES = {
     "growing": [
         "0.6", "0.007", "0:uneven", "1,3,4 2:split", "1-10:any", "0.04", "0.06", "0.36", "0.37",
-        "0.64", "0.74", "0.76", "0.004", "0.005", "0.016", "0.163", "1-3:any", "1-6:any",
+        "0.64", "0.74", "0.76", "0.004", "0.005", "0.016", "0.163", "1-3:any", "0.006",
         "1,2 1:uneven", "1 3-5:split",
     ],
     "settling": [

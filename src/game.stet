@@ -41,6 +41,15 @@ pub spec fn allows(rule: Rule, heap: Int, small: Int, large: Int) -> Bool {
   rule.least <= taken <= (rule.most else taken) and leaves(rule.outcome, small, large)
 }
 
+// Whether the rule lets a player take this many matches, with this outcome.
+pub spec fn Rule.offers(self, outcome: Outcome, taken: Int) -> Bool {
+  @outcome == outcome and @least <= taken <= (@most else taken)
+}
+
+pub spec fn offers(rules: [Rule], outcome: Outcome, taken: Int) -> Bool {
+  any rule in rules { rule.offers(outcome, taken) }
+}
+
 pub spec fn is_legal(rules: [Rule], heap: Int, small: Int, large: Int) -> Bool {
   // Every move leaves smaller heaps, so every game ends.
   claim if result { 0 <= small <= large < heap }

@@ -1,5 +1,5 @@
 // Reads a game from the words of a command line. README.md describes the notation.
-import ./game { Matches, Outcome, Rule }
+import ./game { Matches, Outcome, Rule, offers }
 
 pub table Problem | message: Str {
   bad_count       | "expected counts such as 2, 1-3, 1,3,4 or 2+, and none above 100,000"
@@ -15,8 +15,29 @@ pub data BadWord { word: Text, problem: Problem }
 
 // Returns the rules by outcome and then by count, with ranges that touch joined into one.
 pub fn parse(words: [Text]) -> List<Rule> {
+  // One bad word refuses the game, and nothing else does.
+  claim succeeds == every word in words { parse_word(word) succeeds }
+
+  // The game has each word's moves, and no others.
+  claim if succeeds {
+    every outcome: Outcome {
+      every taken: Int {
+        offers(result, outcome, taken)
+          == any word in words { offers(parse_word(word), outcome, taken) }
+      }
+    }
+  }
+
   var rules = List<Rule>()
-  for word in words {
+  for at, word in words {
+    invariant every earlier in words[..at] { parse_word(earlier) succeeds }
+    invariant every outcome: Outcome {
+      every taken: Int {
+        offers(rules, outcome, taken)
+          == any earlier in words[..at] { offers(parse_word(earlier), outcome, taken) }
+      }
+    }
+
     rules.append(parse_word(word) catch problem { fail BadWord { word, problem } })
   }
 
@@ -98,8 +119,26 @@ fn checked_rule(least: Matches, most: Matches?, outcome: Outcome) -> Rule {
 }
 
 fn joined(rules: [Rule]) -> List<Rule> {
+  // Joining neither adds a move nor loses one.
+  claim every outcome: Outcome {
+    every taken: Int {
+      offers(result, outcome, taken) == offers(rules, outcome, taken)
+    }
+  }
+
+  sorted = rules.sorted_by(rule => (Int(rule.outcome), rule.least))
   var kept = List<Rule>()
-  for rule in rules.sorted_by(rule => (Int(rule.outcome), rule.least)) {
+  for at, rule in sorted {
+    invariant if kept.last() is some(last) {
+      at > 0 and last.outcome == sorted[at - 1].outcome and last.least <= sorted[at - 1].least
+    }
+
+    invariant every outcome: Outcome {
+      every taken: Int {
+        offers(kept, outcome, taken) == offers(sorted[..at], outcome, taken)
+      }
+    }
+
     if kept.last() is some(last) and union(last, rule) is some(both) {
       kept[kept.size - 1] = both
     } else {
@@ -112,6 +151,15 @@ fn joined(rules: [Rule]) -> List<Rule> {
 
 // Returns one rule that does the work of both, if `next` starts inside `first` or just after it.
 fn union(first: Rule, next: Rule) -> Rule? {
+  proved require first.outcome != next.outcome or first.least <= next.least
+  claim if result is some(both) {
+    every outcome: Outcome {
+      every taken: Int {
+        both.offers(outcome, taken) == (first.offers(outcome, taken) or next.offers(outcome, taken))
+      }
+    }
+  }
+
   if first.outcome != next.outcome { return none }
   first_most = first.most else return first
   if next.least > first_most + 1 { return none }

@@ -68,3 +68,49 @@ test "joining neither adds a move nor loses one" (ranges: List<(Small, Small?, O
     }
   }
 }
+
+type Range = one(Small) | between(Small, Small) | from(Small)
+type Ranges = List<Range> where 1 <= it.size <= 4
+type Outcomes = List<Outcome> where 1 <= it.size <= 4
+
+fn Range.word(self) -> Text {
+  match self {
+    :one(count) => "{count}"
+    :between(a, b) => "{min(a, b)}-{max(a, b)}"
+    :from(least) => "{least}+"
+  }
+}
+
+fn Range.has(self, count: Int) -> Bool {
+  match self {
+    :one(only) => count == only
+    :between(a, b) => min(a, b) <= count <= max(a, b)
+    :from(least) => count >= least
+  }
+}
+
+test "a word means each of its counts with each of its outcomes" (ranges: Ranges, ends: Outcomes) {
+  counts = ranges.map(range => range.word()).join(",")
+  rules = rules_of("{counts}:{ends.map(outcome => outcome.name).join(",")}")
+  for outcome in Outcome.all {
+    for count in 0..12 {
+      expect has_count(rules, outcome, count)
+        == (ends.has(outcome) and ranges.any(range => range.has(count)))
+    }
+  }
+}
+
+test "each octal digit means the usual outcomes, wherever it stands" {
+  (digit, names) = each(
+    (1, "clear"),
+    (2, "shrink"),
+    (3, "clear,shrink"),
+    (4, "split"),
+    (5, "clear,split"),
+    (6, "shrink,split"),
+    (7, "clear,shrink,split"),
+  )
+  for count in [1, 2, 9, game.max_matches] {
+    expect rules_of("0.{"0".repeat(count - 1)}{digit}") == rules_of("{count}:{names}")
+  }
+}

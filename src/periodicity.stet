@@ -56,3 +56,34 @@ proof fn same_reach(rules: [Rule], values: [u16], cycle: Pattern, heap: Int, val
   require is_next(rules, values, cycle, heap)
   claim reaches(rules, values, heap, value) == reaches(rules, values, heap + cycle.period, value)
 }
+
+// If both parts of a split are past the first repeat, moving a period's worth of matches from the
+// smaller to the larger changes neither value. This does that until the smaller is in the repeat.
+pub spec fn shortened(cycle: Pattern, small: Int) -> Int {
+  claim 0 <= small - result and result <= cycle.end()
+  decreases max(small, 0)
+
+  if small <= cycle.end() { small } else { shortened(cycle, small - cycle.period) }
+}
+
+pub proof fn shortened_is_as_good(
+  rules: [Rule],
+  values: [u16],
+  cycle: Pattern,
+  heap: Int,
+  small: Int,
+  large: Int,
+) {
+  spec less = shortened(cycle, small)
+
+  require repeats(values, cycle, heap), is_legal(rules, heap, small, large)
+
+  claim is_legal(rules, heap, less, large + small - less)
+  claim worth(values, less, large + small - less) == worth(values, small, large)
+
+  decreases small
+
+  if small > cycle.end() {
+    shortened_is_as_good(rules, values, cycle, heap, small - cycle.period, large + cycle.period)
+  }
+}

@@ -1,8 +1,11 @@
 // Lays out the cheat sheet.
+part reader
+
 import ./example
 import ./game { Matches, Rule }
 import ./page { Page }
 import ./pattern { Finding, Pattern }
+import ./periodicity { is_far_out, repeats }
 import ./wording
 
 const columns = 10
@@ -11,8 +14,10 @@ const columns = 10
 const longest_table_end = 199
 const usual_table_end = 99
 
-pub data Sheet { rules: List<Rule>, values: List<u16>, finding: Finding, table_end: Matches }
+pub type Sheet { rules: List<Rule>, values: List<u16>, finding: Finding, table_end: Matches }
   where table_end < values.size
+  claim if @finding is :forever(found) | :so_far(found) { repeats(@values, found, @values.size) }
+  claim if @finding is :forever(found) { is_far_out(@rules, found, @values.size - found.period) }
 
 pub fn Sheet.new(take rules: List<Rule>, take values: List<u16>, table_end: Matches?) -> Sheet {
   finding = pattern.find(rules, values)
@@ -44,6 +49,15 @@ fn Sheet.largest_covered(self) -> Int? {
   if @usable_pattern() is none { return @table_end }
   if @finding is :forever(_) { none } else { @last() }
 }
+
+// What a reader keeps subtracting from a heap that's past the table, if any such heap is covered.
+fn Sheet.step_back(self) -> Matches? {
+  found = try @usable_pattern()
+  if @largest_covered() == @table_end { none } else { found.period }
+}
+
+// How far a reader has to search among splits. That keeps it short, even in a huge heap.
+fn Sheet.largest_small_part(self) -> Int? { @usable_pattern()?.end() }
 
 // The example works through `position`, or else through one that we choose.
 pub fn Sheet.text(self, name: Str, position: [Matches]? = none) -> Text {
@@ -104,19 +118,16 @@ fn repetition(found: Pattern) -> Text {
 }
 
 fn Sheet.coverage(self) -> Text {
-  covered = @largest_covered()
-  var text = match covered {
+  var text = match @largest_covered() {
     some(heap) => "This sheet covers heaps of up to {heap.with_noun("match", "matches")}."
     none => "This sheet covers heaps of any size."
   }
 
-  if @finding is :forever(found) | :so_far(found) {
-    if found.end() > @table_end {
-      text.add(" To print the whole pattern, use --table {found.end()}.")
-    } else if covered != @table_end {
-      text.add(" For a heap above {@table_end.with_commas()}, keep subtracting")
-      text.add(" {found.period.with_commas()} until it is in the table.")
-    }
+  if @step_back() is some(period) {
+    text.add(" For a heap above {@table_end.with_commas()}, keep subtracting")
+    text.add(" {period.with_commas()} until it is in the table.")
+  } else if @finding is :forever(found) | :so_far(found) and found.end() > @table_end {
+    text.add(" To print the whole pattern, use --table {found.end()}.")
   }
 
   text
@@ -135,11 +146,9 @@ fn Sheet.steps(self) -> List<Text> {
   ]
 }
 
-// If both parts of a split are past the first repeat, moving a period's worth of matches from the
-// smaller to the larger changes neither value. So a reader's search is short, even in a huge heap.
 fn Sheet.split_advice(self) -> Text {
   if not @rules.any(rule => rule.outcome.is_split) { return "" }
   advice = " For a split, combine the values of both parts."
-  found = @usable_pattern() else return advice
-  "{advice} The smaller part never has to be above {found.end().with_commas()}."
+  largest = @largest_small_part() else return advice
+  "{advice} The smaller part never has to be above {largest.with_commas()}."
 }

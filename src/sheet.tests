@@ -132,3 +132,28 @@ test "a reader wins with splits of heaps that are past the table" {
   rules = rules_of(each("0.75", "0.26", "1 1:uneven", "4.3"))
   for size in 0..8 { expect_good_advice(rules, 80, none, [u8(size), 117]) }
 }
+
+// The proofs in reader.stet stop at these numbers, so check that each is printed in its place.
+fn expect_printed(sheet: Sheet) {
+  reader = Reader.new(sheet.text("game"))
+  expect reader.table == sheet.values[..=sheet.table_end].map(value => Int(value))
+  expect reader.period == sheet.step_back()
+  expect reader.largest_heap == sheet.largest_covered()
+
+  has_splits = sheet.rules.any(rule => rule.outcome.is_split)
+  expect reader.largest_small_part == if has_splits { sheet.largest_small_part() } else { none }
+
+  prose = sheet.prose()
+  expect prose.contains("heaps of any size") == (sheet.largest_covered() is none)
+  expect prose.contains("forever") == (sheet.finding is :forever(_))
+  expect prose.contains("up to heap {sheet.last().with_commas()}") != prose.contains("forever")
+}
+
+test "the sheet prints the numbers that were proved" (game: SmallGame, last: Last, end: Last?) {
+  rules = plain.expanded(game)
+  expect_printed(Sheet.new(rules, grundy.values(rules, last), end.map(heap => min(heap, last))))
+}
+
+test "it prints them for patterns in the thousands, and tables on each side of one" {
+  expect_printed(sheet_of("1,1000", each(1001, 2001, 2002, 4000), each(999, 1000, 1001)))
+}

@@ -1,0 +1,118 @@
+// What a sheet promises to someone who follows it. In each promise, `truth` is the game's values,
+// for as many heaps as you like.
+part of sheet
+
+import ./game { are_values, is_legal, worth }
+
+// "This sheet covers heaps of up to …"
+spec fn Sheet.covers(self, heap: Int) -> Bool { 0 <= heap <= (@largest_covered() else heap) }
+
+// "Keep subtracting … until it is in the table." It's none if the reader never gets there.
+spec fn Sheet.look_up(self, heap: Int) -> u16? {
+  decreases max(heap, 0)
+
+  if heap <= @table_end { return @values.get(heap) }
+  if @step_back() is some(period) and period > 0 { @look_up(heap - period) } else { none }
+}
+
+// "Try that heap's moves until what you leave of it is worth the target. The smaller part never has
+// to be above …"
+spec fn Sheet.suggests(self, heap: Int, target: Int, small: Int, large: Int) -> Bool {
+  is_legal(@rules, heap, small, large)
+    and small <= (@largest_small_part() else small)
+    and @look_up(small) is some(a)
+    and @look_up(large) is some(b)
+    and (a ^ b) == target
+}
+
+// A reader finds the right value for each heap that the sheet covers.
+pub proof fn look_up_is_right(sheet: Sheet, truth: [u16], heap: Int) {
+  require sheet.values.is_prefix_of(truth), are_values(sheet.rules, truth)
+  require sheet.covers(heap), heap < truth.size
+  claim sheet.look_up(heap) == truth[heap]
+  decreases heap
+
+  pattern_holds(sheet, truth, heap)
+  if heap > sheet.table_end and sheet.step_back() is some(period) {
+    look_up_is_right(sheet, truth, heap - period)
+  }
+}
+
+// "One always is": the reader's search finds a move for any target below the heap's value.
+pub proof fn search_succeeds(sheet: Sheet, truth: [u16], heap: Int, target: Int) {
+  require sheet.values.is_prefix_of(truth), are_values(sheet.rules, truth)
+  require sheet.covers(heap), heap < truth.size, 0 <= target < truth[heap]
+  claim any large in 0..heap {
+    any small in 0..large + 1 { sheet.suggests(heap, target, small, large) }
+  }
+
+  prove game.reaches(sheet.rules, truth, heap, target)
+  prove every large in 0..heap {
+    every small in 0..large + 1 {
+      if is_legal(sheet.rules, heap, small, large) and worth(truth, small, large) == target {
+        any more in 0..heap {
+          any less in 0..more + 1 { sheet.suggests(heap, target, less, more) }
+        }
+      }
+    }
+  } by {
+    finds_one_as_good(sheet, truth, heap, small, large)
+  }
+}
+
+// Whichever move the search finds, it's really worth the target.
+pub proof fn search_is_right(
+  sheet: Sheet,
+  truth: [u16],
+  heap: Int,
+  target: Int,
+  small: Int,
+  large: Int,
+) {
+  require sheet.values.is_prefix_of(truth), are_values(sheet.rules, truth)
+  require sheet.covers(heap), heap < truth.size, sheet.suggests(heap, target, small, large)
+  claim worth(truth, small, large) == target
+
+  look_up_is_right(sheet, truth, small)
+  look_up_is_right(sheet, truth, large)
+}
+
+// "Pick a heap whose value has the total's largest piece": those are just the heaps whose target is
+// below their value.
+pub proof fn largest_piece_lowers(value: u16, total: u16, bit: Int) {
+  require 0 <= bit < 16, (total >> bit) == 1
+  claim has_bit(value, bit) == ((value ^ total) < value) by bits
+}
+
+proof fn pattern_holds(sheet: Sheet, truth: [u16], heap: Int) {
+  require sheet.values.is_prefix_of(truth), are_values(sheet.rules, truth)
+  require sheet.covers(heap), heap < truth.size
+  claim if sheet.usable_pattern() is some(found) { repeats(truth, found, heap + 1) }
+
+  if sheet.finding is :forever(found) {
+    periodicity.theorem(sheet.rules, truth, found, sheet.values.size, truth.size)
+  }
+}
+
+proof fn finds_one_as_good(sheet: Sheet, truth: [u16], heap: Int, small: Int, large: Int) {
+  require sheet.values.is_prefix_of(truth), are_values(sheet.rules, truth)
+  require sheet.covers(heap), heap < truth.size, is_legal(sheet.rules, heap, small, large)
+  claim any more in 0..heap {
+    any less in 0..more + 1 { sheet.suggests(heap, worth(truth, small, large), less, more) }
+  }
+
+  pattern_holds(sheet, truth, heap)
+  less = if sheet.usable_pattern() is some(found) {
+    periodicity.shortened(found, small)
+  } else {
+    small
+  }
+
+  if sheet.usable_pattern() is some(found) {
+    periodicity.shortened_is_as_good(sheet.rules, truth, found, heap, small, large)
+  }
+
+  look_up_is_right(sheet, truth, less)
+  look_up_is_right(sheet, truth, large + small - less)
+  prove sheet.suggests(heap, worth(truth, small, large), less, large + small - less)
+}

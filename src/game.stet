@@ -70,6 +70,11 @@ pub spec fn reaches(rules: [Rule], values: [u16], heap: Int, value: Int) -> Bool
   }
 }
 
+// Whether the heap's moves reach every value below this one, so that its own is no lower.
+pub spec fn reaches_all_below(rules: [Rule], values: [u16], heap: Int, value: Int) -> Bool {
+  every lower in 0..value { reaches(rules, values, heap, lower) }
+}
+
 // Whether these are the game's Sprague-Grundy values: each is the smallest that no move reaches.
 pub spec fn are_values(rules: [Rule], values: [u16]) -> Bool {
   every heap in 0..values.size {

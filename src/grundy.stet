@@ -3,6 +3,7 @@ import ./ceiling
 import ./game { Matches, Rule }
 import ./missing { Missing }
 import ./pattern { Pattern }
+import ./periodicity { repeats }
 import ./reach { Reach, most_narrow_counts }
 import ./splits { Block, Found, Searcher, block_size }
 import ./xors { Hits, Parts, Sieve, most_sieved_runs }
@@ -57,12 +58,21 @@ const first_room = 4096
 
 // Carries a certain pattern on to heap `last`.
 fn repeated(take known: List<u16>, found: Pattern, last: Matches) -> List<u16> {
+  proved require repeats(known, found, known.size), found.end() < known.size <= last + 1
+  claim result.size == last + 1 and known.is_prefix_of(result) and repeats(result, found, last + 1)
+
+  spec checked = known
   var filled = known.size
   known.grow_to(last + 1, 0)
   while filled <= last {
+    invariant known.size == last + 1 and checked.size <= filled <= last + 1
+    invariant checked.is_prefix_of(known) and repeats(known, found, filled)
+
     from = found.start + (filled - found.start) % found.period
     count = min(filled - from, last + 1 - filled)
+    spec before = known
     known.copy_items(from, filled, count)
+    proof periodicity.copy_repeats(before, known, found, from, filled, count)
     filled += count
   }
 

@@ -4,6 +4,7 @@
 // period to that part, or taking one away, pairs the heap's moves with those of the heap a period
 // larger. So the two heaps reach the same values, and have the same value.
 import ./game { Rule, are_values, is_legal, reaches, worth }
+import ./model
 import ./pattern { Pattern }
 
 // Whether the first `size` values repeat from the pattern's start on.
@@ -32,6 +33,48 @@ pub proof fn theorem(rules: [Rule], values: [u16], cycle: Pattern, checked: Int,
   if size > checked {
     theorem(rules, values, cycle, checked, size - 1)
     next_repeats(rules, values, cycle, size - 1 - cycle.period)
+  }
+}
+
+// The converse: carrying such a pattern on gives the game's values.
+pub proof fn carrying_on_is_right(rules: [Rule], known: [u16], values: [u16], cycle: Pattern) {
+  require are_values(rules, known), known.is_prefix_of(values)
+  require repeats(values, cycle, values.size), is_far_out(rules, cycle, known.size - cycle.period)
+  claim are_values(rules, values)
+
+  prove every heap in 0..values.size { is_right_at(rules, values, heap) } by {
+    carried_value_is_right(rules, known, values, cycle, heap)
+  }
+}
+
+spec fn is_right_at(rules: [Rule], values: [u16], heap: Int) -> Bool {
+  values.get(heap) is some(value)
+    and not reaches(rules, values, heap, value)
+    and game.reaches_all_below(rules, values, heap, value)
+}
+
+proof fn carried_value_is_right(
+  rules: [Rule],
+  known: [u16],
+  values: [u16],
+  cycle: Pattern,
+  heap: Int,
+) {
+  require are_values(rules, known), known.is_prefix_of(values), 0 <= heap < values.size
+  require repeats(values, cycle, values.size), is_far_out(rules, cycle, known.size - cycle.period)
+  claim is_right_at(rules, values, heap)
+  decreases heap
+
+  if heap < known.size {
+    model.later_values_are_ignored(rules, known, values, heap)
+  } else {
+    earlier = heap - cycle.period
+    carried_value_is_right(rules, known, values, cycle, earlier)
+    prove every value in 0..model.value_count {
+      reaches(rules, values, earlier, value) == reaches(rules, values, heap, value)
+    } by {
+      same_reach(rules, values, cycle, earlier, value)
+    }
   }
 }
 
@@ -86,4 +129,41 @@ pub proof fn shortened_is_as_good(
   if small > cycle.end() {
     shortened_is_as_good(rules, values, cycle, heap, small - cycle.period, large + cycle.period)
   }
+}
+
+// Copying from the same place in the first repeat extends the pattern.
+pub proof fn copy_repeats(
+  before: [u16],
+  after: [u16],
+  cycle: Pattern,
+  from: Int,
+  to: Int,
+  count: Int,
+) {
+  require repeats(before, cycle, to), cycle.end() < to, 0 <= count <= to - from
+  require from == cycle.start + (to - cycle.start) % cycle.period
+  require to + count <= before.size == after.size
+  require after[..to] == before[..to], after[to..to + count] == before[from..from + count]
+  claim repeats(after, cycle, to + count)
+
+  periods = (to - cycle.start) / cycle.period
+  prove periods >= 1 and to - cycle.period == from + (periods - 1) * cycle.period
+  prove every heap in to - cycle.period..min(to, to + count - cycle.period) {
+    before[heap] == before[heap + cycle.period - to + from]
+  } by {
+    many_periods(before, cycle, to, heap + cycle.period - to + from, periods - 1)
+  }
+
+  prove every heap in to..to + count - cycle.period {
+    before[heap - to + from] == before[heap - to + from + cycle.period]
+  }
+}
+
+proof fn many_periods(values: [u16], cycle: Pattern, size: Int, heap: Int, periods: Int) {
+  require repeats(values, cycle, size), heap >= cycle.start, periods >= 0
+  require heap + periods * cycle.period < size
+  claim values.get(heap) == values.get(heap + periods * cycle.period)
+  decreases periods
+
+  if periods > 0 { many_periods(values, cycle, size, heap, periods - 1) }
 }

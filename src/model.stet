@@ -1,0 +1,92 @@
+// The answer that the solver is proved against. None of this is compiled.
+//
+// The solver's claims speak of the game's whole table, and not of the part that's been worked out.
+// So what's known about a later heap, or found by another core, stays true as that part grows.
+import ./game { Rule, are_values, max_matches, reaches, reaches_all_below }
+
+// How many values fit in 16 bits.
+pub const value_count = 1 << 16
+
+// The smallest value from `from` on that no move reaches, or else the largest that fits.
+spec fn first_unreached(rules: [Rule], values: [u16], heap: Int, from: Int) -> u16 {
+  require 0 <= from < value_count
+  claim every lower in from..Int(result) { reaches(rules, values, heap, lower) }
+  claim result == value_count - 1 or not reaches(rules, values, heap, result)
+  decreases value_count - from
+
+  if from == value_count - 1 or not reaches(rules, values, heap, from) { return u16(from) }
+  first_unreached(rules, values, heap, from + 1)
+}
+
+spec fn first_values(rules: [Rule], size: Int) -> [u16] {
+  require size >= 0
+  claim result.size == size
+
+  if size == 0 { return [] }
+  earlier = first_values(rules, size - 1)
+  earlier + [first_unreached(rules, earlier, size - 1, 0)]
+}
+
+// The value of every heap. It's right as far as the first that doesn't fit.
+pub spec fn truth(rules: [Rule]) -> [u16] {
+  opaque
+
+  claim result.size == max_matches + 1
+
+  first_values(rules, max_matches + 1)
+}
+
+pub spec fn has_move(rules: [Rule], heap: Int, value: Int) -> Bool {
+  opaque
+
+  reaches(rules, truth(rules), heap, value)
+}
+
+// This is all that the solver needs to know of the table.
+pub proof fn truth_is_smallest_unreached(rules: [Rule], heap: Int) {
+  require 0 <= heap <= max_matches
+  claim every lower in 0..Int(truth(rules)[heap]) { has_move(rules, heap, lower) }
+  claim truth(rules)[heap] == value_count - 1 or not has_move(rules, heap, truth(rules)[heap])
+
+  unfold truth(rules)
+  first_values_are_smallest(rules, max_matches + 1, heap)
+}
+
+proof fn first_values_are_smallest(rules: [Rule], size: Int, heap: Int) {
+  spec values = first_values(rules, size)
+
+  require 0 <= heap < size
+
+  claim reaches_all_below(rules, values, heap, values[heap])
+  claim values[heap] == value_count - 1 or not reaches(rules, values, heap, values[heap])
+
+  if heap < size - 1 { first_values_are_smallest(rules, size - 1, heap) }
+  later_values_are_ignored(rules, first_values(rules, size - 1), values, heap)
+}
+
+pub proof fn later_values_are_ignored(rules: [Rule], values: [u16], longer: [u16], heap: Int) {
+  require values.is_prefix_of(longer), heap <= values.size
+  claim every value in 0..value_count {
+    reaches(rules, values, heap, value) == reaches(rules, longer, heap, value)
+  }
+}
+
+// A game has only one table, so any two solvers that meet `are_values` agree.
+pub proof fn values_are_unique(rules: [Rule], values: [u16], longer: [u16]) {
+  require are_values(rules, values), are_values(rules, longer), values.size <= longer.size
+  claim values.is_prefix_of(longer)
+
+  agree_below(rules, values, longer, values.size)
+}
+
+proof fn agree_below(rules: [Rule], a: [u16], b: [u16], size: Int) {
+  require are_values(rules, a), are_values(rules, b), 0 <= size <= a.size <= b.size
+  claim a[..size] == b[..size]
+
+  if size > 0 {
+    agree_below(rules, a, b, size - 1)
+    later_values_are_ignored(rules, a[..size - 1], a, size - 1)
+    later_values_are_ignored(rules, a[..size - 1], b, size - 1)
+    prove a[size - 1] == b[size - 1]
+  }
+}

@@ -42,6 +42,15 @@ pub spec fn has_move(rules: [Rule], heap: Int, value: Int) -> Bool {
   reaches(rules, truth(rules), heap, value)
 }
 
+// Whether some split of the rest into two heaps of different sizes has this value.
+pub spec fn has_split(values: [u16], rest: Int, value: Int) -> Bool {
+  any small in 1..(rest + 1) / 2 { game.worth(values, small, rest - small) == value }
+}
+
+pub spec fn are_below(values: [u16], size: Int, limit: Int) -> Bool {
+  every heap in 0..min(size, values.size) { values[heap] < limit }
+}
+
 // This is all that the solver needs to know of the table.
 pub proof fn truth_is_smallest_unreached(rules: [Rule], heap: Int) {
   require 0 <= heap <= max_matches

@@ -18,6 +18,21 @@ pub spec fn bit_at(bytes: [u8], at: Int) -> Bool {
   0 <= at < 8 * bytes.size and has_bit(bytes[at / 8], at % 8)
 }
 
+pub proof fn word_has_bits(bytes: [u8], word: Int) {
+  require 0 <= word, 8 * word + 8 <= bytes.size
+  claim every at in 64 * word..64 * word + 64 {
+    bit_at(bytes, at) == has_bit(bytes.load_le64(8 * word), at - 64 * word)
+  } by {
+    loaded_word_has_bytes(bytes, 8 * word)
+    byte_has_bit(bytes.load_le64(8 * word), at - 64 * word)
+  }
+}
+
+proof fn byte_has_bit(word: u64, at: Int) {
+  require 0 <= at < 64
+  claim has_bit(word, at) == has_bit(byte_of(word, at / 8), at % 8)
+}
+
 pub spec fn Missing.has(self, value: Int) -> Bool {
   value >= @end() or bit_at(@bytes, value - @start)
 }

@@ -79,8 +79,8 @@ pub fn Block.finish(
   edit hits: Hits,
   edit set: Missing,
 ) {
-  set.start = @open.start
   set.bytes.clear()
+  set.start = @open.start
   set.bytes.extend(found.chunk((rest - @first_rest) % group_size, @open.bytes.size))
 
   waiting = @waiting_splits(rest)

@@ -117,14 +117,6 @@ inline fn Parts.values(self, rest: Matches) -> Pairs<u16> {
   @pairs(rest, split_count(rest), @small.values, @large.values)
 }
 
-inline fn Parts.bytes(self, rest: Matches) -> Pairs<u8> {
-  @pairs(rest, code_room, @small.bytes, @large.bytes)
-}
-
-inline fn Parts.bits(self, rest: Matches) -> Pairs<u8> {
-  @pairs(rest, code_room, @small.bits, @large.bits)
-}
-
 // For the few splits that don't make up a run.
 pub fn Parts.remove_each(self, rest: Matches, from: Size, to: Size, edit set: Missing) {
   claim set.has_pages_of(old set)

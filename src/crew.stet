@@ -69,12 +69,15 @@ fn lead(rules: [Rule], last: Matches, helpers: Size, from_heap: Matches) -> List
 }
 
 // Searches later groups while it waits for this one.
-fn collect(block: Block, group: Size, parts: Parts, edit searcher: Searcher, edit found: Found) {
-  (first, end) = block.rests(group)
-  size = (end - first) * block.open.bytes.size
+fn collect(
+  block: Frozen<Block>,
+  group: Size,
+  parts: Parts,
+  edit searcher: Searcher,
+  edit found: Found,
+) {
   for _ in 0..leader_patience {
-    found.grow_to(size, 0)
-    match Jobs.collect(group, edit found[..size]) {
+    match Jobs.collect(group, edit found) {
       :ready => return
       :meanwhile(ticket) if ticket.group == group => break
       :meanwhile(ticket) => {
@@ -90,7 +93,7 @@ fn collect(block: Block, group: Size, parts: Parts, edit searcher: Searcher, edi
 
 fn help(last: Matches) {
   var searcher = Searcher.new(), parts = Parts.new([], last), found = Found(), known: Size = 0
-  var current: Block? = none, round: Size = 0, idle_polls = 0
+  var current: Frozen<Block>? = none, round: Size = 0, idle_polls = 0
   loop {
     match take Jobs.next_job(round, known) {
       :catch_up(news) => {
@@ -121,17 +124,17 @@ fn pause() {
 
 // Each block that's opened is a new round.
 data Ticket { round: Size, group: Size }
-data News { round: Size, block: Block, values: List<u16> }
+data News { round: Size, block: Frozen<Block>, values: List<u16> }
 type Job = catch_up(News) | search(Ticket) | wait | stop
 type Collected = ready | meanwhile(Ticket) | pending
 
-type Slot { ticket: Ticket? = none, found: Found = [] }
+type Slot { ticket: Ticket? = none, found: Found = Found() }
 
 type Board {
   round: Size = 0,
 
   // It's none once the leader has finished.
-  block: Block? = none,
+  block: Frozen<Block>? = none,
   values: List<u16> = [],
   next_group: Size = 0,
   awaited_group: Size = 0,
@@ -142,7 +145,7 @@ type Board {
 
 fn Board.new() -> Board { Board { slots: List.filled(most_groups_ahead, Slot {}) } }
 
-fn Board.open(edit self, take block: Block, new_values: [u16]) {
+fn Board.open(edit self, take block: Frozen<Block>, new_values: [u16]) {
   @round += 1
   @values.extend(new_values)
   (@next_group, @awaited_group) = (0, 0)
@@ -151,7 +154,7 @@ fn Board.open(edit self, take block: Block, new_values: [u16]) {
 
 fn Board.close(edit self) { @block = none }
 
-fn Board.collect(edit self, group: Size, edit found: [u8]) -> Collected {
+fn Board.collect(edit self, group: Size, edit found: Found) -> Collected {
   @awaited_group = group
   slot = @slots[group % most_groups_ahead]
   if slot.ticket == (Ticket { round: @round, group }) {
@@ -180,10 +183,9 @@ fn Board.next_ticket(edit self) -> Ticket? {
 }
 
 // Ignores work that the leader has gone on without.
-fn Board.hand_in(edit self, ticket: Ticket, found: [u8]) {
+fn Board.hand_in(edit self, ticket: Ticket, found: Found) {
   if ticket.round < @round or ticket.group < @awaited_group { return }
   edit slot = @slots[ticket.group % most_groups_ahead]
   slot.ticket = ticket
-  slot.found.clear()
-  slot.found.extend(found)
+  slot.found.copy_from(found)
 }

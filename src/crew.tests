@@ -17,26 +17,32 @@ test "helpers stop, even if the leader finishes almost at once" {
   })
 }
 
-fn small_block() -> Block {
+fn small_block(known: Matches) -> Frozen<Block> {
   open = missing.Missing {}
-  sieve = xors.Sieve.new(open, 16)
-  Block { first_rest: 2, size: 17, known: 2, open, sieve, spacing: 1, shared_runs: [] }
+  Frozen.of(Block.new(rules_of("0.77"), 2, 18, known, open, xors.Sieve.new(open, 16)))
+}
+
+fn searched(block: Frozen<Block>, group: Size) -> Found {
+  var searcher = Searcher.new(), found = Found()
+  searcher.search(block, group, Parts.new([0, 1, 2], 18), edit found)
+  found
 }
 
 test "each group is handed out once, and work for an abandoned block is ignored" {
-  var board = Board.new(), found = [u8(0)]
-  board.open(small_block(), [0, 1])
+  var board = Board.new(), found = Found()
+  board.open(small_block(2), [0, 1])
   expect board.next_job(1, 2) is :search(Ticket { round: 1, group: 0 })
 
-  board.open(small_block(), [2])
+  board.open(small_block(3), [2])
   expect board.next_job(1, 2) is :catch_up(news) and news.round == 2 and news.values == [2]
   expect board.next_job(2, 3) is :search(Ticket { round: 2, group: 0 })
-  board.hand_in(Ticket { round: 1, group: 0 }, [1])
+  board.hand_in(Ticket { round: 1, group: 0 }, searched(small_block(2), 0))
   expect board.collect(0, edit found) == :meanwhile(Ticket { round: 2, group: 1 })
   expect board.collect(0, edit found) == :pending and board.next_job(2, 3) is :wait
 
-  board.hand_in(Ticket { round: 2, group: 0 }, [2])
-  expect board.collect(0, edit found) == :ready and found == [2]
+  board.hand_in(Ticket { round: 2, group: 0 }, searched(small_block(3), 0))
+  expect board.collect(0, edit found) == :ready and found.is_for(small_block(3), 0)
+  expect not found.is_for(small_block(2), 0) and not found.is_for(small_block(3), 1)
   board.close()
   expect board.next_job(2, 3) is :stop
 }

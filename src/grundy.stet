@@ -26,7 +26,7 @@ pub fn values(rules: [Rule], last: Matches) -> List<u16> {
 pub fn solve(
   rules: [Rule],
   last: Matches,
-  search: fn(Block, Size, [u16], Parts, edit Found),
+  search: fn(Frozen<Block>, Size, [u16], Parts, edit Found),
 ) -> List<u16> {
   var solver = Solver.new(rules, last), found = Found(), next_look = block_size
   while solver.values.size <= last {
@@ -39,7 +39,7 @@ pub fn solve(
       next_look = solver.values.size + solver.values.size / 8
     }
 
-    block = solver.next_block()
+    block = Frozen.of(solver.next_block())
     for group in 0..block.groups() {
       if solver.has_splits() {
         search(block, group, solver.values, solver.parts, edit found)
@@ -85,7 +85,6 @@ type Solver {
 
   // The most that a move can take and still split, or none if no move splits.
   longest_split: Matches?,
-  spacing: Size,
 
   // A power of two that's above every value so far.
   width: Size = 16,
@@ -108,7 +107,6 @@ fn Solver.new(rules: [Rule], last: Matches) -> Solver {
     last,
     values: known,
     longest_split: splitting.map(rule => rule.largest()).max(),
-    spacing: splitting.map(rule => rule.counts()).min() else 1,
     reach: Reach.new(usable),
     parts: Parts.new([], min(last, first_room)),
   }
@@ -137,19 +135,13 @@ fn Solver.next_block(edit self) -> Block {
   open.forget_pages_from(end)
   var sought = open
   sought.remove_from(end)
-  Block {
-    first_rest,
-    size: last_rest + 1 - first_rest,
-    known,
-    open,
-    sieve: Sieve.new(sought, @width),
-    spacing: @spacing,
-    shared_runs: if @has_splits() { splits.shared_runs(first_rest) } else { [] },
-  }
+  Block.new(@reach.rules, first_rest, last_rest, known, open, Sieve.new(sought, @width))
 }
 
 // Stops early at a heap whose value isn't below the limit.
-fn Solver.work_through(edit self, block: Block, group: Size, found: Found) {
+fn Solver.work_through(edit self, block: Frozen<Block>, group: Size, found: Found) {
+  require not @has_splits() or found.is_for(block, group)
+
   var hits: Hits = [0; most_sieved_runs]
   (first, end) = block.rests(group)
   for heap in first..end {

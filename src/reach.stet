@@ -14,7 +14,7 @@ const longest_stretch = 256
 const no_heap: i32 = -1
 
 pub type Reach {
-  rules: List<Rule>,
+  pub readonly rules: List<Rule>,
   wide_splits: List<Rule>,
   narrow_split_counts: List<Size>,
 

@@ -2,7 +2,7 @@
 //
 // Nearly all of a block's splits are into heaps from before the block, so those can be searched
 // ahead of time, on any core. Each rest's first few splits have to wait for their larger part.
-import ./game { Matches }
+import ./game { Matches, Rule }
 import ./missing { Missing }
 import ./xors { Hits, Marks, Parts, Sieve, most_sieved_runs, run_size, split_count }
 
@@ -20,39 +20,76 @@ const most_sieved_pages = 8
 
 const first_runs: List<u16> = runs_between(0, block_size)
 
-pub data Block {
-  first_rest: Matches,
-  size: Size,
+pub type Block {
+  pub readonly rules: List<Rule>,
+  pub readonly first_rest: Matches,
+  pub readonly last_rest: Matches,
 
   // The heaps below this have their values.
-  known: Matches,
+  pub readonly known: Matches,
 
   // No other values matter to the heaps that can leave these rests.
-  open: Missing,
+  pub readonly open: Missing,
 
   // The sets are exact for the values that this seeks. They may keep others that a split reaches.
-  sieve: Sieve,
+  pub readonly sieve: Sieve,
 
   // The fewest counts in any rule that splits. A heap that can split one rest can split this many
   // rests in a row.
   spacing: Size,
+
+  // The runs that every rest can search ahead of time, in the order to search them.
   shared_runs: List<u16>,
 }
 
-// The runs that every rest of a block can search ahead of time, in the order to search them.
-pub fn shared_runs(first_rest: Matches) -> List<u16> {
-  scattered(runs_between(block_size, split_count(first_rest) / run_size * run_size))
+pub fn Block.new(
+  rules: [Rule],
+  first_rest: Matches,
+  last_rest: Matches,
+  known: Matches,
+  take open: Missing,
+  take sieve: Sieve,
+) -> Block {
+  spacing = rules.filter(rule => rule.outcome.is_split).map(rule => rule.counts()).min()
+  shared_runs = if spacing is none {
+    List<u16>()
+  } else {
+    scattered(runs_between(block_size, split_count(first_rest) / run_size * run_size))
+  }
+
+  Block { rules, first_rest, last_rest, known, open, sieve, spacing: spacing else 1, shared_runs }
 }
 
-pub fn Block.groups(self) -> Size { @size.ceil_div(group_size) }
+fn Block.size(self) -> Int { @last_rest + 1 - @first_rest }
+
+pub fn Block.groups(self) -> Size { @size().ceil_div(group_size) }
 
 // A group's first rest, and the one after its last.
 pub fn Block.rests(self, group: Size) -> (Matches, Size) {
-  (@first_rest + group * group_size, @first_rest + min((group + 1) * group_size, @size))
+  (@first_rest + group * group_size, @first_rest + min((group + 1) * group_size, @size()))
 }
 
-// The bytes of a group's sets, one after another.
-pub type Found = List<u8>
+// What the search of a group found. It names the group, since it may have come from another core.
+pub type Found {
+  block: Frozen<Block>? = none,
+  group: Size = 0,
+
+  // The group's sets, one after another.
+  bytes: List<u8> = [],
+}
+
+pub fn Found.new() -> Found { Found {} }
+
+pub fn Found.is_for(self, block: Frozen<Block>, group: Size) -> Bool {
+  @group == group and @block is some(searched) and searched == block
+}
+
+// Reuses this one's memory.
+pub fn Found.copy_from(edit self, other: Found) {
+  (@block, @group) = (other.block, other.group)
+  @bytes.clear()
+  @bytes.extend(other.bytes)
+}
 
 // One core's scratch space.
 pub type Searcher { marks: Marks, sets: List<Missing> }
@@ -61,12 +98,19 @@ pub fn Searcher.new() -> Searcher {
   Searcher { marks: Marks.new(), sets: List.filled(group_size, Missing {}) }
 }
 
-pub fn Searcher.search(edit self, block: Block, group: Size, parts: Parts, edit found: Found) {
+pub fn Searcher.search(
+  edit self,
+  block: Frozen<Block>,
+  group: Size,
+  parts: Parts,
+  edit found: Found,
+) {
   (first, end) = block.rests(group)
   block.search(parts, block.group(parts, first, end - 1), edit @marks, edit @sets[..end - first])
 
-  found.clear()
-  for set in @sets[..end - first] { found.extend(set.bytes) }
+  (found.block, found.group) = (block, group)
+  found.bytes.clear()
+  for set in @sets[..end - first] { found.bytes.extend(set.bytes) }
 }
 
 // Makes a rest's set from what its group found and the splits that had to wait. Every heap below
@@ -81,7 +125,7 @@ pub fn Block.finish(
 ) {
   set.bytes.clear()
   set.start = @open.start
-  set.bytes.extend(found.chunk((rest - @first_rest) % group_size, @open.bytes.size))
+  set.bytes.extend(found.bytes.chunk((rest - @first_rest) % group_size, @open.bytes.size))
 
   waiting = @waiting_splits(rest)
   if waiting > split_count(rest) or not @can_sift() {

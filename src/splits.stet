@@ -4,6 +4,7 @@
 // ahead of time, on any core. Each rest's first few splits have to wait for their larger part.
 import ./game { Matches, Rule }
 import ./missing { Missing }
+import ./schedule { covers, runs_between, scattered }
 import ./xors { Hits, Marks, Parts, Sieve, most_sieved_runs, run_size, split_count }
 
 pub const block_size = 512
@@ -241,23 +242,4 @@ fn Block.sift(
     rest = group.first_rest + at
     parts.remove_each(rest, group.after_runs, split_count(rest), edit sets[at])
   }
-}
-
-// Nearby runs have much the same values, so this orders them by steps of the golden ratio. However
-// many have been searched, they're then spread evenly.
-fn scattered(runs: [u16]) -> List<u16> {
-  var step = runs.size * 618 / 1000, at = 0
-  while step.gcd(runs.size) != 1 { step += 1 }
-  List.filled_by(runs.size, _ => {
-    run = runs[at]
-    at += step
-    at -= runs.size * Int(at >= runs.size)
-    run
-  })
-}
-
-// Runs that cover exactly these splits, or none if there are too few. The last two may overlap.
-fn runs_between(from: Size, to: Size) -> List<u16> {
-  if to - from < run_size { return [] }
-  List.filled_by((to - from).ceil_div(run_size), k => u16(min(from + k * run_size, to - run_size)))
 }

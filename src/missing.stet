@@ -37,6 +37,10 @@ pub spec fn Missing.has(self, value: Int) -> Bool {
   value >= @end() or bit_at(@bytes, value - @start)
 }
 
+pub spec fn Missing.is_within(self, other: Missing) -> Bool {
+  every value: u16 { other.has(value) or not @has(value) }
+}
+
 pub spec fn Missing.has_pages_of(self, other: Missing) -> Bool {
   @start == other.start and @bytes.size == other.bytes.size
 }

@@ -47,6 +47,50 @@ pub spec fn has_split(values: [u16], rest: Int, value: Int) -> Bool {
   any small in 1..(rest + 1) / 2 { game.worth(values, small, rest - small) == value }
 }
 
+// Whether any `spacing` rests in a row that include this one have such a split between them.
+pub spec fn has_split_nearby(values: [u16], rest: Int, spacing: Int, value: Int) -> Bool {
+  opaque
+
+  claim if has_split(values, rest, value) { result }
+
+  every first in rest - spacing + 1..rest + 1 {
+    has_split_among(values, first, first + spacing, value)
+  }
+}
+
+pub spec fn has_split_among(values: [u16], from: Int, to: Int, value: Int) -> Bool {
+  any rest in from..to { has_split(values, rest, value) }
+}
+
+pub proof fn nearby_on_both_sides(
+  values: [u16],
+  before: Int,
+  rest: Int,
+  after: Int,
+  spacing: Int,
+  value: Int,
+) {
+  require before <= rest <= after <= before + spacing
+  claim if has_split_nearby(values, before, spacing, value)
+      and has_split_nearby(values, after, spacing, value) {
+    has_split_nearby(values, rest, spacing, value)
+  }
+
+  unfold has_split_nearby(values, before, spacing, value)
+  unfold has_split_nearby(values, after, spacing, value)
+  unfold has_split_nearby(values, rest, spacing, value)
+}
+
+// A power of two, so that values below it combine to values below it.
+pub spec fn is_width(width: Int) -> Bool {
+  width is 16 | 32 | 64 | 128 | 256 | 512 | 1024 | 2048 | 4096 | 8192 | 16_384 | 32_768 | 65_536
+}
+
+pub proof fn xor_is_below(a: u16, b: u16, width: Int) {
+  require is_width(width), a < width, b < width
+  claim (a ^ b) < width by bits
+}
+
 pub spec fn are_below(values: [u16], size: Int, limit: Int) -> Bool {
   every heap in 0..min(size, values.size) { values[heap] < limit }
 }

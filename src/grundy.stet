@@ -107,7 +107,7 @@ fn Solver.new(rules: [Rule], last: Matches) -> Solver {
     last,
     values: known,
     longest_split: splitting.map(rule => rule.largest()).max(),
-    reach: Reach.new(usable),
+    reach: Reach.new(usable, last),
     parts: Parts.new([], min(last, first_room)),
   }
 }
@@ -153,7 +153,8 @@ fn Solver.work_through(edit self, block: Frozen<Block>, group: Size, found: Foun
     if heap < block.known { continue }
 
     // Even above the limit, this is no more than the heap's value.
-    value = u16.of(@reach.smallest_missing(@values, heap)) else fail Overflow { heap }
+    value = u16.of(@reach.smallest_missing(@values, heap, proof_only(@limit)))
+      else fail Overflow { heap }
     @was_too_low = value >= @limit
     if value >= @width {
       @width *= 2

@@ -42,6 +42,81 @@ pub spec fn has_move(rules: [Rule], heap: Int, value: Int) -> Bool {
   reaches(rules, truth(rules), heap, value)
 }
 
+// Whether each heap from `first` to `last` has a move to this value.
+pub spec fn is_reached(rules: [Rule], value: Int, first: Int, last: Int) -> Bool {
+  every heap in first..last + 1 { has_move(rules, heap, value) }
+}
+
+// Whether the outcome can give the rest this value in some other way than by an uneven split.
+pub spec fn has_single(outcome: game.Outcome, values: [u16], rest: Int, value: Int) -> Bool {
+  match outcome {
+    :clear => rest == 0 and value == 0
+    :shrink => 0 < rest < values.size and values[rest] == value
+    :split => rest > 0 and rest % 2 == 0 and value == 0
+    :uneven => false
+  }
+}
+
+pub spec fn leads_to(rule: Rule, values: [u16], heap: Int, rest: Int, value: Int) -> Bool {
+  rule.least <= heap - rest <= rule.largest()
+    and (has_single(rule.outcome, values, rest, value)
+      or (rule.outcome.is_split and has_split(values, rest, value)))
+}
+
+// A move matters only by its rule and its rest, which is the number of matches that it leaves.
+pub proof fn move_has_rest(rules: [Rule], heap: Int, value: Int) {
+  require heap <= max_matches, has_move(rules, heap, value)
+  claim any rule in rules {
+    any rest in 0..heap + 1 { leads_to(rule, truth(rules), heap, rest, value) }
+  }
+
+  unfold has_move(rules, heap, value)
+  empty_heap_is_zero(rules)
+  prove every rule in rules {
+    every large in 0..heap {
+      every small in 0..large + 1 {
+        if game.allows(rule, heap, small, large)
+            and game.worth(truth(rules), small, large) == value {
+          leads_to(rule, truth(rules), heap, small + large, value)
+        }
+      }
+    }
+  }
+}
+
+pub proof fn rest_has_move(rules: [Rule], rule: Rule, heap: Int, rest: Int, value: Int) {
+  require rules.has(rule), leads_to(rule, truth(rules), heap, rest, value)
+  claim has_move(rules, heap, value)
+
+  empty_heap_is_zero(rules)
+  if has_single(rule.outcome, truth(rules), rest, value) {
+    small = if rule.outcome.is_split { rest / 2 } else { 0 }
+    parts_are_a_move(rules, rule, heap, small, rest - small)
+  } else {
+    prove every small in 1..(rest + 1) / 2 {
+      has_move(rules, heap, game.worth(truth(rules), small, rest - small))
+    } by {
+      parts_are_a_move(rules, rule, heap, small, rest - small)
+    }
+  }
+}
+
+proof fn parts_are_a_move(rules: [Rule], rule: Rule, heap: Int, small: Int, large: Int) {
+  require rules.has(rule), game.allows(rule, heap, small, large)
+  claim has_move(rules, heap, game.worth(truth(rules), small, large))
+
+  prove game.is_legal(rules, heap, small, large)
+
+  unfold has_move(rules, heap, game.worth(truth(rules), small, large))
+}
+
+proof fn empty_heap_is_zero(rules: [Rule]) {
+  claim truth(rules)[0] == 0
+
+  truth_is_smallest_unreached(rules, 0)
+  prove not has_move(rules, 0, 0)
+}
+
 // Whether some split of the rest into two heaps of different sizes has this value.
 pub spec fn has_split(values: [u16], rest: Int, value: Int) -> Bool {
   any small in 1..(rest + 1) / 2 { game.worth(values, small, rest - small) == value }
@@ -93,6 +168,17 @@ pub proof fn xor_is_below(a: u16, b: u16, width: Int) {
 
 pub spec fn are_below(values: [u16], size: Int, limit: Int) -> Bool {
   every heap in 0..min(size, values.size) { values[heap] < limit }
+}
+
+pub proof fn splits_are_below(values: [u16], rest: Int, width: Int) {
+  require is_width(width), rest <= values.size, are_below(values, rest, width)
+  claim every value: u16 {
+    if has_split(values, rest, value) { value < width }
+  }
+
+  prove every small in 1..(rest + 1) / 2 { game.worth(values, small, rest - small) < width } by {
+    xor_is_below(values[small], values[rest - small], width)
+  }
 }
 
 // This is all that the solver needs to know of the table.

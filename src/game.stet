@@ -82,3 +82,12 @@ pub spec fn are_values(rules: [Rule], values: [u16]) -> Bool {
       and every lower in 0..Int(values[heap]) { reaches(rules, values, heap, lower) }
   }
 }
+
+// Whether this is the first heap whose value doesn't fit in 16 bits.
+pub spec fn overflows_at(rules: [Rule], heap: Int) -> Bool {
+  any values: List<u16> {
+    values.size == heap
+      and are_values(rules, values)
+      and reaches_all_below(rules, values, heap, 1 << 16)
+  }
+}

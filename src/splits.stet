@@ -52,9 +52,9 @@ pub type Block {
     and every rule in @rules { not rule.outcome.is_split or @spacing <= rule.counts() }
   claim @shared_runs.is_empty() or covers(@shared_runs, block_size, shared_end(@first_rest))
 
-// Whether the set only lacks values that aren't open, or that a split of a nearby rest has.
+// Whether the set is the open values, less some that the splits of nearby rests have.
 pub spec fn Block.is_sound(self, rest: Int, set: Missing) -> Bool {
-  set.has_pages_of(@open) and every value: u16 {
+  set.has_pages_of(@open) and set.is_within(@open) and every value: u16 {
     set.has(value) or not @open.has(value) or has_split_nearby(truth(@rules), rest, @spacing, value)
   }
 }
@@ -116,6 +116,10 @@ pub fn Found.is_for(self, block: Frozen<Block>, group: Size) -> Bool {
   @group == group and @block is some(searched) and searched == block
 }
 
+pub spec fn Found.has_rest(self, block: Block, rest: Int) -> Bool {
+  @block?.value == block and @group == (rest - block.first_rest) / group_size
+}
+
 // Reuses this one's memory.
 pub fn Found.copy_from(edit self, other: Found) {
   (@block, @group) = (other.block, other.group)
@@ -173,7 +177,7 @@ pub fn Block.finish(
   edit set: Missing,
 ) {
   proved require @first_rest <= rest <= @last_rest, @can_read(parts, rest), are_clear(hits, 0)
-  proved require found.block?.value == self, found.group == (rest - @first_rest) / group_size
+  proved require found.has_rest(self, rest)
   claim are_clear(hits, 0) and @is_sound(rest, set)
   claim every value: u16 {
     if @sieve.seeks(value) and has_split(truth(@rules), rest, value) { not set.has(value) }

@@ -210,6 +210,11 @@ pub spec fn Reach.can_answer(self, heap: Int, limit: Int) -> Bool {
     and (limit == value_count or splits_take_at_most(@rules, most_narrow_counts - 1))
 }
 
+pub proof fn needs_no_sets(reach: Reach, heap: Int, end: Int, limit: Int) {
+  require every rule in reach.rules { not rule.outcome.is_split }
+  claim reach.has_sets(heap, end, limit)
+}
+
 // Sets go on suiting later heaps and lower limits.
 pub proof fn keeps_sets(
   before: Reach,

@@ -6,8 +6,9 @@
 // whole block. The leader never depends on a helper: it searches a group itself if that's late.
 import cores
 import tasks
-import ./game { Matches, Rule }
-import ./grundy
+import ./game { Matches, Rule, are_values, overflows_at }
+import ./grundy { Overflow }
+import ./model { truth }
 import ./splits { Block, Found, Searcher }
 import ./xors { Parts }
 
@@ -30,6 +31,12 @@ locked port Jobs = Board { open, close, collect, next_job, hand_in }
 
 // Returns the same as `grundy.values`.
 pub fn values(rules: [Rule], last: Matches) -> List<u16> {
+  // Every value is the one that the plain definition gives, however the cores take turns.
+  claim if succeeds { result.size == last + 1 and are_values(rules, result) }
+
+  // It only refuses a game at the first heap whose value is above 65,535.
+  claim if fails Overflow { heap } { heap <= last and overflows_at(rules, heap) }
+
   values_with(rules, last, min(cores.count() - 1, most_helpers), first_shared_heap)
 }
 
@@ -44,11 +51,15 @@ fn values_with(rules: [Rule], last: Matches, helpers: Size, from_heap: Matches) 
 }
 
 fn lead(rules: [Rule], last: Matches, helpers: Size, from_heap: Matches) -> List<u16> {
+  claim if succeeds { result.size == last + 1 and are_values(rules, result) }
+  claim if fails Overflow { heap } { heap <= last and overflows_at(rules, heap) }
+
   var searcher = Searcher.new(), shared_values: Size? = none
-  solved = grundy.solve(rules, last, (block, group, known, parts, edit found) => {
+  solved = grundy.solve(rules, last, (request, edit found) => {
+    grundy.Request { block, group, known, parts } = request
     if block.known < from_heap { return searcher.search(block, group, parts, edit found) }
     if group == 0 {
-      Jobs.open(block, known[(shared_values else 0)..])
+      Jobs.open(News { block, values: known[(shared_values else 0)..block.known] })
 
       // If a helper can't be started, the others do its share.
       if shared_values is none {
@@ -76,6 +87,8 @@ fn collect(
   edit searcher: Searcher,
   edit found: Found,
 ) {
+  proved require parts.holds(truth(block.rules), block.known)
+
   for _ in 0..leader_patience {
     match Jobs.collect(group, edit found) {
       :ready => return
@@ -92,14 +105,15 @@ fn collect(
 }
 
 fn help(last: Matches) {
-  var searcher = Searcher.new(), parts = Parts.new([], last), found = Found(), known: Size = 0
+  var searcher = Searcher.new(), parts = Parts.new([], last), found = Found()
   var current: Frozen<Block>? = none, round: Size = 0, idle_polls = 0
   loop {
-    match take Jobs.next_job(round, known) {
-      :catch_up(news) => {
-        for at, value in news.values { parts.record(known + at, value) }
-        (known, round) = (known + news.values.size, news.round)
-        current = take news.block
+    invariant if current is some(block) { parts.holds(truth(block.rules), block.known) }
+
+    match take Jobs.next_job(round, current?.known else 0) {
+      :catch_up(latest, news) => {
+        news.record(current, edit parts)
+        (round, current) = (latest, news.block)
       }
       :search(ticket) => {
         block = current else panic("a helper catches up before it searches")
@@ -122,10 +136,44 @@ fn pause() {
   for _ in 0..20 { _ = Clock.monotonic() }
 }
 
+// A block, and the values of the last heaps before it.
+type News { block: Frozen<Block>, values: List<u16> }
+  claim @values.size <= @block.known
+  claim @values == truth(@block.rules)[@block.known - @values.size..@block.known]
+
+// Whether its values start just where those before the earlier block end, in the same game.
+fn News.follows(self, earlier: Frozen<Block>?) -> Bool {
+  first = @block.known - @values.size
+  if earlier is some(block) {
+    first == block.known and @block.rules == block.rules
+  } else {
+    first == 0
+  }
+}
+
+fn News.record(self, earlier: Frozen<Block>?, edit parts: Parts) {
+  require @follows(earlier)
+  proved require if earlier is some(block) { parts.holds(truth(block.rules), block.known) }
+  claim parts.holds(truth(@block.rules), @block.known)
+
+  first = @block.known - @values.size
+  for at, value in @values {
+    invariant parts.holds(truth(@block.rules), first + at)
+
+    parts.record(first + at, value)
+  }
+}
+
+fn News.add(edit self, later: News) {
+  require later.follows(@block)
+
+  @block = later.block
+  @values.extend(later.values)
+}
+
 // Each block that's opened is a new round.
 data Ticket { round: Size, group: Size }
-data News { round: Size, block: Frozen<Block>, values: List<u16> }
-type Job = catch_up(News) | search(Ticket) | wait | stop
+type Job = catch_up(round: Size, News) | search(Ticket) | wait | stop
 type Collected = ready | meanwhile(Ticket) | pending
 
 type Slot { ticket: Ticket? = none, found: Found = Found() }
@@ -133,9 +181,8 @@ type Slot { ticket: Ticket? = none, found: Found = Found() }
 type Board {
   round: Size = 0,
 
-  // It's none once the leader has finished.
-  block: Frozen<Block>? = none,
-  values: List<u16> = [],
+  // The open block, with every value before it. It's none once the leader has finished.
+  news: News? = none,
   next_group: Size = 0,
   awaited_group: Size = 0,
 
@@ -145,14 +192,13 @@ type Board {
 
 fn Board.new() -> Board { Board { slots: List.filled(most_groups_ahead, Slot {}) } }
 
-fn Board.open(edit self, take block: Frozen<Block>, new_values: [u16]) {
+fn Board.open(edit self, take news: News) {
   @round += 1
-  @values.extend(new_values)
   (@next_group, @awaited_group) = (0, 0)
-  @block = block
+  if edit @news is some(all) { all.add(news) } else { @news = news }
 }
 
-fn Board.close(edit self) { @block = none }
+fn Board.close(edit self) { @news = none }
 
 fn Board.collect(edit self, group: Size, edit found: Found) -> Collected {
   @awaited_group = group
@@ -167,16 +213,16 @@ fn Board.collect(edit self, group: Size, edit found: Found) -> Collected {
 
 // The helper has the block of this round, and the values of the heaps below `known`.
 fn Board.next_job(edit self, round: Size, known: Size) -> Job {
-  block = @block else return :stop
+  all = @news else return :stop
   if round < @round {
-    return :catch_up(News { round: @round, block, values: @values[known..] })
+    return :catch_up(@round, News { block: all.block, values: all.values[known..] })
   }
 
   if @next_ticket() is some(ticket) { :search(ticket) } else { :wait }
 }
 
 fn Board.next_ticket(edit self) -> Ticket? {
-  groups = try @block?.groups()
+  groups = try @news?.block.groups()
   if @next_group >= min(groups, @awaited_group + most_groups_ahead) { return none }
   @next_group += 1
   Ticket { round: @round, group: @next_group - 1 }

@@ -30,11 +30,11 @@ fn searched(block: Frozen<Block>, group: Size) -> Found {
 
 test "each group is handed out once, and work for an abandoned block is ignored" {
   var board = Board.new(), found = Found()
-  board.open(small_block(2), [0, 1])
+  board.open(News { block: small_block(2), values: [0, 1] })
   expect board.next_job(1, 2) is :search(Ticket { round: 1, group: 0 })
 
-  board.open(small_block(3), [2])
-  expect board.next_job(1, 2) is :catch_up(news) and news.round == 2 and news.values == [2]
+  board.open(News { block: small_block(3), values: [2] })
+  expect board.next_job(1, 2) is :catch_up(2, news) and news.values == [2]
   expect board.next_job(2, 3) is :search(Ticket { round: 2, group: 0 })
   board.hand_in(Ticket { round: 1, group: 0 }, searched(small_block(2), 0))
   expect board.collect(0, edit found) == :meanwhile(Ticket { round: 2, group: 1 })

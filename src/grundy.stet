@@ -23,17 +23,27 @@ pub fn values(rules: [Rule], last: Matches) -> List<u16> {
   solve(
     rules,
     last,
-    (block, group, _, parts, edit found) => searcher.search(block, group, parts, edit found),
+    (request, edit found) => searcher.search(
+      request.block,
+      request.group,
+      request.parts,
+      edit found,
+    ),
   )
 }
 
-// The same, but it leaves each group's search to the caller, who is also given the values so far.
+// A group that the solver needs searched, with the values so far.
+pub type Request {
+  pub readonly block: read Frozen<Block>,
+  pub readonly group: Size,
+  pub readonly known: [u16],
+  pub readonly parts: read Parts,
+}
+  claim @known.is_prefix_of(truth(@block.rules)) and @parts.holds(truth(@block.rules), @block.known)
+
+// The same, but it leaves each group's search to the caller.
 // A block's groups are asked for in order, from 0, but it may be abandoned part of the way through.
-pub fn solve(
-  rules: [Rule],
-  last: Matches,
-  search: fn(Frozen<Block>, Size, [u16], Parts, edit Found),
-) -> List<u16> {
+pub fn solve(rules: [Rule], last: Matches, search: fn(Request, edit Found)) -> List<u16> {
   claim if succeeds { result.size == last + 1 and are_values(rules, result) }
   claim if fails Overflow { heap } { heap <= last and overflows_at(rules, heap) }
 
@@ -64,7 +74,7 @@ pub fn solve(
       )
 
       if solver.has_splits() {
-        search(block, group, solver.values, solver.parts, edit found)
+        search(Request { block, group, known: solver.values, parts: solver.parts }, edit found)
       }
 
       solver.work_through(block, group, found) catch overflow {

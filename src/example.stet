@@ -40,6 +40,9 @@ fn interest(rules: [Rule], values: [u16], heaps: [Matches]) -> Int {
 }
 
 pub fn write(rules: [Rule], values: [u16], heaps: [Matches], edit sheet: Page) {
+  // So a total above 0 has a winning move.
+  proved require game.are_values(rules, values)
+
   sheet.paragraph("It is your turn, and you face {heap_list(heaps)}.")
   for heap in heaps {
     sheet.paragraph("Heap {heap} is worth {in_pieces(values[heap])}.", "   ")

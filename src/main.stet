@@ -32,6 +32,12 @@ type Words = List<Text> where it.size > 0
 type Heap = Int where 1 <= it <= game.max_matches
 
 fn sheet_text(options: Options) -> Text {
+  // The sheet is for the game that was read, and its values go as far as was asked.
+  claim before Sheet.new(shown, solved, _) {
+    solved.size > max(options.up_to, options.table else 0)
+      and any notation.parse(words) returned given { words == options.rules and shown == given }
+  }
+
   rules = notation.parse(options.rules)
   position = if options.heaps is some(sizes) { some(notation.parse_heaps(sizes)) } else { none }
 

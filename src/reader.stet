@@ -2,7 +2,7 @@
 // for as many heaps as you like.
 part of sheet
 
-import ./game { are_values, is_legal, worth }
+import ./game { is_legal, worth }
 
 // "This sheet covers heaps of up to …"
 spec fn Sheet.covers(self, heap: Int) -> Bool { 0 <= heap <= (@largest_covered() else heap) }

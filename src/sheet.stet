@@ -2,7 +2,7 @@
 part reader
 
 import ./example
-import ./game { Matches, Rule }
+import ./game { Matches, Rule, are_values }
 import ./page { Page }
 import ./pattern { Finding, Pattern }
 import ./periodicity { is_far_out, repeats }
@@ -16,10 +16,15 @@ const usual_table_end = 99
 
 pub type Sheet { rules: List<Rule>, values: List<u16>, finding: Finding, table_end: Matches }
   where table_end < values.size
+  // Every value on a sheet is the one that the plain definition gives.
+  claim are_values(@rules, @values)
   claim if @finding is :forever(found) | :so_far(found) { repeats(@values, found, @values.size) }
   claim if @finding is :forever(found) { is_far_out(@rules, found, @values.size - found.period) }
 
 pub fn Sheet.new(take rules: List<Rule>, take values: List<u16>, table_end: Matches?) -> Sheet {
+  proved require are_values(rules, values)
+  claim result.rules == rules and result.values == values
+
   finding = pattern.find(rules, values)
   end = table_end else min(pocket_table_end(finding), values.size - 1)
   Sheet { rules, values, finding, table_end: end }

@@ -1,3 +1,4 @@
+import sim
 import ./plain { rules_of }
 import ./missing
 
@@ -9,6 +10,15 @@ test "helpers and their leader agree with one core, however they take turns" {
   })
 }
 
+test "helpers that join a generated game at any block give the plain values" (extra: u8) {
+  set_time_limit(120s)
+  last = 1100 + Int(extra)
+  line = "{plain.any_game(last)} {Sim.below(4)}:uneven"
+  trace(line)
+  solved = values_with(rules_of(line), last, helpers: 1 + Sim.below(3), from_heap: Sim.below(1024))
+  expect solved == plain.many_values(rules_of(line), last)
+}
+
 test "helpers stop, even if the leader finishes almost at once" {
   rules = rules_of("0.6")
   expected = grundy.values(rules, 70)
@@ -17,9 +27,9 @@ test "helpers stop, even if the leader finishes almost at once" {
   })
 }
 
-fn small_block(known: Matches) -> Frozen<Block> {
+fn small_block(known: Matches, line: Str = "0.77") -> Frozen<Block> {
   open = missing.Missing {}
-  Frozen.of(Block.new(rules_of("0.77"), 2, 18, known, open, xors.Sieve.new(open, 16)))
+  Frozen.of(Block.new(rules_of(line), 2, 18, known, open, xors.Sieve.new(open, 16)))
 }
 
 fn searched(block: Frozen<Block>, group: Size) -> Found {
@@ -45,4 +55,11 @@ test "each group is handed out once, and work for an abandoned block is ignored"
   expect not found.is_for(small_block(2), 0) and not found.is_for(small_block(3), 1)
   board.close()
   expect board.next_job(2, 3) is :stop
+}
+
+test "news has to carry on from the last block, in the same game" {
+  news = News { block: small_block(3), values: [2] }
+  expect news.follows(small_block(2))
+  expect not news.follows(none) and not news.follows(small_block(3))
+  expect not news.follows(small_block(2, "0.6"))
 }

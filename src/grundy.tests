@@ -1,4 +1,3 @@
-import sim
 import ./game { are_values }
 import ./plain { SmallGame, rules_of }
 
@@ -75,26 +74,27 @@ test "splitting doesn't change Nim if it always takes a match" {
   expect values(rules_of("1+:any"), 9000) == List.filled_by(9001, heap => u16(heap))
 }
 
-fn any_rule(last: Matches) -> Text {
-  least = Sim.below(sim.one_of([4, 4, 36, last]))
-  if least > 0 and Sim.below(2) == 0 {
-    return sim.one_of(["{least}", "{least}+", "{least}-{least + Sim.below(last)}", "{least}:clear"])
-  }
+test "the solver stops at the first value that's too large, and not before" {
+  (line, heap) = each(("1+", 65_536), ("1-65536", 65_536), ("1+:shrink", 65_537))
+  expect values(rules_of(line), heap - 1).last() == 65_535
+  expect values(rules_of(line), heap) fails Overflow { heap: stopped } and stopped == heap
+}
 
-  "{least}-{least + sim.one_of([0, 0, 0, 1, 2, 5, 33])}:{sim.one_of(["split", "uneven"])}"
+test "values that turn back at the largest that fits" {
+  expect values(rules_of("1-65535"), 66_000) == List.filled_by(66_001, heap => u16(heap % 65_536))
 }
 
 test "generated games of several blocks" (extra: u8) {
   set_time_limit(120s)
   last = 1100 + Int(extra)
-  line = List.filled_by(1 + Sim.below(4), _ => any_rule(last)).join(" ")
+  line = plain.any_game(last)
   trace(line)
   expect values(rules_of(line), last) == plain.many_values(rules_of(line), last)
 }
 
 type ShortLast = Int where 0 <= it <= 14
 
-// The proofs about patterns and advice assume `are_values`, so check that the solver meets it.
+// This runs `are_values`, on which all the proofs rest, against values that other tests confirm.
 fn solved(game: SmallGame, last: ShortLast) -> List<u16> {
   tested claim if succeeds { are_values(plain.expanded(game), result) }
 

@@ -25,6 +25,15 @@ test "the example can be the user's own position, even past the table" with scen
   })
 }
 
+test "a value that's too large prints no sheet" with scenarios {
+  with_tool(() => {
+    expect run_command("1+ --heaps 3,70000") == CommandResult {
+      exit_code: 1,
+      stderr: "matchsticks: the value of heap 65536 is too large to hold; stop at 65535\n",
+    }
+  })
+}
+
 test "a bad command line prints no sheet" with scenarios {
   with_tool(() => {
     expect run_command("1 3-2") == CommandResult {

@@ -1,4 +1,5 @@
 // The slow and obvious version, which tries every move, and games to try it on.
+import sim
 import ./game { Outcome, Rule }
 import ./notation
 
@@ -79,6 +80,20 @@ pub fn expanded(game: SmallGame) -> List<Rule> {
     most: rule.extra.map(extra => rule.least + extra),
     outcome: rule.outcome,
   })
+}
+
+// A game whose counts may be as large as `last`.
+pub fn any_game(last: Int) -> Text {
+  List.filled_by(1 + Sim.below(4), _ => any_rule(last)).join(" ")
+}
+
+fn any_rule(last: Int) -> Text {
+  least = Sim.below(sim.one_of([4, 4, 36, last]))
+  if least > 0 and Sim.below(2) == 0 {
+    return sim.one_of(["{least}", "{least}+", "{least}-{least + Sim.below(last)}", "{least}:clear"])
+  }
+
+  "{least}-{least + sim.one_of([0, 0, 0, 1, 2, 5, 33])}:{sim.one_of(["split", "uneven"])}"
 }
 
 // Plays the whole game out, without any values, and says whether the player to move can win.

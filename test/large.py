@@ -75,7 +75,14 @@ assert table("1+", 65_535) == list(range(65_536))
 lasker = [0] + [heap + {3: 1, 0: -1}.get(heap % 4, 0) for heap in range(1, 65_535)]
 assert table("1+ 0:split", 65_534) == lasker
 
-for rules, heap in [("1+", 65_536), ("1+ 0:split", 65_535)]:
+# A split that takes a match doesn't change Nim, but it has the helpers at work when the solver stops.
+for rules, heap in [
+    ("1+", 65_536),
+    ("1+ 0:split", 65_535),
+    ("1+:any", 65_536),
+    ("1+ 3:uneven", 65_536),
+    ("1-65536 40-90:split", 65_536),
+]:
     result = run(f"{rules} --up-to 100000")
     assert (result.returncode, result.stdout) == (1, ""), rules
     assert f"the value of heap {heap} is too large to hold" in result.stderr, result.stderr

@@ -51,6 +51,9 @@ fn Sheet.usable_pattern(self) -> Pattern? {
 
 // The largest heap whose value a reader can find, or none if there's no limit.
 fn Sheet.largest_covered(self) -> Int? {
+  // A sheet covers at least its table.
+  claim if result is some(heap) { heap >= @table_end }
+
   if @usable_pattern() is none { return @table_end }
   if @finding is :forever(_) { none } else { @last() }
 }

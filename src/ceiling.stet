@@ -63,18 +63,6 @@ pub simd fn of_splits(values: [u16], limit: Size, rest: Matches) -> Size {
     sum = max(sum, peaks[k] + peaks[peaks.size - 1 - k])
   }
 
-  prove every table: List<u16> {
-    every size in 0..rest + 1 {
-      every small in 1..(size + 1) / 2 {
-        if goes_on_below(table, values, limit, size) {
-          game.worth(table, small, size - small) <= sum
-        }
-      }
-    }
-  } by {
-    split_is_bounded(table, values, limit, peaks, sum, rest, small, size - small)
-  }
-
   sum + 1
 }
 
@@ -91,26 +79,4 @@ spec fn are_peaks(peaks: [Size], values: [u16], limit: Int) -> Bool {
 
 spec fn bounds_sums(sum: Int, peaks: [Size], count: Int) -> Bool {
   count <= peaks.size and every k in 0..count { peaks[k] + peaks[peaks.size - 1 - k] <= sum }
-}
-
-proof fn split_is_bounded(
-  table: [u16],
-  values: [u16],
-  limit: Int,
-  peaks: [Size],
-  sum: Int,
-  rest: Int,
-  small: Int,
-  large: Int,
-) {
-  require 0 < small < large,
-    small + large <= rest,
-    goes_on_below(table, values, limit, small + large)
-  require peaks.size == rest / step + 1, are_peaks(peaks, values, limit)
-  require bounds_sums(sum, peaks, rest / 2 / step + 1)
-  claim game.worth(table, small, large) <= sum
-
-  prove table[small] <= peaks[small / step] and table[large] <= peaks[large / step]
-  prove peaks[large / step] <= peaks[peaks.size - 1 - small / step]
-  prove (table[small] ^ table[large]) <= table[small] + table[large] by bits
 }

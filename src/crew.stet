@@ -108,6 +108,7 @@ fn help(last: Matches) {
   var searcher = Searcher.new(), parts = Parts.new([], last), found = Found()
   var current: Frozen<Block>? = none, round: Size = 0, idle_polls = 0
   loop {
+    // A helper's parts are right for the block that it has.
     invariant if current is some(block) { parts.holds(truth(block.rules), block.known) }
 
     match take Jobs.next_job(round, current?.known else 0) {

@@ -68,6 +68,8 @@ pub fn solve(rules: [Rule], last: Matches, search: fn(Request, edit Found)) -> L
     block = Frozen.of(solver.next_block())
     for group in 0..block.groups() {
       invariant solver.solves(usable, last) and not solver.was_too_low
+
+      // It has worked through the rests of the earlier groups.
       invariant solver.is_at(
         block.value,
         min(block.first_rest + group * splits.group_size, block.last_rest + 1),
@@ -98,13 +100,9 @@ fn repeated(take known: List<u16>, found: Pattern, last: Matches) -> List<u16> {
   proved require repeats(known, found, known.size), found.end() < known.size <= last + 1
   claim result.size == last + 1 and known.is_prefix_of(result) and repeats(result, found, last + 1)
 
-  spec checked = known
   var filled = known.size
   known.grow_to(last + 1, 0)
   while filled <= last {
-    invariant known.size == last + 1 and checked.size <= filled <= last + 1
-    invariant checked.is_prefix_of(known) and repeats(known, found, filled)
-
     from = found.start + (filled - found.start) % found.period
     count = min(filled - from, last + 1 - filled)
     spec before = known
@@ -212,14 +210,6 @@ fn Solver.ceiling_until(self, last_rest: Matches) -> Size {
         and value < @exact_below() {
       value < result
     }
-  } by {
-    unfold may_come_up(@reach.rules, @values.size, last_rest, @limit, value)
-  }
-
-  prove every rest in 0..last_rest + 1 {
-    if stay_below(@reach.rules, @values.size, rest, @limit) {
-      ceiling.goes_on_below(truth(@reach.rules), @values, @limit, rest)
-    }
   }
 
   prove every rest in 0..last_rest + 1 {
@@ -267,10 +257,7 @@ inline fn Solver.add_set(edit self, block: Block, rest: Matches, found: Found, e
   claim @solves(old @reach.rules, old @last) and @can_use(block) and are_clear(hits, 0)
   claim @reach.has_sets(@values.size, rest + 1, @exact_below())
 
-  if not @has_splits() {
-    proof reach.needs_no_sets(@reach, @values.size, rest + 1, @exact_below())
-    return
-  }
+  if not @has_splits() { return }
 
   block.finish(@parts, rest, found, edit hits, edit @spare_set)
   spec set = @spare_set

@@ -70,7 +70,6 @@ pub proof fn move_has_rest(rules: [Rule], heap: Int, value: Int) {
     any rest in 0..heap + 1 { leads_to(rule, truth(rules), heap, rest, value) }
   }
 
-  unfold has_move(rules, heap, value)
   empty_heap_is_zero(rules)
   prove every rule in rules {
     every large in 0..heap {
@@ -92,22 +91,12 @@ pub proof fn rest_has_move(rules: [Rule], rule: Rule, heap: Int, rest: Int, valu
   if has_single(rule.outcome, truth(rules), rest, value) {
     small = if rule.outcome.is_split { rest / 2 } else { 0 }
     parts_are_a_move(rules, rule, heap, small, rest - small)
-  } else {
-    prove every small in 1..(rest + 1) / 2 {
-      has_move(rules, heap, game.worth(truth(rules), small, rest - small))
-    } by {
-      parts_are_a_move(rules, rule, heap, small, rest - small)
-    }
   }
 }
 
 proof fn parts_are_a_move(rules: [Rule], rule: Rule, heap: Int, small: Int, large: Int) {
   require rules.has(rule), game.allows(rule, heap, small, large)
   claim has_move(rules, heap, game.worth(truth(rules), small, large))
-
-  prove game.is_legal(rules, heap, small, large)
-
-  unfold has_move(rules, heap, game.worth(truth(rules), small, large))
 }
 
 proof fn empty_heap_is_zero(rules: [Rule]) {
@@ -135,25 +124,6 @@ pub spec fn has_split_nearby(values: [u16], rest: Int, spacing: Int, value: Int)
 
 pub spec fn has_split_among(values: [u16], from: Int, to: Int, value: Int) -> Bool {
   any rest in from..to { has_split(values, rest, value) }
-}
-
-pub proof fn nearby_on_both_sides(
-  values: [u16],
-  before: Int,
-  rest: Int,
-  after: Int,
-  spacing: Int,
-  value: Int,
-) {
-  require before <= rest <= after <= before + spacing
-  claim if has_split_nearby(values, before, spacing, value)
-      and has_split_nearby(values, after, spacing, value) {
-    has_split_nearby(values, rest, spacing, value)
-  }
-
-  unfold has_split_nearby(values, before, spacing, value)
-  unfold has_split_nearby(values, after, spacing, value)
-  unfold has_split_nearby(values, rest, spacing, value)
 }
 
 // A power of two, so that values below it combine to values below it.
@@ -187,7 +157,6 @@ pub proof fn truth_is_smallest_unreached(rules: [Rule], heap: Int) {
   claim every lower in 0..Int(truth(rules)[heap]) { has_move(rules, heap, lower) }
   claim truth(rules)[heap] == value_count - 1 or not has_move(rules, heap, truth(rules)[heap])
 
-  unfold truth(rules)
   first_values_are_smallest(rules, max_matches + 1, heap)
 }
 
@@ -222,10 +191,5 @@ proof fn agree_below(rules: [Rule], a: [u16], b: [u16], size: Int) {
   require are_values(rules, a), are_values(rules, b), 0 <= size <= a.size <= b.size
   claim a[..size] == b[..size]
 
-  if size > 0 {
-    agree_below(rules, a, b, size - 1)
-    later_values_are_ignored(rules, a[..size - 1], a, size - 1)
-    later_values_are_ignored(rules, a[..size - 1], b, size - 1)
-    prove a[size - 1] == b[size - 1]
-  }
+  if size > 0 { agree_below(rules, a, b, size - 1) }
 }

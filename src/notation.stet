@@ -29,15 +29,7 @@ pub fn parse(words: [Text]) -> List<Rule> {
   }
 
   var rules = List<Rule>()
-  for at, word in words {
-    invariant every earlier in words[..at] { parse_word(earlier) succeeds }
-    invariant every outcome: Outcome {
-      every taken: Int {
-        offers(rules, outcome, taken)
-          == any earlier in words[..at] { offers(parse_word(earlier), outcome, taken) }
-      }
-    }
-
+  for word in words {
     rules.append(parse_word(word) catch problem { fail BadWord { word, problem } })
   }
 

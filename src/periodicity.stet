@@ -147,15 +147,10 @@ pub proof fn copy_repeats(
   claim repeats(after, cycle, to + count)
 
   periods = (to - cycle.start) / cycle.period
-  prove periods >= 1 and to - cycle.period == from + (periods - 1) * cycle.period
   prove every heap in to - cycle.period..min(to, to + count - cycle.period) {
     before[heap] == before[heap + cycle.period - to + from]
   } by {
     many_periods(before, cycle, to, heap + cycle.period - to + from, periods - 1)
-  }
-
-  prove every heap in to..to + count - cycle.period {
-    before[heap - to + from] == before[heap - to + from + cycle.period]
   }
 }
 

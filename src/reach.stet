@@ -64,13 +64,9 @@ pub fn Reach.new(rules: [Rule], last: Matches) -> Reach {
 
   var wide_splits = List<Rule>(), narrow_split_counts = List<Size>()
   var stretch_size: Size = longest_stretch, oldest: Size = 0
-  for at, rule in rules {
-    invariant are_sorted_out(rules[..at], wide_splits, narrow_split_counts)
+  for rule in rules {
     invariant stretch_size > 0
       and are_within(wide_splits, narrow_split_counts, stretch_size, oldest)
-    invariant every most in 0..most_narrow_counts {
-      if splits_take_at_most(rules, most) { oldest <= most }
-    }
 
     if not rule.outcome.is_split { continue }
     if rule.counts() > most_narrow_counts {
@@ -96,9 +92,7 @@ pub fn Reach.new(rules: [Rule], last: Matches) -> Reach {
 
 fn each_count(rule: Rule) -> List<Size> {
   claim every taken in result { rule.least <= taken <= rule.largest() }
-  claim every taken in rule.least..rule.largest() + 1 { result.has(taken) } by {
-    prove result[taken - rule.least] == taken
-  }
+  claim every taken in rule.least..rule.largest() + 1 { result.has(taken) }
 
   List.filled_by(rule.counts(), extra => Size(rule.least + extra))
 }
@@ -109,8 +103,6 @@ pub fn Reach.widen(edit self, width: Size) {
   claim @width() >= width and @follows(old self)
   claim every heap: Int {
     if (old self).is_ready(heap) { @is_ready(heap) }
-  } by {
-    widening_keeps_ready(old self, self, heap)
   }
 
   @reached_until.grow_to(width, no_heap)
@@ -122,7 +114,6 @@ pub fn Reach.swap_in(edit self, rest: Matches, edit set: Missing) {
   claim @has_game_of(old self) and @width() == (old self).width()
   claim @has_swapped_in(old self, rest, old set)
 
-  proof slot_is_remainder(rest, @splits.size)
   swap(edit @splits[rest % @splits.size], edit set)
 }
 
@@ -138,12 +129,10 @@ pub simd fn Reach.smallest_missing(
   claim every lower in 0..result { has_move(@rules, heap, lower) }
   claim result >= min(limit, @width()) or not has_move(@rules, heap, result)
 
-  proof unfold @is_ready(heap)
   if heap == @stretch_end { @start_stretch(heap, limit) }
   @offer_single_moves(values, heap)
   proof can_still_answer(old self, self, heap, limit)
   @offer_wide_splits(heap, limit)
-  proof can_still_answer(old self, self, heap, limit)
 
   value = @first_open(heap)
   prove every lower in 0..value { has_move(@rules, heap, lower) } by {
@@ -180,13 +169,7 @@ inline fn Reach.first_open(self, heap: Matches) -> Size {
 
     first = at * row_size
     var row = @open.row(first)
-    if nonzero_bytes(row) == 0 {
-      prove every value in first..first + row_size { not @open.has(value) } by {
-        prove row[(value - first) / 8] == 0
-      }
-
-      continue
-    }
+    if nonzero_bytes(row) == 0 { continue }
 
     // A count that's larger than the heap finds a slot that's still unused, and reaches nothing.
     for k, taken in @narrow_split_counts {
@@ -295,8 +278,6 @@ inline fn store_bits(edit bytes: [u8], pair: Size, mask: u16) {
   claim every k in 0..16 * pair { bit_at(bytes, k) == bit_at(old bytes, k) }
   claim every k in 16 * pair..16 * pair + 16 {
     bit_at(bytes, k) == has_bit(u64(mask), k - 16 * pair)
-  } by {
-    cases k - 16 * pair
   }
 
   bytes.store_le16(2 * pair, mask)
@@ -309,8 +290,6 @@ inline fn Reach.offer_single_moves(edit self, values: [u16], heap: Matches) {
   claim @has_singles(heap + 1) and @has_wide_splits(heap)
 
   for at in 0..@rules.size {
-    invariant @follows(old self) and @stretch_end == old @stretch_end
-    invariant @open.is_within(old @open) and @is_under_way(heap)
     invariant every rule in @rules[..at] { @has_single_of(rule, heap - rule.least) }
 
     @offer_single_move(@rules[at], values, heap)
@@ -345,17 +324,10 @@ fn Reach.start_stretch(edit self, heap: Matches, limit: ProofOnly<Size>) {
   proved require heap == @stretch_end, @is_ready(heap), @can_answer(heap, limit)
   claim @follows(old self) and @is_under_way(heap) and @has_singles(heap) and @has_wide_splits(heap)
 
-  proof unfold @is_ready(heap)
   for at in 0..@wide_splits.size {
     invariant @follows(old self) and @stretch_end == heap and @are_untils_sound(heap)
-    invariant every rule in @wide_splits[..at] { @has_recorded_stretch(rule) }
 
-    proof can_still_answer(old self, self, heap, limit)
     @record_wide_splits(@wide_splits[at], limit)
-  }
-
-  prove every rule in @wide_splits {
-    every rest in 0..heap - rule.least { @has_recorded(rule, rest) }
   }
 
   @stretch_end += @stretch_size

@@ -46,7 +46,6 @@ pub proof fn search_succeeds(sheet: Sheet, truth: [u16], heap: Int, target: Int)
     any small in 0..large + 1 { sheet.suggests(heap, target, small, large) }
   }
 
-  prove game.reaches(sheet.rules, truth, heap, target)
   prove every large in 0..heap {
     every small in 0..large + 1 {
       if is_legal(sheet.rules, heap, small, large) and worth(truth, small, large) == target {
@@ -74,7 +73,6 @@ pub proof fn search_is_right(
   claim worth(truth, small, large) == target
 
   look_up_is_right(sheet, truth, small)
-  look_up_is_right(sheet, truth, large)
 }
 
 // "Pick a heap whose value has the total's largest piece": those are just the heaps whose target is
@@ -114,5 +112,4 @@ proof fn finds_one_as_good(sheet: Sheet, truth: [u16], heap: Int, small: Int, la
 
   look_up_is_right(sheet, truth, less)
   look_up_is_right(sheet, truth, large + small - less)
-  prove sheet.suggests(heap, worth(truth, small, large), less, large + small - less)
 }

@@ -43,7 +43,6 @@ pub fn scattered(runs: [u16]) -> List<u16> {
 
   var order = copy runs, at = 0
   for k in 0..runs.size {
-    invariant order.size == runs.size
     invariant at >= runs.size or at == position(k, step, runs.size)
     invariant every j in 0..k { order[j] == runs[position(j, step, runs.size)] }
 
@@ -73,9 +72,6 @@ spec fn position(steps: Int, step: Int, size: Int) -> Int {
 proof fn next_position(steps: Int, step: Int, size: Int) {
   require steps >= 0, step >= 0, size > 0
   claim position(steps + 1, step, size) == (position(steps, step, size) + step) % size
-
-  next = steps * step % size + step
-  division_is_unique((steps + 1) * step, size, steps * step / size + next / size, next % size)
 }
 
 // A step that shares no factor with the ring's size gets to every place.

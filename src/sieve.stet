@@ -104,9 +104,6 @@ spec fn decoded(byte: u8, bit: u8) -> Int {
 
 proof fn codes_follow_xor(a: u16, b: u16) {
   claim decoded(byte_code(a) ^ byte_code(b), bit_code(a) ^ bit_code(b)) == a ^ b
-
-  prove byte_code(a) ^ byte_code(b) == byte_code(a ^ b) by bits
-  prove bit_code(a) ^ bit_code(b) == bit_code(a ^ b) by bits
 }
 
 // The codes of the two parts of each of a rest's splits.
@@ -212,11 +209,7 @@ simd fn sift_first<size, n>(
   for row in 0..size * n / 64 {
     invariant every at in 0..64 * row { wanted[at] == 0 or left[at % 64] != 0 }
 
-    for k in 0..64 {
-      invariant every at in 0..64 * row + k { wanted[at] == 0 or left[at % 64] != 0 }
-
-      left[k] |= set[64 * row + k] & sought[64 * row + k]
-    }
+    for k in 0..64 { left[k] |= set[64 * row + k] & sought[64 * row + k] }
   }
 
   if missing.nonzero_bytes(left) == 0 { return }
@@ -226,9 +219,6 @@ simd fn sift_first<size, n>(
   for page in 0..n { selectors[page] = bit_tables[page] }
 
   for at, run in runs {
-    invariant are_clear(hits, at)
-    invariant every done in 0..at { codes.are_hits(runs[done], hits[done], 0, wanted) }
-
     hits[at] = hits_in_first<size, n>(codes, run, tables, selectors, proof_only(wanted))
   }
 
@@ -313,7 +303,6 @@ simd fn sift_any(
   spec left = common(set.bytes, sought)
   codes = parts.codes(rest)
   for page in 0..sought.size / page_bytes {
-    invariant are_clear(hits, runs.size)
     invariant every at in 0..runs.size {
       codes.are_hits(runs[at], hits[at], set.start, left[..page * page_bytes])
     }
@@ -321,14 +310,6 @@ simd fn sift_any(
     start = page * page_bytes
     (ours, wanted) = (set.bytes[start..][..page_bytes], sought[start..][..page_bytes])
     if masks.bitmask_x64(k => ((ours[k] & wanted[k]) | (ours[k + 64] & wanted[k + 64])) != 0) == 0 {
-      prove every k in 0..64 {
-        ours[k] & wanted[k] == 0 and ours[k + 64] & wanted[k + 64] == 0
-      }
-
-      prove every at in start..start + page_bytes { left[at] == 0 } by {
-        prove ours[(at - start) % 64] & wanted[(at - start) % 64] == 0
-      }
-
       continue
     }
 
@@ -337,13 +318,8 @@ simd fn sift_any(
     prove table == left[start..start + page_bytes]
     first = u16(set.start + 8 * start)
     for at, run in runs {
-      invariant are_clear(hits, runs.size)
       invariant every done in 0..at {
         codes.are_hits(runs[done], hits[done], set.start, left[..start + page_bytes])
-      }
-
-      invariant every later in at..runs.size {
-        codes.are_hits(runs[later], hits[later], set.start, left[..start])
       }
 
       more = hits_on_page(codes, run, first, table)
@@ -374,7 +350,6 @@ inline fn hits_on_page(codes: Codes, run: u16, first: u16, table: [u8; page_byte
     has_bit(in_table & on_page, k) == bit_at(table, decoded(bytes[k], bits[k]) - first)
   } by {
     tells_its_page(bytes[k], bits[k], first)
-    prove has_bit(in_table & on_page, k) == (has_bit(in_table, k) and has_bit(on_page, k))
     prove (found[k] != 0) == has_bit(table[bytes[k] % 128], bits[k] % 8)
   }
 
@@ -422,12 +397,6 @@ proof fn hits_are_the_splits(
   claim every value in 0..1 << 16 {
     codes.hits_have(runs, hits, value)
       == (bit_at(wanted, value - start) and parts.runs_have(rest, runs, value))
-  }
-
-  prove every at in 0..runs.size {
-    every split in Int(runs[at])..runs[at] + run_size {
-      has_bit(hits[at], split - runs[at]) == bit_at(wanted, parts.split_value(rest, split) - start)
-    }
   }
 }
 
@@ -515,7 +484,6 @@ inline fn remove_split<pages>(codes: Codes, split: Size, start: Size, edit set: 
   bit = codes.bits.small[split] ^ codes.bits.large[split]
   if pages > 32 { byte += byte / page_bytes * 31 * page_bytes }
   if pages > 1 { byte += Int(bit / 8) * page_bytes }
-  prove codes.value(split) == 8 * byte + bit % 8
   proof clears_its_bit(set.get(byte - start / 8) else 0, bit)
   set[byte - start / 8] &= other_bits[bit]
 }

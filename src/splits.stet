@@ -160,7 +160,6 @@ fn join(sets: [Missing], size: ProofOnly<Size>, edit bytes: List<u8>) {
   bytes.clear()
   for at, set in sets {
     invariant bytes.size == at * size
-    invariant every k in 0..at { appears_at(bytes, sets[k].bytes, k * size) }
 
     bytes.extend(set.bytes)
   }
@@ -188,17 +187,13 @@ pub fn Block.finish(
   set.bytes.extend(found.bytes.chunk((rest - @first_rest) % group_size, @open.bytes.size))
   proof found_has_set(self, found.bytes, rest, set)
   proof parts_are_right(self, parts, rest, rest, 0)
-  spec ahead = set
 
   waiting = @waiting_splits(rest)
   if waiting > split_count(rest) or not @can_sift() {
     @try_each(parts, rest, 0, min(waiting, split_count(rest)), edit set)
   } else {
-    proof first_runs_cover(waiting / run_size)
     @sift_runs(parts, rest, first_runs[..waiting / run_size], edit hits, edit set)
   }
-
-  proof all_are_tried(self, rest, waiting, ahead, set)
 }
 
 // How many splits are left for `finish`. It's a whole number of runs, and the same for a group.
@@ -266,16 +261,13 @@ fn Block.search(self, parts: Parts, group: Group, edit marks: Marks, edit sets: 
   sample = group.own + group.shared[..sampled]
 
   var searched = spaced(sets.size, if @can_sift() { @spacing } else { 1 })
-  for k, at in searched {
-    invariant every done in searched[..k] { @has_done(group.first_rest + done, sets[done], sample) }
-
+  for at in searched {
     proof plan_is_readable(self, parts, group, group.first_rest + at, sample)
     @start_with(parts, group.first_rest + at, sample, edit marks, edit sets[at])
   }
 
   @sift(parts, group, searched, proof_only(sample), group.shared[sampled..], sample.size, edit sets)
   while searched.size < sets.size {
-    invariant is_spread(searched, sets.size, @spacing)
     invariant every at in searched { @is_searched(group.first_rest + at, sets[at]) }
 
     searched = @search_between(parts, group, searched, edit sets)
@@ -291,8 +283,6 @@ fn spaced(count: Size, spacing: Size) -> List<Size> {
 
   var places: List<Size> = [0], at: Size = 0
   while at < count - 1 {
-    invariant at < count and is_spread(places, at + 1, spacing)
-
     at = min(at + spacing, count - 1)
     places.push(at)
   }
@@ -325,7 +315,6 @@ fn Block.search_between(
     (before, after) = (searched[k - 1], searched[k])
     if after - before > 1 {
       middle = (before + after) / 2
-      prove not searched.has(middle)
       sets.edit_three(middle, before, after, (set, left, right) => set.become_union(left, right))
       proof union_is_sound(self, group.first_rest, sets, before, middle, after)
       middles.push(middle)
@@ -372,7 +361,6 @@ fn Block.sift(
 
     turn = runs[done..].first_items(min(first_turn + done, most_sieved_runs))
     spec earlier = marked + runs[..done]
-    prove every run in turn { group.runs().has(run) }
     for k, at in chosen {
       invariant are_clear(hits, 0) and @have_done(group, chosen, sets, earlier)
       invariant every other, set in sets { chosen.has(other) or set == (old sets)[other] }
@@ -384,14 +372,11 @@ fn Block.sift(
       proof turns_add_up(self, group.first_rest + at, before, earlier, sets[at], turn)
     }
 
-    prove earlier + turn == marked + runs[..done + turn.size]
     done += turn.size
   }
 
-  for k, at in chosen {
+  for at in chosen {
     invariant @have_done(group, chosen, sets, group.runs())
-    invariant every other, set in sets { chosen.has(other) or set == (old sets)[other] }
-    invariant every other in chosen[..k] { @is_searched(group.first_rest + other, sets[other]) }
 
     @try_last_splits(parts, group, group.first_rest + at, edit sets[at])
   }
@@ -411,7 +396,6 @@ inline fn Block.start_with(
   set.copy_from(@open)
   parts.mark(rest, runs, edit marks, edit set)
   proof runs_are_real(self, parts, rest, runs)
-  prove @is_sound(rest, set) and @has_tried_runs(rest, set, runs)
 }
 
 inline fn Block.sift_runs(
@@ -441,7 +425,6 @@ inline fn Block.try_each(
   proved require @reads(parts, rest, from, to), @is_sound(rest, set)
   claim set.is_within(old set) and @is_sound(rest, set) and @has_tried(rest, set, from, to)
 
-  proof splits_are_real(self, parts, rest, from, to)
   parts.remove_each(rest, from, to, edit set)
 }
 
@@ -455,7 +438,5 @@ inline fn Block.try_last_splits(
   proved require @is_plan(parts, group, rest), @has_done(rest, set, group.runs())
   claim @is_searched(rest, set) and @has_done(rest, set, group.runs())
 
-  spec before = set
   @try_each(parts, rest, group.after_runs, split_count(rest), edit set)
-  proof plan_is_enough(self, parts, group, rest, before, set)
 }

@@ -84,11 +84,7 @@ pub fn Parts.new(values: [u16], last: Matches) -> Parts {
     large: Side.new(last + 1, last + 1 + code_room),
   }
 
-  for heap, value in values {
-    invariant parts.last == last and parts.holds(values, heap)
-
-    parts.record(heap, value)
-  }
+  for heap, value in values { parts.record(heap, value) }
 
   parts
 }
@@ -126,7 +122,6 @@ pub fn Parts.remove_each(self, rest: Matches, from: Size, to: Size, edit set: Mi
 
   values = @values(rest)
   for split in from..to {
-    invariant set.has_pages_of(old set)
     invariant every value in 0..set.end() {
       set.has(value) == ((old set).has(value) and not @splits_have(rest, from, split, value))
     }
@@ -151,12 +146,7 @@ pub simd fn Parts.runs_that_may_reach(
   var kept = List<u16>()
   early = @values(first)
   late = @values(last)
-  for at, run in runs {
-    invariant every earlier in kept { runs.has(earlier) }
-    invariant every earlier in runs[..at] {
-      kept.has(earlier) or @stays_below(least, first, last, earlier)
-    }
-
+  for run in runs {
     small = early.small[run..Int(run) + run_size]
     large = early.large[run..Int(run) + run_size]
     larger = late.large[run..Int(run) + run_size]
@@ -176,22 +166,9 @@ pub simd fn Parts.runs_that_may_reach(
       }
     }
 
-    prove every heap in first - run - run_size..first - run {
-      is_near(@value(heap), one, differing)
-    } by {
-      prove @value(heap) == large[first - 1 - run - heap]
-    }
-
-    prove every heap in last - run - run_size..last - run {
-      is_near(@value(heap), one, differing)
-    } by {
-      prove @value(heap) == larger[last - 1 - run - heap]
-    }
-
     prove every rest in first..last + 1 {
       every split in Int(run)..run + run_size { @split_value(rest, split) <= differing }
     } by {
-      prove @value(split + 1) == small[split - run]
       near_values_cancel(@value(split + 1), @value(rest - 1 - split), one, differing)
     }
 
@@ -242,7 +219,6 @@ pub simd fn Parts.mark(self, rest: Matches, runs: [u16], edit marks: Marks, edit
   marks.seen[set.start..set.end()].fill(0)
   var done: Size = 0
   while done < runs.size {
-    invariant done <= runs.size
     invariant every value in set.start..set.end() {
       (marks.seen[value] != 0) == @runs_have(rest, runs[..done], value)
     }
@@ -250,20 +226,10 @@ pub simd fn Parts.mark(self, rest: Matches, runs: [u16], edit marks: Marks, edit
     batch = runs[done..].first_items(buffered_runs)
     @write_out(rest, batch, edit marks.results)
     mark_each(marks.results[..batch.size * run_size], edit marks.seen)
-    proof runs_add_up(self, rest, runs, done, done + batch.size)
     done += batch.size
   }
 
   remove_marked(marks.seen[set.start..set.end()], edit set.bytes)
-}
-
-pub proof fn runs_add_up(parts: Parts, rest: Int, runs: [u16], from: Int, to: Int) {
-  require 0 <= from <= to <= runs.size
-  claim every value: u16 {
-    parts.runs_have(rest, runs[..to], value)
-      == (parts.runs_have(rest, runs[..from], value)
-        or parts.runs_have(rest, runs[from..to], value))
-  }
 }
 
 inline fn Parts.write_out(self, rest: Matches, runs: [u16], edit results: [u16]) {
@@ -274,12 +240,10 @@ inline fn Parts.write_out(self, rest: Matches, runs: [u16], edit results: [u16])
 
   values = @values(rest)
   for at, run in runs {
-    invariant at * run_size <= results.size
     invariant every value: u16 {
       results[..at * run_size].has(value) == @runs_have(rest, runs[..at], value)
     }
 
-    spec before = results
     write_xors(
       values.small[run..Int(run) + run_size],
       values.large[run..Int(run) + run_size],
@@ -288,12 +252,6 @@ inline fn Parts.write_out(self, rest: Matches, runs: [u16], edit results: [u16])
     prove every split in Int(run)..run + run_size {
       results[at * run_size + split - run] == @split_value(rest, split)
     }
-
-    prove every k in at * run_size..(at + 1) * run_size {
-      results[k] == @split_value(rest, run + k - at * run_size)
-    }
-
-    prove results[..at * run_size] == before[..at * run_size]
   }
 }
 
@@ -313,17 +271,7 @@ fn mark_each(values: [u16], edit seen: [u8]) {
   }
 
   for at in 0..values.size / 16 {
-    invariant every value: u16 {
-      (seen[value] != 0) == ((old seen)[value] != 0 or values[..16 * at].has(value))
-    }
-
-    for k in 0..16 {
-      invariant every value: u16 {
-        (seen[value] != 0) == ((old seen)[value] != 0 or values[..16 * at + k].has(value))
-      }
-
-      seen[values[16 * at + k]] = 1
-    }
+    for k in 0..16 { seen[values[16 * at + k]] = 1 }
   }
 }
 
@@ -349,10 +297,6 @@ inline fn keep_bits(edit bits: [u8], word: Size, mask: u64) {
   proof if 8 * word + 8 <= bits.size { missing.word_has_bits(bits, word) }
   before = bits.load_le64(8 * word)
   bits.store_le64(8 * word, before & mask)
-  prove bits.load_le64(8 * word) == before & mask
-  prove every k in 0..64 {
-    has_bit(before & mask, k) == (has_bit(before, k) and has_bit(mask, k))
-  }
 
   proof missing.word_has_bits(bits, word)
 }

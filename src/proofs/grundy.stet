@@ -77,13 +77,6 @@ proof fn finished_set_suits(solver: Solver, block: Block, rest: Int, set: Missin
   claim solver.reach.suits(set, rest, solver.values.size, solver.exact_below())
 
   heap = solver.values.size
-  prove every value: u16 {
-    if has_split(truth(block.rules), rest, value) {
-      may_come_up(block.rules, block.known, block.last_rest, solver.limit, value)
-    }
-  } by {
-    unfold may_come_up(block.rules, block.known, block.last_rest, solver.limit, value)
-  }
 
   prove every rule in block.rules {
     every value: u16 {
@@ -100,11 +93,10 @@ proof fn finished_set_suits(solver: Solver, block: Block, rest: Int, set: Missin
     if block.open.has(value) {
       nearby_split_is_reached(block.rules, rule, rest, block.spacing, value)
     } else {
+      // Moves to earlier rests already reach a value that isn't open.
       reach.until_is_sound(solver.reach, heap, value)
     }
   }
-
-  unfold solver.reach.suits(set, rest, heap, solver.exact_below())
 }
 
 // A heap that can split one rest can split `spacing` rests in a row.
@@ -113,17 +105,11 @@ proof fn nearby_split_is_reached(rules: [Rule], rule: Rule, rest: Int, spacing: 
   require model.has_split_nearby(truth(rules), rest, spacing, value)
   claim is_reached(rules, value, rest + rule.least, rest + rule.largest())
 
-  unfold model.has_split_nearby(truth(rules), rest, spacing, value)
   prove every heap in rest + rule.least..rest + rule.largest() + 1 {
     has_move(rules, heap, value)
   } by {
     first = max(heap - rule.largest(), rest - spacing + 1)
     prove model.has_split_among(truth(rules), first, first + spacing, value)
-    prove every other in first..first + spacing {
-      if has_split(truth(rules), other, value) { has_move(rules, heap, value) }
-    } by {
-      model.rest_has_move(rules, rule, heap, other, value)
-    }
   }
 }
 
@@ -135,7 +121,6 @@ proof fn next_value_is_right(rules: [Rule], known: [u16], value: u16) {
   claim truth(rules)[known.size] == value and are_right(rules, known + [value])
 
   model.truth_is_smallest_unreached(rules, known.size)
-  prove truth(rules)[known.size] == value
 }
 
 // Whether `usable` only leaves out rules that take more than any of these heaps has.
@@ -153,14 +138,6 @@ proof fn has_the_same_moves(rules: [Rule], usable: [Rule], last: Int, known: [u1
   } by {
     unfold has_move(usable, heap, value)
   }
-
-  prove every large in 0..heap {
-    every small in 0..large + 1 {
-      game.is_legal(rules, heap, small, large) == game.is_legal(usable, heap, small, large)
-    }
-  }
-
-  model.later_values_are_ignored(usable, known, truth(usable), heap)
 }
 
 proof fn right_values_are_values(rules: [Rule], usable: [Rule], last: Int, known: [u16]) {
@@ -183,5 +160,4 @@ proof fn overflow_is_real(rules: [Rule], usable: [Rule], last: Int, known: [u16]
 
   right_values_are_values(rules, usable, last, known)
   has_the_same_moves(rules, usable, last, known, known.size)
-  prove game.reaches_all_below(rules, known, known.size, value_count)
 }

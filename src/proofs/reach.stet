@@ -44,14 +44,6 @@ proof fn slot_counts_back(heap: Int, taken: Int, size: Int) {
   require heap >= 0, 0 <= taken < size
   claim slot_of(heap - taken, size)
     == heap % size - taken + if taken > heap % size { size } else { 0 }
-
-  if taken > heap { return }
-  slot_is_remainder(heap - taken, size)
-  if taken > heap % size {
-    division_is_unique(heap - taken, size, heap / size - 1, heap % size - taken + size)
-  } else {
-    division_is_unique(heap - taken, size, heap / size, heap % size - taken)
-  }
 }
 
 spec fn Reach.set(self, rest: Int) -> Missing { @splits[slot_of(rest, @splits.size)] }
@@ -210,11 +202,6 @@ pub spec fn Reach.can_answer(self, heap: Int, limit: Int) -> Bool {
     and (limit == value_count or splits_take_at_most(@rules, most_narrow_counts - 1))
 }
 
-pub proof fn needs_no_sets(reach: Reach, heap: Int, end: Int, limit: Int) {
-  require every rule in reach.rules { not rule.outcome.is_split }
-  claim reach.has_sets(heap, end, limit)
-}
-
 // Sets go on suiting later heaps and lower limits.
 pub proof fn keeps_sets(
   before: Reach,
@@ -227,37 +214,11 @@ pub proof fn keeps_sets(
 ) {
   require before.has_sets(heap, end, limit), after.follows(before), later >= heap, lower <= limit
   claim after.has_sets(later, end, lower)
-
-  prove every rest in max(later - after.oldest(), 0)..end {
-    after.suits(after.set(rest), rest, later, lower)
-  } by {
-    still_suits(before, after, before.set(rest), rest, heap, limit, later, lower)
-  }
-}
-
-proof fn still_suits(
-  before: Reach,
-  after: Reach,
-  set: Missing,
-  rest: Int,
-  heap: Int,
-  limit: Int,
-  later: Int,
-  lower: Int,
-) {
-  require before.suits(set, rest, heap, limit), later >= heap, lower <= limit
-  require after.has_game_of(before), every value: u16 { after.until(value) >= before.until(value) }
-  claim after.suits(set, rest, later, lower)
-
-  unfold before.suits(set, rest, heap, limit)
-  unfold after.suits(set, rest, later, lower)
 }
 
 proof fn can_still_answer(before: Reach, after: Reach, heap: Int, limit: Int) {
   require before.can_answer(heap, limit), after.follows(before)
   claim after.can_answer(heap, limit)
-
-  keeps_sets(before, after, heap, heap + 1, limit, heap, limit)
 }
 
 pub spec fn Reach.has_swapped_in(self, before: Reach, rest: Int, set: Missing) -> Bool {
@@ -281,39 +242,12 @@ pub proof fn swapping_adds_a_set(
   require before.has_sets(heap, rest, limit), before.suits(set, rest, heap, limit)
   claim after.is_ready(heap) and after.has_sets(heap, rest + 1, limit)
 
-  prove after.is_ready(heap) by {
-    unfold before.is_ready(heap)
-    unfold after.is_ready(heap)
-  }
-
-  prove every other in max(heap - after.oldest(), 0)..rest + 1 {
-    after.suits(after.set(other), other, heap, limit)
-  } by {
-    slot_is_remainder(rest, before.splits.size)
-    slot_counts_back(rest, rest - other, before.splits.size)
-    prove after.set(other) == if other == rest { set } else { before.set(other) }
-    still_suits(before, after, after.set(other), other, heap, limit, heap, limit)
-  }
-}
-
-proof fn widening_keeps_ready(before: Reach, after: Reach, heap: Int) {
-  require before.is_ready(heap), after.follows(before)
-  require after.stretch_end == before.stretch_end, after.open.end() == after.width()
-  require every value: u16 {
-    after.until(value) == before.until(value) and after.open.has(value) == before.open.has(value)
-  }
-
-  claim after.is_ready(heap)
-
-  unfold before.is_ready(heap)
-  unfold after.is_ready(heap)
+  prove after.is_ready(heap) by { unfold before.is_ready(heap) }
 }
 
 pub proof fn until_is_sound(reach: Reach, heap: Int, value: u16) {
   require reach.is_ready(heap)
   claim is_reached(reach.rules, value, heap, min(reach.until(value), reach.last))
-
-  unfold reach.is_ready(heap)
 }
 
 proof fn wide_set_is_exact(reach: Reach, heap: Int, limit: Int, rule: Rule, rest: Int) {
@@ -324,9 +258,6 @@ proof fn wide_set_is_exact(reach: Reach, heap: Int, limit: Int, rule: Rule, rest
     if has_split(truth(reach.rules), rest, value) { value < reach.width() }
   }
 
-  prove reach.rules.has(rule) and limit == value_count
-
-  unfold reach.suits(reach.set(rest), rest, heap, limit)
   model.splits_are_below(truth(reach.rules), rest, reach.width())
 }
 
@@ -346,12 +277,6 @@ proof fn closed_is_reached(reach: Reach, heap: Int, limit: Int, value: Int) {
     reach.can_answer(heap, limit)
   require 0 <= value < value_count, not reach.is_open(heap, value)
   claim has_move(reach.rules, heap, value)
-
-  prove every taken in reach.narrow_split_counts {
-    reach.set(heap - taken).has(value) or has_move(reach.rules, heap, value)
-  } by {
-    unfold reach.suits(reach.set(heap - taken), heap - taken, heap, limit)
-  }
 }
 
 proof fn open_is_unreached(reach: Reach, heap: Int, limit: Int, value: Int) {
@@ -367,13 +292,8 @@ proof fn open_is_unreached(reach: Reach, heap: Int, limit: Int, value: Int) {
     }
   } by {
     if rule.least <= heap - rest <= rule.largest() {
-      prove reach.has_single_of(rule, rest)
-      if reach.wide_splits.has(rule) {
-        prove reach.has_recorded(rule, rest) or reach.has_closed(rest)
-      } else if rule.outcome.is_split {
+      if rule.outcome.is_split and not reach.wide_splits.has(rule) {
         prove reach.narrow_split_counts.has(heap - rest)
-        prove reach.set(rest).has(value) and reach.suits(reach.set(rest), rest, heap, limit)
-        unfold reach.suits(reach.set(rest), rest, heap, limit)
       }
     }
   }

@@ -28,24 +28,11 @@ proof fn parts_are_right(block: Block, parts: Parts, heaps: Int, rest: Int, from
   prove every split in from..(rest - 1) / 2 {
     block.split_value(rest, split) == parts.split_value(rest, split) < block.sieve.capacity()
   } by {
-    prove parts.value(split + 1) == truth(block.rules)[split + 1]
-    prove parts.value(rest - 1 - split) == truth(block.rules)[rest - 1 - split]
     model.xor_is_below(
       parts.value(split + 1),
       parts.value(rest - 1 - split),
       block.sieve.capacity(),
     )
-  }
-}
-
-proof fn splits_are_real(block: Block, parts: Parts, rest: Int, from: Int, to: Int) {
-  require block.reads(parts, rest, from, to)
-  claim every value: u16 {
-    if parts.splits_have(rest, from, to, value) { has_split(truth(block.rules), rest, value) }
-  }
-
-  claim every split in from..to {
-    parts.splits_have(rest, from, to, block.split_value(rest, split))
   }
 }
 
@@ -101,8 +88,6 @@ proof fn turns_add_up(
   claim block.has_done(rest, after, earlier) and block.has_done(rest, after, earlier + turn)
 
   unfold block.has_done(rest, before, earlier)
-  prove block.has_tried_runs(rest, after, earlier)
-  prove block.has_tried_runs(rest, after, earlier + turn)
 }
 
 // Whether only the splits that have to wait are left.
@@ -112,31 +97,6 @@ spec fn Block.is_searched(self, rest: Int, set: Missing) -> Bool {
   claim if result { @is_sound(rest, set) }
 
   @is_sound(rest, set) and @has_tried(rest, set, @waiting(rest), (rest - 1) / 2)
-}
-
-proof fn all_are_tried(block: Block, rest: Matches, waiting: Int, ahead: Missing, set: Missing) {
-  require block.is_searched(rest, ahead), set.is_within(ahead), waiting == block.waiting(rest)
-  require block.has_tried(rest, set, 0, min(waiting, split_count(rest)))
-  claim every value: u16 {
-    if block.sieve.seeks(value) and has_split(truth(block.rules), rest, value) {
-      not set.has(value)
-    }
-  }
-
-  unfold block.is_searched(rest, ahead)
-  prove block.has_tried(rest, set, 0, split_count(rest))
-  prove every small in 1..(rest + 1) / 2 {
-    game.worth(truth(block.rules), small, rest - small) == block.split_value(rest, small - 1)
-  }
-}
-
-proof fn first_runs_cover(count: Int) {
-  require 0 <= count <= block_size / run_size
-  claim covers(first_runs[..count], 0, count * run_size)
-
-  prove every split in 0..count * run_size { include(first_runs[..count], split) } by {
-    prove first_runs[..count][split / run_size] == split / run_size * run_size
-  }
 }
 
 spec fn Block.is_group(self, first: Int, last: Int) -> Bool {
@@ -172,30 +132,6 @@ spec fn Block.is_plan_for(self, parts: Parts, group: Group, count: Int) -> Bool 
 proof fn plan_is_readable(block: Block, parts: Parts, group: Group, rest: Int, runs: [u16]) {
   require block.is_plan(parts, group, rest), every run in runs { group.runs().has(run) }
   claim block.reads_runs(parts, rest, runs)
-
-  unfold block.is_plan(parts, group, rest)
-  prove lie_within(runs, block.waiting(rest), max(rest - 1, 0) / 2)
-}
-
-proof fn plan_is_enough(
-  block: Block,
-  parts: Parts,
-  group: Group,
-  rest: Matches,
-  before: Missing,
-  after: Missing,
-) {
-  require block.is_plan(parts, group, rest), block.has_done(rest, before, group.runs())
-  require after.is_within(before), block.is_sound(rest, after)
-  require block.has_tried(rest, after, group.after_runs, split_count(rest))
-  claim block.is_searched(rest, after) and block.has_done(rest, after, group.runs())
-
-  unfold block.is_plan(parts, group, rest)
-  unfold block.has_done(rest, before, group.runs())
-  prove block.has_tried_runs(rest, after, group.runs())
-  prove block.has_tried_runs(rest, after, group.own)
-    and block.has_tried_runs(rest, after, group.shared)
-  unfold block.is_searched(rest, after)
 }
 
 // Whether these places go up from the first of `count` to the last, at most `spacing` at a time.
@@ -217,6 +153,7 @@ proof fn spread_is_full(places: [Size], count: Int, spacing: Int) {
   pigeonhole_in_range(places, at => at, 0, count)
 }
 
+// Any `spacing` rests in a row that include the middle one also include one of its neighbors.
 proof fn union_is_sound(
   block: Block,
   first: Int,
@@ -234,21 +171,6 @@ proof fn union_is_sound(
   }
 
   claim block.has_done(first + middle, sets[middle], [])
-
-  prove every value: u16 {
-    sets[middle].has(value)
-      or not block.open.has(value)
-      or has_split_nearby(truth(block.rules), first + middle, block.spacing, value)
-  } by {
-    model.nearby_on_both_sides(
-      truth(block.rules),
-      first + before,
-      first + middle,
-      first + after,
-      block.spacing,
-      value,
-    )
-  }
 }
 
 // Whether these are the bytes of a searched set for each of the group's rests.
@@ -274,16 +196,6 @@ proof fn sets_are_found(block: Block, group: Int, sets: [Missing], bytes: [u8]) 
   }
 
   claim block.is_found(group, bytes)
-
-  prove every at in 0..sets.size {
-    every set: Missing {
-      if set.has_pages_of(block.open) and appears_at(bytes, set.bytes, at * block.open.bytes.size) {
-        block.is_searched(first + at, set)
-      }
-    }
-  } by {
-    prove set == sets[at]
-  }
 }
 
 proof fn found_has_set(block: Block, bytes: [u8], rest: Int, set: Missing) {
@@ -292,6 +204,4 @@ proof fn found_has_set(block: Block, bytes: [u8], rest: Int, set: Missing) {
   require set.has_pages_of(block.open),
     appears_at(bytes, set.bytes, (rest - block.first_rest) % group_size * block.open.bytes.size)
   claim block.is_searched(rest, set)
-
-  unfold block.is_found((rest - block.first_rest) / group_size, bytes)
 }

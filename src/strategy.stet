@@ -123,6 +123,24 @@ fn smaller_parts(outcome: Outcome, rest: Matches) -> (Int, Int) {
   }
 }
 
+// A reader may choose another heap or move than `winning_move` does, and wins just the same.
+pub proof fn any_target_wins(values: [u16], heaps: [Matches], at: Size, move: Move) {
+  spec sum = nim_sum(values, heaps)
+
+  require at < heaps.size, every heap in heaps { heap < values.size }
+
+  // Unless the total is 0, some heap's target is below its value.
+  claim sum == 0 or any heap in heaps { (values[heap] ^ sum) < values[heap] }
+
+  // Any move that's worth its heap's target leaves a total of 0.
+  claim if worth(values, move.small, move.large) == (values[heaps[at]] ^ sum) {
+    sum_after(values, heaps, at, move) == 0
+  }
+
+  some_heap_can_drop(values, heaps, sum)
+  sum_without(values, heaps, at)
+}
+
 // The other half of the Sprague-Grundy theorem: whatever the opponent does with a total of 0, the
 // total is no longer 0. Every game ends, so the player who keeps restoring 0 moves last.
 pub proof fn zero_is_lost(rules: [Rule], values: [u16], heaps: [Matches], at: Size, move: Move) {

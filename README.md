@@ -44,23 +44,43 @@ fewer if `STET_CORES` says so. `bench/batch.py OLD NEW` compares builds on forty
 | grundy.stet | Works in blocks of heaps, and stops as soon as a pattern is certain |
 | reach.stet, missing.stet | Keep the values that moves reach in bit sets |
 | ceiling.stet | Bounds the values that a block has to look for |
-| splits.stet | Marks a sample of the splits, and sifts the others for what's still missing |
+| splits.stet, schedule.stet | Mark a sample of the splits, and sift the others for what's still missing |
 | xors.stet, sieve.stet | Exclusive-or 64 splits at a time with SIMD, to mark or sift them |
 | crew.stet | Shares each block among the cores |
 
 ## How sure it is
-**Proved,** for any game, provided that the computed values are right:
-- If a position's total isn't 0, the search behind the example finds a move. That move is legal and
-  leaves a total of 0, and every legal reply makes the total something else.
-- A pattern that the pattern finder calls certain holds for heaps of every size. This is Guy and
-  Smith's periodicity theorem, extended to uneven splits.
+The proofs rest on the short definitions in game.stet: which moves a rule allows, and that a heap's
+value is the smallest that no move from it reaches.
 
-**Checked on every run:** each value fits in 16 bits, and a reported pattern holds up to the last
-heap that was worked out.
+**Proved,** for any game:
+
+| What | Where the proof stops | Claims in src/ |
+|-|-|-|
+| Every value on a sheet is the one that the definition gives, for the game that was read. That covers the SIMD code, the sharing among cores, and all the work that the solver skips. | At the numbers, before they're printed | `crew.values`, `Sheet`, `main.sheet_text` |
+| The solver refuses a game only at the first heap whose value is above 65,535, and never holds such a value as another number. | Before the message and the exit code | `crew.values` |
+| A pattern that's called certain holds for heaps of every size. This is Guy and Smith's periodicity theorem, extended to uneven splits. | It doesn't say that a pattern will be found | `pattern.forever_is_forever` |
+| A sheet covers at least its table, and "keep subtracting" gives the right value for each heap that it covers. | At the numbers, before they're printed | sheet.stet, reader.stet |
+| If the total of such heaps isn't 0, the sheet's steps find a legal move that makes it 0, within the limit on the smaller part. Every legal reply makes it something else. | The steps are restated for the proof, and aren't read from the English | reader.stet, strategy.stet |
+| The search behind the example finds a legal move to a total of 0, unless the total is 0 already. | At the move, before it's put in words | `strategy.winning_move` |
+| The game has the moves of each rule that was given and no others, however their ranges are joined. It's refused just if one of those rules is. | It takes the reading of each single rule as given | `notation.parse` |
+| The sheet's list of moves offers the game's moves and no others. | At each sentence's counts and outcome, before they're put in words | `wording.sentences` |
+
+The proofs are about runs that finish. They don't show that the program never hangs, or never stops
+at one of the checks below.
+
+**Checked on every run,** so that a slip would stop the program before it printed a sheet:
+- Each search result is for the work that the solver asked for, and the values that go to a helper
+  carry on from those that it has. The proof of the values relies on both checks.
+- A reported pattern holds up to the last heap that was worked out. The proofs about patterns rely
+  on that.
+- Each index and sum is in range, where the compiler hasn't proved it.
 
 **Only tested:**
-- The values themselves, including the SIMD code and the sharing among cores. They are compared
-  with plain versions, on generated games and up to heap 20,000, with published values and periods,
-  and up to heap 100,000 with checksums from a solver that tried every split.
-- Reading the rules, and finding a pattern when there is one.
-- The sheet's text. A simulated reader, who has only the printed sheet, follows its steps and wins.
+- That the solver finishes, and passes those checks. It's compared with plain versions on generated
+  games, with and without helpers. The built program is compared on generated games past heap 4,096,
+  where its helpers start, and on fixed ones up to heap 100,000. `test/generated.py GAMES SEED` tries
+  more, on the build that `PROGRAM` names.
+- Reading a single rule or octal code, and the options.
+- Finding a pattern when there is one.
+- The printed text and the exit codes. Tests read the table, the limits and the moves back from the
+  sheet, and a simulated reader, who has only the printed sheet, follows its steps and wins.

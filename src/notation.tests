@@ -40,6 +40,11 @@ test "rules that make no sense are refused" {
   expect rules_of(each(".", "0.00")) fails BadWord { problem: :no_moves, .. }
 }
 
+test "a thousands comma, or a code without its point, isn't read as other numbers" {
+  expect rules_of(each("1,000:split", "1-2,048", "077")) fails BadWord { .. }
+  expect parse_heaps("10,050") fails BadWord { .. }
+}
+
 test "positions" {
   expect parse_heaps("3,100000,3") == [3, 100_000, 3]
   expect parse_heaps(each("", "0", "3,", "1-3", "100001")) fails BadWord { problem: :bad_heaps, .. }

@@ -55,6 +55,23 @@ test "any word is read or refused without a panic" (word: Text) {
   expect not rules.is_empty()
 }
 
+type Digit = Int where 0 <= it <= 9
+type Digits = List<Digit> where 1 <= it.size <= 7
+
+test "a number is read only if it's spelled as the sheet would spell it" (digits: Digits) {
+  word = digits.map(digit => "{digit}").join("")
+  var number = 0
+  for digit in digits { number = 10 * number + digit }
+  meant = if word == "{number}" { Matches.of(number) } else { none }
+
+  for counts in ["{word}", "5,{word}", "{word}+", "{word}-100000"] {
+    expect (parse_word("{counts}:split").last()?.least catch _ { none }) == meant
+  }
+
+  expect (parse_word("0-{word}:split")[0].most catch _ { none }) == meant
+  expect (parse_heaps("5,{word}").last() catch _ { none }) == if number > 0 { meant } else { none }
+}
+
 type Small = Int where 1 <= it <= 9
 
 fn has_count(rules: [Rule], outcome: Outcome, count: Int) -> Bool {

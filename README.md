@@ -14,7 +14,8 @@ Each rule is `COUNTS` or `COUNTS:OUTCOMES`, and a move may follow any one of the
 many matches may be taken, as in `2`, `1-3`, `1,3,4` or `2+`. `OUTCOMES` lists what may be left:
 `clear` (nothing), `shrink` (one heap), `split` (two heaps) or `uneven` (two of different sizes).
 The default is `clear,shrink`, and `any` by itself means `clear,shrink,split`. A rule may also be an
-octal code.
+octal code. A comma always separates two numbers, so `1,500` is 1 or 500. A number with a leading
+zero, as in `1,000`, is refused.
 
 | Game | Rules |
 |-|-|

@@ -2,12 +2,13 @@
 import ./game { Matches, Outcome, Rule, offers }
 
 pub table Problem | message: Str {
-  bad_count       | "expected counts such as 2, 1-3, 1,3,4 or 2+, and none above 100,000"
+  bad_count       | "expected counts such as 2, 1-3, 1,3,4 or 2+, and none above 100000"
+  leading_zero    | "a count can't start with 0: write 1000 with no comma, and a code as 0.77"
   backwards       | "a range has to start with its smaller count"
   bad_outcome     | "after the colon, expected clear, shrink, split, uneven or any"
   passes          | "a move that takes no matches has to split the heap, as in 0:split"
   bad_octal       | "expected an octal code that starts with 0. or 4., such as 0.77"
-  bad_heaps       | "expected sizes such as 3,5,7, each from 1 to 100,000"
+  bad_heaps       | "expected sizes such as 3,5,7, each from 1 to 100000"
   no_moves        | "this code allows no moves"
 }
 
@@ -80,6 +81,9 @@ fn parse_range(range: Str) -> (Matches, Matches?) {
 
 fn parse_count(digits: Str) -> Matches {
   number = digits.parse_digits(10) else fail Problem.bad_count
+
+  // It's the end of a number such as 1,000, or an octal code that has lost its point.
+  if digits.size > 1 and digits.starts_with("0") { fail Problem.leading_zero }
   Matches.of(number) else fail Problem.bad_count
 }
 

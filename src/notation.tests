@@ -41,8 +41,12 @@ test "rules that make no sense are refused" {
 }
 
 test "a thousands comma, or a code without its point, isn't read as other numbers" {
-  expect rules_of(each("1,000:split", "1-2,048", "077")) fails BadWord { .. }
-  expect parse_heaps("10,050") fails BadWord { .. }
+  expect rules_of(each("1,000:split", "1-2,048", "077")) fails BadWord {
+    problem: :leading_zero,
+    ..,
+  }
+
+  expect parse_heaps("10,050") fails BadWord { problem: :bad_heaps, .. }
 }
 
 test "positions" {

@@ -25,6 +25,16 @@ test "the example can be the user's own position, even past the table" with scen
   })
 }
 
+test "a long rule or a large value stays in the sheet's column" with scenarios {
+  primes = "2,3,5,7,11,13,17,19,23,29,31,37,41,43,47,53,59,61,67,71,73,79,83,89,97"
+  line = each(primes, "1+ --table 10000", "1+ --heaps 65535")
+  with_tool(() => {
+    result = run_command("{line} --up-to 100")
+    expect result.exit_code == 0
+    expect result.stdout.lines().first_where(row => row.size > 60) is none
+  })
+}
+
 test "a value that's too large prints no sheet" with scenarios {
   with_tool(() => {
     expect run_command("1+ --heaps 3,70000") == CommandResult {

@@ -157,3 +157,10 @@ test "the sheet prints the numbers that were proved" (game: SmallGame, last: Las
 test "it prints them for patterns in the thousands, and tables on each side of one" {
   expect_printed(sheet_of("1,1000", each(1001, 2001, 2002, 4000), each(999, 1000, 1001)))
 }
+
+test "the table fits its column and reads back, however many digits its values have" {
+  last = each(9, 10, 100, 1000, 9999, 10_000, 10_007)
+  sheet = sheet_of("1+", last, last)
+  expect sheet.text("game").lines().all(line => line.size <= page.width)
+  expect_printed(sheet)
+}

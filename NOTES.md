@@ -23,3 +23,4 @@
 - A game with a count such as `2+` never gets a proved pattern, since the theorem needs a largest take.
 - Values that repeat while climbing, as Nim's do, don't count as a pattern.
 - If every heap in the table is worth 0, the example is a lost position.
+- No line of a sheet is longer than 60 characters. A table with a five-digit value has five columns.

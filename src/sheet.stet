@@ -8,7 +8,7 @@ import ./pattern { Finding, Pattern }
 import ./periodicity { is_far_out, repeats }
 import ./wording
 
-const columns = 10
+const usual_columns = 10
 
 // Unless the user chooses, the table grows to hold a pattern of up to 20 rows. Otherwise it has 10.
 const longest_table_end = 199
@@ -33,7 +33,7 @@ pub fn Sheet.new(take rules: List<Rule>, take values: List<u16>, table_end: Matc
 fn pocket_table_end(finding: Finding) -> Int {
   match finding {
     :forever(found) | :so_far(found) if found.end() <= longest_table_end =>
-      (found.end() + 1).round_up(columns) - 1
+      (found.end() + 1).round_up(usual_columns) - 1
     else => usual_table_end
   }
 }
@@ -102,6 +102,8 @@ fn Sheet.write_table(self, edit sheet: Page) {
   shown = @values[..@table_end + 1]
   label_width = max("{@table_end}".size, "heap".size)
   cell_width = 1 + max(shown.map(value => "{value}".size).max() else panic("heap 0 is shown"), 3)
+  is_too_wide = label_width + " |".size + usual_columns * cell_width > page.width
+  columns = if is_too_wide { usual_columns / 2 } else { usual_columns }
 
   header = List.filled_by(columns, column => "+{column}".pad_start(cell_width)).join("")
   sheet.line("{"heap".pad_start(label_width)} |{header}")

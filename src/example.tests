@@ -1,8 +1,9 @@
 import ./grundy
 import ./plain { SmallGame, rules_of }
 
-fn worked(line: Str, heaps: [Matches]) -> Text {
-  rules = rules_of(line)
+fn worked(line: Str, heaps: [Matches]) -> Text { prose_of(rules_of(line), heaps) }
+
+fn prose_of(rules: [Rule], heaps: [Matches]) -> Text {
   var sheet = Page.new()
   write(rules, grundy.values(rules, 20), heaps, edit sheet)
   sheet.text.words().list().join(" ")
@@ -38,4 +39,66 @@ test "the chosen position is in the table, and a win if possible" (game: SmallGa
   heaps = choose(rules, values, end)
   expect heaps.all(heap => 1 <= heap <= end)
   expect (total(values, heaps) != 0) == values.any(value => value != 0)
+}
+
+// The numbers from this phrase to the end of its sentence.
+fn numbers_after(prose: Str, phrase: Str) -> List<Int> {
+  rest = prose.cut_text(phrase).1 else panic("the example doesn't say: {phrase}")
+  rest.cut('.').0.words().filter_map(word => word.trim_suffix(",").to_int())
+}
+
+// Returns the heap that the printed move is on, and the heaps that it leaves.
+fn printed_move(prose: Str, values: [Int]) -> (Int, List<Int>) {
+  move: (Int, Int, List<Int>) = match numbers_after(prose.replace("nothing", "0"), "=> Take") {
+    [count, from] if prose.contains("clears it") => (count, from, [])
+    [count, from, rest, _] if prose.contains("leaving {rest}, which is worth {values[rest]}.") =>
+      (count, from, [rest])
+    [count, from, a, b]
+      if prose.contains("{a} and {b}. They are worth {values[a]} and {values[b]},") =>
+        (count, from, [a, b])
+    else => panic("no move in: {prose}")
+  }
+
+  (taken, heap, parts) = move
+  expect taken + parts.sum() == heap
+  (heap, parts)
+}
+
+type Heap = Int where 1 <= it <= 20
+type Position = List<Heap> where 1 <= it.size <= 4
+
+test "the printed move is legal, and leaves the opponent lost" (game: SmallGame, start: Position) {
+  rules = plain.expanded(game)
+  values = plain.values(rules, 20)
+  heaps = start.map(size => Int(size))
+  prose = prose_of(rules, start.map(size => Matches(size)))
+  expect numbers_after(prose, "you face") == heaps
+  for size in heaps {
+    expect numbers_after(prose, "Heap {size} is worth") == [values[size]]
+  }
+
+  sum = plain.total(values, heaps)
+  expect prose.contains("you lose") == (sum == 0) and prose.contains("you can win") == (sum != 0)
+  if sum == 0 { return }
+
+  (heap, parts) = printed_move(prose, values)
+  expect numbers_after(prose, "a total of") == [sum]
+  expect numbers_after(prose, "The target is") == [values[heap], sum, plain.total(values, parts)]
+  expect plain.moves(rules, heap).has(parts)
+
+  left = plain.after(heaps, heaps.find(heap) else panic("there's no heap of {heap}"), parts)
+  expect numbers_after(prose, "Your opponent faces").sorted() == left.sorted()
+  expect plain.total(values, left) == 0
+}
+
+test "every value's pieces are different powers of two that add up to it" {
+  for value in 0..1 << 16 {
+    (number, listed) = in_pieces(u16(value)).cut(' ')
+    pieces = (listed else number).trim_prefix("(")
+      .trim_suffix(")")
+      .split('+')
+      .filter_map(word => word.to_int())
+    expect number == "{value}" and pieces.sum() == value
+    expect Set.of(pieces).size == pieces.size and pieces.all(piece => piece.count_ones() <= 1)
+  }
 }

@@ -147,6 +147,14 @@ fn expect_printed(sheet: Sheet) {
   expect prose.contains("heaps of any size") == (sheet.largest_covered() is none)
   expect prose.contains("forever") == (sheet.finding is :forever(_))
   expect prose.contains("up to heap {sheet.last().with_commas()}") != prose.contains("forever")
+
+  found = if sheet.finding is :forever(cycle) | :so_far(cycle) { some(cycle) } else { none }
+  expect number_after(prose, ": from heap ") == found?.start
+  expect number_after(prose, "repeat every ") == found?.period
+
+  // The table that it suggests is the shortest that holds the pattern.
+  end = found?.end() else 0
+  expect number_after(prose, "use --table ") == if end > sheet.table_end { some(end) } else { none }
 }
 
 test "the sheet prints the numbers that were proved" (game: SmallGame, last: Last, end: Last?) {

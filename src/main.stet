@@ -32,10 +32,24 @@ type Words = List<Text> where it.size > 0
 type Heap = Int where 1 <= it <= game.max_matches
 
 fn sheet_text(options: Options) -> Text {
-  // The sheet is for the game that was read, and its values go as far as was asked.
-  claim before Sheet.new(shown, solved, _) {
+  // The sheet is for the game that was read, and its values and table go as far as was asked.
+  claim before Sheet.new(shown, solved, table_end) {
     solved.size > max(options.up_to, options.table else 0)
+      and table_end == options.table
       and any notation.parse(words) returned given { words == options.rules and shown == given }
+  }
+
+  // The text is that sheet's, and its example is the user's position if there is one.
+  claim if succeeds {
+    any Sheet.text(_, _, _) returned printed { printed == result }
+  }
+
+  claim before Sheet.text(_, _, worked) {
+    if options.heaps is some(sizes) {
+      any notation.parse_heaps(word) returned given { word == sizes and worked == given }
+    } else {
+      worked is none
+    }
   }
 
   rules = notation.parse(options.rules)

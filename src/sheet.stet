@@ -24,6 +24,7 @@ pub type Sheet { rules: List<Rule>, values: List<u16>, finding: Finding, table_e
 pub fn Sheet.new(take rules: List<Rule>, take values: List<u16>, table_end: Matches?) -> Sheet {
   proved require are_values(rules, values)
   claim result.rules == rules and result.values == values
+  claim if table_end is some(asked) { result.table_end == asked }
 
   finding = pattern.find(rules, values)
   end = table_end else min(pocket_table_end(finding), values.size - 1)

@@ -99,6 +99,7 @@ const first_room = 4096
 fn repeated(take known: List<u16>, found: Pattern, last: Matches) -> List<u16> {
   proved require repeats(known, found, known.size), found.end() < known.size <= last + 1
   claim result.size == last + 1 and known.is_prefix_of(result) and repeats(result, found, last + 1)
+  claim terminates
 
   var filled = known.size
   known.grow_to(last + 1, 0)

@@ -303,9 +303,13 @@ fn Block.search_between(
   claim is_spread(result, sets.size, @spacing)
   claim every at in result { @is_searched(group.first_rest + at, sets[at]) }
 
+  // So the gaps run out.
+  claim result.size > searched.size or searched.size == sets.size
+
   var middles = List<Size>(), all: List<Size> = [0]
   for k in 1..searched.size {
     invariant is_spread(all, searched[k - 1] + 1, @spacing)
+    invariant all.size > k or all.size == k == searched[k - 1] + 1
     invariant every at in all { searched.has(at) or middles.has(at) }
     invariant every at in searched { sets[at] == (old sets)[at] }
     invariant every at in middles {
@@ -348,6 +352,7 @@ fn Block.sift(
   first_turn: Size,
   edit sets: [Missing],
 ) {
+  require first_turn > 0 or runs.is_empty()
   proved require @is_plan_for(parts, group, sets.size), marked + runs == group.runs()
   proved require @have_done(group, chosen, sets, marked)
   claim every at in chosen { @is_searched(group.first_rest + at, sets[at]) }
@@ -355,6 +360,7 @@ fn Block.sift(
 
   var hits: Hits = [0; most_sieved_runs], done: Size = 0
   while done < runs.size {
+    decreases runs.size - done
     invariant are_clear(hits, 0) and done <= runs.size
     invariant every at, set in sets { chosen.has(at) or set == (old sets)[at] }
     invariant @have_done(group, chosen, sets, marked + runs[..done])

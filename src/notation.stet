@@ -5,7 +5,7 @@ pub table Problem | message: Str {
   bad_count       | "expected counts such as 2, 1-3, 1,3,4 or 2+, and none above 100000"
   leading_zero    | "a count can't start with 0: write 1000 with no comma, and a code as 0.77"
   backwards       | "a range has to start with its smaller count"
-  bad_outcome     | "after the colon, expected clear, shrink, split, uneven or any"
+  bad_outcome     | "after the colon, list clear, shrink, split or uneven, or write just any"
   passes          | "a move that takes no matches has to split the heap, as in 0:split"
   bad_octal       | "expected an octal code that starts with 0. or 4., such as 0.77"
   bad_heaps       | "expected sizes such as 3,5,7, each from 1 to 100000"

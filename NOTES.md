@@ -4,6 +4,16 @@
 - How many is "a few tens of thousands"? We work out 30,000 heaps unless asked, and allow 100,000.
 - Does "when a split is allowed" go beyond the number taken? We let it depend on that number, and on
   whether the two parts are equal. It can't depend on the size of the heap.
+- Should rules have to come before the options? They may stand anywhere, so `1 --heaps 3 5 7` is the
+  game "take 1, 5 or 7" with one heap of 3. The sheet lists the moves that it understood.
+- Should a list use something other than commas? `1-1,500` is 1 or 500, though its writer may mean 1
+  to 1500.
+- Is 65,535 enough for a value? Values can grow faster than heaps: `1+ 1+:split 0:uneven` is refused
+  from heap 32,769 on. Holding more would need a wider sieve.
+- Is half a gigabyte too much for a game whose splits take tens of thousands of matches (README.md,
+  Speed)? To avoid it, the solver would have to search such splits only when a heap needs them.
+- Should Nim's climbing values, or a game with a count such as `2+`, get a proved pattern? Each needs
+  another theorem, so for now the sheet says how far it looked.
 
 ## Rules that must always hold
 1. Every value on my sheet is the one that the plain definition gives.
@@ -16,6 +26,7 @@
 ## Other rules that a user would notice
 - Values are worked out as far as `--table` and `--heaps` need, even past `--up-to`.
 - The table ends with the row that completes the pattern, if that's by heap 199, and otherwise at 99.
+  It ends sooner if fewer heaps were worked out.
 - The sheet covers heaps past its table only if the table holds the whole pattern. If it doesn't, the
   sheet says which `--table` would.
 - An unproved pattern is mentioned only if it comes three times, and its repeats fill a tenth of the

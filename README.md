@@ -36,9 +36,13 @@ be written.
 
 ## Speed
 On four cores with AVX-512, a game that never settles takes about 0.02 s for 30,000 heaps, and 0.1 s
-and 7 MB for 100,000. Values in the thousands take several times as long, and so does a processor
-without AVX-512. A game that settles early takes a millisecond or two. It uses up to eight cores, or
-fewer if `STET_CORES` says so. `bench/batch.py OLD NEW` compares builds on forty games.
+and 7 MB for 100,000. A processor without AVX-512 takes several times as long, and a game with values
+in the thousands, or with thousands of rules, can take seconds. A game that settles early takes a
+millisecond or two. It uses up to eight cores, or fewer if `STET_CORES` says so.
+`bench/batch.py OLD NEW` compares builds on forty games.
+
+Memory grows with the size of the values times the number of matches that a split takes.
+`1-15000 29000:split` needs 44 MB, and `1-60000 99999:split --up-to 100000` needs 524 MB.
 
 | In src/ | What it does for speed |
 |-|-|
@@ -58,6 +62,7 @@ value is the smallest that no move from it reaches.
 | What | Where the proof stops | Claims in src/ |
 |-|-|-|
 | Every value on a sheet is the one that the definition gives, for the game that was read. That covers the SIMD code, the sharing among cores, and all the work that the solver skips. | At the numbers, before they're printed | `crew.values`, `Sheet`, `main.sheet_text` |
+| The sheet is given the table's end and the position that were asked for. | It takes the reading of the options as given, and stops before they're printed | `main.sheet_text`, `Sheet.new` |
 | The solver refuses a game only at the first heap whose value is above 65,535, and never holds such a value as another number. | Before the message and the exit code | `crew.values` |
 | A pattern that's called certain holds for heaps of every size. This is Guy and Smith's periodicity theorem, extended to uneven splits. | It doesn't say that a pattern will be found | `pattern.forever_is_forever` |
 | A sheet covers at least its table, and "keep subtracting" gives the right value for each heap that it covers. | At the numbers, before they're printed | sheet.stet, reader.stet |
@@ -83,5 +88,6 @@ at one of the checks below.
   more, on the build that `PROGRAM` names.
 - Reading a single rule or octal code, and the options.
 - Finding a pattern when there is one.
-- The printed text and the exit codes. Tests read the table, the limits and the moves back from the
-  sheet, and a simulated reader, who has only the printed sheet, follows its steps and wins.
+- The printed text, its width and the exit codes. Tests read the table, the pattern, the limits, the
+  moves and the example back from the sheet. A simulated reader, who takes all its numbers from the
+  printed sheet, follows the steps and wins. Nothing checks the English of those steps.

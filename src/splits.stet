@@ -312,6 +312,8 @@ fn Block.search_between(
     invariant all.size > k or all.size == k == searched[k - 1] + 1
     invariant every at in all { searched.has(at) or middles.has(at) }
     invariant every at in searched { sets[at] == (old sets)[at] }
+
+    // Each middle has a set to start from, though none of its runs has been searched.
     invariant every at in middles {
       at < sets.size and not searched.has(at) and @has_done(group.first_rest + at, sets[at], [])
     }
@@ -362,14 +364,14 @@ fn Block.sift(
   while done < runs.size {
     decreases runs.size - done
     invariant are_clear(hits, 0) and done <= runs.size
-    invariant every at, set in sets { chosen.has(at) or set == (old sets)[at] }
+
+    // Between turns, all the chosen rests have got equally far.
     invariant @have_done(group, chosen, sets, marked + runs[..done])
 
     turn = runs[done..].first_items(min(first_turn + done, most_sieved_runs))
     spec earlier = marked + runs[..done]
     for k, at in chosen {
       invariant are_clear(hits, 0) and @have_done(group, chosen, sets, earlier)
-      invariant every other, set in sets { chosen.has(other) or set == (old sets)[other] }
       invariant @have_done(group, chosen[..k], sets, earlier + turn)
 
       spec before = sets[at]

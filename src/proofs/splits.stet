@@ -86,8 +86,6 @@ proof fn turns_add_up(
   require block.has_done(rest, before, earlier), after.is_within(before)
   require block.is_sound(rest, after), block.has_tried_runs(rest, after, turn)
   claim block.has_done(rest, after, earlier) and block.has_done(rest, after, earlier + turn)
-
-  unfold block.has_done(rest, before, earlier)
 }
 
 // Whether only the splits that have to wait are left.

@@ -57,3 +57,23 @@ test "a bad command line prints no sheet" with scenarios {
     }
   })
 }
+
+fn refusal(message: Str) -> CommandResult {
+  CommandResult { exit_code: 2, stderr: "matchsticks: {message} (see --help)\n" }
+}
+
+fn misplaced(word: Str) -> CommandResult {
+  refusal(
+    "can't use \"{word}\": rules come before options, and heaps are written as in --heaps 3,5,7"
+  )
+}
+
+test "a word after an option isn't taken for a rule" with scenarios {
+  with_tool(() => {
+    expect run_command("1-3 --heaps 4 4") == misplaced("4")
+    expect run_command("1-3 --up-to=50 7") == misplaced("7")
+    expect run_command("--table 20 1-3") == misplaced("1-3")
+    expect run_command("1 --heaps 3 5 7") == misplaced("5")
+    expect run_command("1 --heaps 3 -- 5") == misplaced("5")
+  })
+}

@@ -77,3 +77,62 @@ test "a word after an option isn't taken for a rule" with scenarios {
     expect run_command("1 --heaps 3 -- 5") == misplaced("5")
   })
 }
+
+// One thing that a user types. An option's value is joined to it by "=", or is the next word.
+type Typed = word(Word) | option(Name, value: Small, is_joined: Bool)
+type Small = Int where 1 <= it <= 30
+
+table Word | text: Str {
+  count    | "4"
+  range    | "1-3"
+  list     | "5,7"
+  code     | "0.77"
+}
+
+table Name | text: Str {
+  up_to    | "--up-to"
+  table    | "--table"
+  heaps    | "--heaps"
+}
+
+fn line_of(typed: [Typed]) -> Text {
+  typed
+    .map(item => match item {
+      :word(word) => "{word.text}"
+      :option(name, value, is_joined) => "{name.text}{if is_joined { "=" } else { " " }}{value}"
+    })
+    .join(" ")
+}
+
+fn words_of(typed: [Typed]) -> List<Text> {
+  typed.filter_map(item => if item is :word(word) { some("{word.text}") } else { none })
+}
+
+fn values_of(typed: [Typed], name: Name) -> List<Small> {
+  typed.filter_map(item => match item {
+    :option(given, value, _) if given == name => some(value)
+    else => none
+  })
+}
+
+// What the program may answer. If a line has several mistakes, it may report any of them.
+fn right_answers(first_rule: Str, rest: [Typed]) -> List<CommandResult> {
+  first_option = rest.find_where(item => item is not :word(_)) else rest.size
+  var refusals = List<CommandResult>()
+  if words_of(rest[first_option..]).first() is some(word) { refusals.push(misplaced(word)) }
+  if not refusals.is_empty() { return refusals }
+
+  var options = Options { rules: ["{first_rule}"], table: none, heaps: none }
+  options.rules.append(words_of(rest[..first_option]))
+  for value in values_of(rest, :up_to) { options.up_to = value }
+  for value in values_of(rest, :table) { options.table = value }
+  for value in values_of(rest, :heaps) { options.heaps = "{value}" }
+  [CommandResult { stdout: sheet_text(options) }]
+}
+
+type Line = List<Typed> where it.size <= 5
+
+test "a command line gets the sheet that it asks for, or is refused" (rest: Line) with scenarios {
+  answers = right_answers("1", rest)
+  with_tool(() => { expect answers.has(run_command("1 {line_of(rest)}")) })
+}

@@ -4,8 +4,6 @@
 - How many is "a few tens of thousands"? We work out 30,000 heaps unless asked, and allow 100,000.
 - Does "when a split is allowed" go beyond the number taken? We let it depend on that number, and on
   whether the two parts are equal. It can't depend on the size of the heap.
-- Should rules have to come before the options? They may stand anywhere, so `1 --heaps 3 5 7` is the
-  game "take 1, 5 or 7" with one heap of 3. The sheet lists the moves that it understood.
 - Should a list use something other than commas? `1-1,500` is 1 or 500, though its writer may mean 1
   to 1500.
 - Is 65,535 enough for a value? Values can grow faster than heaps: `1+ 1+:split 0:uneven` is refused
@@ -22,6 +20,7 @@
    my opponent lost.
 4. The sheet says that a pattern lasts forever only if it does. Otherwise it says how far it looked.
 5. The sheet is for the game that I described. Rules that make no sense are refused.
+6. A word that I type after an option never becomes a rule of my game.
 
 ## Other rules that a user would notice
 - Values are worked out as far as `--table` and `--heaps` need, even past `--up-to`.

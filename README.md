@@ -25,6 +25,11 @@ zero, as in `1,000`, is refused.
 | Grundy's game | `0:uneven` |
 | Lasker's Nim | `1+ 0:split` |
 
+## Options
+All rules come before the first option, as in `matchsticks RULE... [options]`. A later word that
+isn't an option or its value is refused, so two heaps are `--heaps 4,4` and never `--heaps 4 4`.
+Options may come in any order, as `--table 20` or `--table=20`.
+
 | Option | What it does |
 |-|-|
 | `--up-to N` | Works out heaps up to N, which is 30,000 unless given, and at most 100,000 |

@@ -1,35 +1,12 @@
 import cli
 import io
 import system
+import ./command_line { Options }
 import ./crew
 import ./game { Matches }
 import ./grundy
 import ./notation
 import ./sheet { Sheet }
-
-// Prints a cheat sheet for a game in which players take matches from heaps, and the last to move
-// wins.
-//
-// A RULE is COUNTS or COUNTS:OUTCOMES, and a move may follow any one rule. COUNTS says how many
-// matches may be taken, as in 2, 1-3, 1,3,4 or 2+. OUTCOMES lists what may be left:
-// - clear: nothing
-// - shrink: one heap
-// - split: two heaps
-// - uneven: two heaps of different sizes
-// The default is clear,shrink, and "any" by itself means clear,shrink,split.
-//
-// A RULE may also be an octal code. Kayles is 1-2:any, or 0.77.
-data Options {
-  rules: Words,
-  up_to: Heap = 30_000,  // work out the values of heaps up to this size
-  table: Heap?,          // end the table at this heap
-  heaps: Text?,          // work through this position in the example, such as 3,5,7
-}
-
-Options is cli.Cli { rules as "RULE", heaps as "--heaps SIZES" }
-
-type Words = List<Text> where it.size > 0
-type Heap = Int where 1 <= it <= game.max_matches
 
 fn sheet_text(options: Options) -> Text {
   // The sheet is for the game that was read, and its values and table go as far as was asked.
@@ -67,7 +44,12 @@ fn report(exit_code: u8, message: Str) -> u8 {
 }
 
 fn main() -> u8 {
-  options = cli.read<Options>("matchsticks") catch e { return cli.report(e) }
+  options = command_line.read() catch e {
+    if e.reason is not :help { return cli.report(e) }
+    Console.print(command_line.help)
+    return 0
+  }
+
   text = sheet_text(options) catch e {
     return match e {
       notation.BadWord(bad) => report(2, "can't use \"{bad.word}\": {bad.problem.message}")

@@ -78,6 +78,30 @@ test "a word after an option isn't taken for a rule" with scenarios {
   })
 }
 
+test "the help gives the order, wherever it's asked for" with scenarios {
+  line = each("--help", "-h 1-3", "1-3 --help 4", "1-3 --heaps 4 4 --help", "--table x 1-3 -h")
+  with_tool(() => {
+    result = run_command(line)
+    expect result == CommandResult { stdout: "{command_line.help}\n" }
+    expect result.stdout.starts_with("usage: matchsticks RULE... [options]\n")
+    expect result.stdout.contains("rules come before options")
+  })
+}
+
+test "a command line needs a rule" with scenarios {
+  line = each("", "--", "--table 20", "--heaps 1-3")
+  with_tool(() => {
+    expect run_command(line) == refusal("too few arguments for RULE...: expected at least 1")
+  })
+}
+
+test "a bare -- is neither a rule nor an option" with scenarios {
+  with_tool(() => {
+    expect run_command("-- 1 3") == run_command("1 3")
+    expect run_command("1 3 --table 20 --") == run_command("1 3 --table 20")
+  })
+}
+
 // One thing that a user types. An option's value is joined to it by "=", or is the next word.
 type Typed = word(Word) | option(Name, value: Small, is_joined: Bool)
 type Small = Int where 1 <= it <= 30
@@ -122,7 +146,7 @@ fn right_answers(first_rule: Str, rest: [Typed]) -> List<CommandResult> {
   if words_of(rest[first_option..]).first() is some(word) { refusals.push(misplaced(word)) }
   if not refusals.is_empty() { return refusals }
 
-  var options = Options { rules: ["{first_rule}"], table: none, heaps: none }
+  var options = Options { rules: ["{first_rule}"] }
   options.rules.append(words_of(rest[..first_option]))
   for value in values_of(rest, :up_to) { options.up_to = value }
   for value in values_of(rest, :table) { options.table = value }

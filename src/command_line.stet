@@ -1,0 +1,79 @@
+// Reads the command line, which is a game's rules and then any options.
+import cli
+import system
+import ./game { max_matches }
+
+const usual_up_to = 30_000
+
+// The help that cli makes would put the options first, and say that each can be repeated.
+pub const help: Text = """
+  usage: matchsticks RULE... [options]
+  Prints a cheat sheet for a game in which players take matches from heaps, and the last to move
+  wins.
+
+  A RULE is COUNTS or COUNTS:OUTCOMES, and a move may follow any one rule. COUNTS says how many
+  matches may be taken, as in 2, 1-3, 1,3,4 or 2+. OUTCOMES lists what may be left:
+  - clear: nothing
+  - shrink: one heap
+  - split: two heaps
+  - uneven: two heaps of different sizes
+  The default is clear,shrink, and "any" by itself means clear,shrink,split.
+
+  A RULE may also be an octal code. Kayles is 1-2:any, or 0.77.
+
+  All rules come before options. The options may come in any order:
+    --up-to N      work out the values of heaps up to this size (1 to {max_matches}) ({usual_up_to} by default)
+    --table N      end the table at this heap (1 to {max_matches})
+    --heaps SIZES  work through this position in the example, such as 3,5,7
+    -h, --help
+  """
+
+pub type Heap = Int where 1 <= it <= max_matches
+
+pub data Options {
+  rules: List<Text>,
+  up_to: Heap = usual_up_to,
+  table: Heap? = none,
+  heaps: Text? = none,
+}
+
+// A list keeps the order that the arguments were typed in, which a field for each would lose.
+data CommandLine { arguments: List<Argument> }
+type Argument = rule(Text) | up_to(Heap) | table(Heap) | heaps(Text)
+
+CommandLine is cli.Cli
+Argument is cli.Cli { rule as "RULE", heaps as "--heaps SIZES" }
+
+type Mistake = no_rules | misplaced(word: Text)
+
+fn Mistake.message(self) -> Text {
+  match self {
+    :no_rules => "too few arguments for RULE...: expected at least 1"
+    :misplaced(word) =>
+      "can't use \"{word}\": rules come before options, and heaps are written as in --heaps 3,5,7"
+  }
+}
+
+// A request for help fails too, with the reason `:help`.
+pub fn read() -> Options {
+  line = cli.read<CommandLine>("matchsticks", prints_help: false)
+  options_of(line.arguments) catch mistake {
+    fail cli.invalid("matchsticks", system.unquoted_line(mistake.message()))
+  }
+}
+
+fn options_of(arguments: [Argument]) -> Options {
+  var options = Options { rules: [] }
+  for at, argument in arguments {
+    match argument {
+      :rule(word) if at == options.rules.size => options.rules.push(word)
+      :rule(word) => fail Mistake.misplaced(word)
+      :up_to(heap) => options.up_to = heap
+      :table(heap) => options.table = heap
+      :heaps(sizes) => options.heaps = sizes
+    }
+  }
+
+  if options.rules.is_empty() { fail Mistake.no_rules }
+  options
+}

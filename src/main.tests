@@ -78,6 +78,16 @@ test "a word after an option isn't taken for a rule" with scenarios {
   })
 }
 
+fn repeated(name: Str) -> CommandResult { refusal("{name} was given twice") }
+
+test "an option that's given twice is refused" with scenarios {
+  with_tool(() => {
+    expect run_command("1-3 --heaps 5 --heaps 5") == repeated("--heaps")
+    expect run_command("1-3 --table 20 --up-to 50 --table=30") == repeated("--table")
+    expect run_command("1-3 --up-to=30000 --up-to=30000") == repeated("--up-to")
+  })
+}
+
 test "the help gives the order, wherever it's asked for" with scenarios {
   line = each("--help", "-h 1-3", "1-3 --help 4", "1-3 --heaps 4 4 --help", "--table x 1-3 -h")
   with_tool(() => {

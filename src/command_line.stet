@@ -63,6 +63,18 @@ pub fn read() -> Options {
 }
 
 fn options_of(arguments: [Argument]) -> Options {
+  // No option is dropped.
+  claim if succeeds {
+    every argument in arguments {
+      match argument {
+        :rule(_) => true
+        :up_to(heap) => result.up_to == heap
+        :table(heap) => result.table == heap
+        :heaps(sizes) => result.heaps == sizes
+      }
+    }
+  }
+
   var options = Options { rules: [] }
   for at, argument in arguments {
     match argument {

@@ -154,6 +154,10 @@ fn right_answers(first_rule: Str, rest: [Typed]) -> List<CommandResult> {
   first_option = rest.find_where(item => item is not :word(_)) else rest.size
   var refusals = List<CommandResult>()
   if words_of(rest[first_option..]).first() is some(word) { refusals.push(misplaced(word)) }
+  for name in Name.all {
+    if values_of(rest, name).size > 1 { refusals.push(repeated(name.text)) }
+  }
+
   if not refusals.is_empty() { return refusals }
 
   var options = Options { rules: ["{first_rule}"] }

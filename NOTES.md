@@ -21,6 +21,7 @@
 4. The sheet says that a pattern lasts forever only if it does. Otherwise it says how far it looked.
 5. The sheet is for the game that I described. Rules that make no sense are refused.
 6. A word that I type after an option never becomes a rule of my game.
+7. No option that I give is silently dropped.
 
 ## Other rules that a user would notice
 - Values are worked out as far as `--table` and `--heaps` need, even past `--up-to`.

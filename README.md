@@ -28,7 +28,8 @@ zero, as in `1,000`, is refused.
 ## Options
 All rules come before the first option, as in `matchsticks RULE... [options]`. A later word that
 isn't an option or its value is refused, so two heaps are `--heaps 4,4` and never `--heaps 4 4`.
-Options may come in any order, as `--table 20` or `--table=20`.
+Options may come in any order, as `--table 20` or `--table=20`. One that's given twice is refused,
+even with the same value.
 
 | Option | What it does |
 |-|-|

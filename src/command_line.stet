@@ -21,7 +21,7 @@ pub const help: Text = """
 
   A RULE may also be an octal code. Kayles is 1-2:any, or 0.77.
 
-  All rules come before options. The options may come in any order:
+  All rules come before options. The options may come in any order, each at most once:
     --up-to N      work out the values of heaps up to this size (1 to {max_matches}) ({usual_up_to} by default)
     --table N      end the table at this heap (1 to {max_matches})
     --heaps SIZES  work through this position in the example, such as 3,5,7
@@ -44,13 +44,23 @@ type Argument = rule(Text) | up_to(Heap) | table(Heap) | heaps(Text)
 CommandLine is cli.Cli
 Argument is cli.Cli { rule as "RULE", heaps as "--heaps SIZES" }
 
-type Mistake = no_rules | misplaced(word: Text)
+fn Argument.option_name(self) -> Str? {
+  match self {
+    :rule(_) => none
+    :up_to(_) => "--up-to"
+    :table(_) => "--table"
+    :heaps(_) => "--heaps"
+  }
+}
+
+type Mistake = no_rules | misplaced(word: Text) | repeated(name: Text)
 
 fn Mistake.message(self) -> Text {
   match self {
     :no_rules => "too few arguments for RULE...: expected at least 1"
     :misplaced(word) =>
       "can't use \"{word}\": rules come before options, and heaps are written as in --heaps 3,5,7"
+    :repeated(name) => "{name} was given twice"
   }
 }
 
@@ -77,6 +87,12 @@ fn options_of(arguments: [Argument]) -> Options {
 
   var options = Options { rules: [] }
   for at, argument in arguments {
+    // cli's `reject_repeats` would stop before it came to a later --help.
+    if argument.option_name() is some(name)
+        and arguments[..at].any(earlier => earlier.option_name() == name) {
+      fail Mistake.repeated(name)
+    }
+
     match argument {
       :rule(word) if at == options.rules.size => options.rules.push(word)
       :rule(word) => fail Mistake.misplaced(word)

@@ -89,7 +89,14 @@ test "an option that's given twice is refused" with scenarios {
 }
 
 test "the help gives the order, wherever it's asked for" with scenarios {
-  line = each("--help", "-h 1-3", "1-3 --help 4", "1-3 --heaps 4 4 --help", "--table x 1-3 -h")
+  line = each(
+    "--help",
+    "-h 1-3",
+    "1-3 --help 4",
+    "1-3 --heaps 4 4 --help",
+    "--table x 1-3 -h",
+    "1-3 --heaps 5 --heaps 5 --help",
+  )
   with_tool(() => {
     result = run_command(line)
     expect result == CommandResult { stdout: "{command_line.help}\n" }

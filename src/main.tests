@@ -127,7 +127,7 @@ table Word | text: Str {
   count    | "4"
   range    | "1-3"
   list     | "5,7"
-  code     | "0.77"
+  code     | "0.33"  // It has no split, so that every game here is quick to solve.
 }
 
 table Name | text: Str {

@@ -72,7 +72,29 @@ pub fn read() -> Options {
   }
 }
 
+// One rule or more, and then options, each at most once.
+spec fn is_well_formed(arguments: [Argument]) -> Bool {
+  arguments.first() is some(:rule(_)) and every later in 0..arguments.size {
+    every earlier in 0..later {
+      match arguments[later] {
+        :rule(_) => arguments[earlier] is :rule(_)
+        :up_to(_) => arguments[earlier] is not :up_to(_)
+        :table(_) => arguments[earlier] is not :table(_)
+        :heaps(_) => arguments[earlier] is not :heaps(_)
+      }
+    }
+  }
+}
+
 fn options_of(arguments: [Argument]) -> Options {
+  claim succeeds == is_well_formed(arguments)
+
+  // The rules are the words before the first option, and no others.
+  claim if succeeds {
+    result.rules.size == (arguments.find_where(given => given is not :rule(_)) else arguments.size)
+      and every at, word in result.rules { arguments[at] == :rule(word) }
+  }
+
   // No option is dropped.
   claim if succeeds {
     every argument in arguments {
@@ -83,6 +105,13 @@ fn options_of(arguments: [Argument]) -> Options {
         :heaps(sizes) => result.heaps == sizes
       }
     }
+  }
+
+  // No option is made up.
+  claim if succeeds {
+    (result.up_to == usual_up_to or arguments.has(:up_to(result.up_to)))
+      and (if result.table is some(heap) { arguments.has(:table(heap)) })
+      and (if result.heaps is some(sizes) { arguments.has(:heaps(sizes)) })
   }
 
   var options = Options { rules: [] }

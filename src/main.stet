@@ -44,6 +44,11 @@ fn report(exit_code: u8, message: Str) -> u8 {
 }
 
 fn main() -> u8 {
+  // A sheet is only made for a command line that was accepted, and with what it asked for.
+  claim before sheet_text(asked) {
+    any command_line.read() returned given { asked == given }
+  }
+
   options = command_line.read() catch e {
     if e.reason is not :help { return cli.report(e) }
     Console.print(command_line.help)

@@ -49,6 +49,12 @@ fn main() -> u8 {
     any command_line.read() returned given { asked == given }
   }
 
+  // A lost sheet never passes for a printed one.
+  claim if io.write_stdout failed _ { result == 3 }
+  claim if result == 0 {
+    after sheet_text(_) returned made { io.write_stdout(made.bytes) returned _ }
+  }
+
   options = command_line.read() catch e {
     if e.reason is not :help { return cli.report(e) }
     Console.print(command_line.help)

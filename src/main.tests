@@ -1,4 +1,5 @@
 // These tests run the real main on a simulated machine.
+import system { FakeEnv, FakeLog, FakeStdout }
 import server/scenarios { CommandResult, run_command }
 
 fn with_tool(scene: fn()) { scenarios.run(main, autostart: false, scene) }
@@ -42,6 +43,15 @@ test "a value that's too large prints no sheet" with scenarios {
       stderr: "matchsticks: the value of heap 65536 is too large to hold; stop at 65535\n",
     }
   })
+}
+
+test "a sheet that can't be written exits with 3"
+    with Env = FakeEnv { arguments: ["1-3"] },
+      Stdout, Console = FakeStdout.new(),
+      Log = FakeLog.new() {
+  Stdout.write_unbuffered.answer_next(each(:failed(:full), :failed(:closed), :torn(100)))
+  expect main() == 3
+  expect Log.lines is [line] and line.starts_with("matchsticks: the sheet was cut short: ")
 }
 
 test "a bad command line prints no sheet" with scenarios {

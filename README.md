@@ -14,8 +14,9 @@ Each rule is `COUNTS` or `COUNTS:OUTCOMES`, and a move may follow any one of the
 many matches may be taken, as in `2`, `1-3`, `1,3,4` or `2+`. `OUTCOMES` lists what may be left:
 `clear` (nothing), `shrink` (one heap), `split` (two heaps) or `uneven` (two of different sizes).
 The default is `clear,shrink`, and `any` by itself means `clear,shrink,split`. A rule may also be an
-octal code. A comma always separates two numbers, so `1,500` is 1 or 500. A number with a leading
-zero, as in `1,000`, is refused.
+octal code. A comma always separates two numbers, so `1-1,500` is 1 or 500. A number with a leading
+zero, as in `1,000`, is refused. Whether a split is allowed can depend on the number taken and on
+whether the parts are equal, but not on the heap's size.
 
 | Game | Rules |
 |-|-|
@@ -39,6 +40,15 @@ even with the same value.
 
 The exit code is 1 if a value is above 65,535, 2 for a bad command line, and 3 if the sheet couldn't
 be written.
+
+## Limits
+- Values are worked out for 30,000 heaps unless you ask, and for 100,000 at most.
+- A value can be at most 65,535. Values can grow faster than heaps, so `1+ 1+:split 0:uneven` is
+  refused from heap 32,769 on.
+- A split that takes tens of thousands of matches can need half a gigabyte (see Speed).
+- Values that repeat while climbing, as Nim's do, don't count as a pattern. A game with a count such
+  as `2+` never gets a proved pattern, since the theorem needs a largest take. In both cases the sheet
+  says how far it looked.
 
 ## Speed
 On four cores with AVX-512, a game that never settles takes about 0.02 s for 30,000 heaps, and 0.1 s

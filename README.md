@@ -78,7 +78,9 @@ value is the smallest that no move from it reaches.
 | What | Where the proof stops | Claims in src/ |
 |-|-|-|
 | Every value on a sheet is the one that the definition gives, for the game that was read. That covers the SIMD code, the sharing among cores, and all the work that the solver skips. | At the numbers, before they're printed | `crew.values`, `Sheet`, `main.sheet_text` |
-| The sheet is given the table's end and the position that were asked for. | It takes the reading of the options as given, and stops before they're printed | `main.sheet_text`, `Sheet.new` |
+| The rules are the words before the first option, and no option is dropped or made up. The arguments are refused just if they have no rule, a rule after an option or an option twice. | It starts from the list of rules and options that the cli library makes of the words. Handing that list over, and the answer back, is only tested | `command_line.options_of` |
+| The sheet is given the table's end and the position that were read from the options. | Before they're printed | `main.main`, `main.sheet_text`, `Sheet.new` |
+| If writing the sheet fails, the exit code is 3. Once a sheet is made, the code is 0 only if that sheet was written. | Before the message | `main.main` |
 | The solver refuses a game only at the first heap whose value is above 65,535, and never holds such a value as another number. | Before the message and the exit code | `crew.values` |
 | A pattern that's called certain holds for heaps of every size. This is Guy and Smith's periodicity theorem, extended to uneven splits. | It doesn't say that a pattern will be found | `pattern.forever_is_forever` |
 | A sheet covers at least its table, and "keep subtracting" gives the right value for each heap that it covers. | At the numbers, before they're printed | sheet.stet, reader.stet |
@@ -102,8 +104,13 @@ at one of the checks below.
   games, with and without helpers. The built program is compared on generated games past heap 4,096,
   where its helpers start, and on fixed ones up to heap 100,000. `test/generated.py GAMES SEED` tries
   more, on the build that `PROGRAM` names.
-- Reading a single rule or octal code, and the options.
+- Reading a single rule, an octal code or a position.
+- Telling options and their values from rules, the help, and the messages for a bad command line.
+  Tests run generated command lines, with options in any order and in both spellings.
 - Finding a pattern when there is one.
-- The printed text, its width and the exit codes. Tests read the table, the pattern, the limits, the
-  moves and the example back from the sheet. A simulated reader, who takes all its numbers from the
-  printed sheet, follows the steps and wins. Nothing checks the English of those steps.
+- The printed text, its width and the other exit codes. Tests read the table, the pattern, the
+  limits, the moves and the example back from the sheet. A simulated reader, who takes all its
+  numbers from the printed sheet, follows the steps and wins.
+- The English of the directions. On generated games it's compared word for word with a copy in
+  sheet.tests, so any rewording fails. That the copy means what the proofs and the simulated reader
+  do was checked only by reading it.

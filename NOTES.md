@@ -1,8 +1,10 @@
 # Notes
 
 ## Open questions
-- Is a bare `--` a word that should be refused after an option? We take it for the usual end of the
-  options, so `1-3 --table 20 --` gets its sheet. A word after that `--` is refused.
+- In the list of moves, should a five-digit heap widen the other rows too? We take "at least four
+  columns" row by row, so `9999:` is followed by `10000:`, with no space before either.
+- Do the numbers in the list's "For a heap above…" paragraph have commas? Only rows are said to have
+  none, so we write 1,000 there, as the same sentence under the table does.
 
 ## Rules that must always hold
 1. Every value on my sheet is the one that the plain definition gives.
@@ -13,6 +15,9 @@
 5. The sheet is for the game that I described. Rules that make no sense are refused.
 6. A word that I type after an option never becomes a rule of my game.
 7. No option that I give is silently dropped.
+8. For every heap that the sheet covers, and every target below its value, the list of moves leads me
+   to a move that is legal on my real heap and leaves that target.
+9. The example never disagrees with the list on a heap that the sheet covers.
 
 ## Other rules that a user would notice
 - Values are worked out as far as `--table` and `--heaps` need, even past `--up-to`.
@@ -24,3 +29,9 @@
   heaps. It's never used past the last heap that was checked.
 - If every heap in the table is worth 0, the example is a lost position.
 - No line of a sheet is longer than 60 characters. A table with a five-digit value has five columns.
+- A bare `--` ends the options, so `1-3 --table 20 --` gets its sheet. A word after that `--` is
+  refused.
+- With `--moves`, the example makes the list's move if the sheet covers the heap that it moves on, even
+  if it doesn't cover the position's other heaps.
+- A list of moves with no rows has its key, and then "Every heap here is worth 0." on a line of its own.
+  It has no "For a heap above…" paragraph, even if the sheet covers larger heaps.

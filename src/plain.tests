@@ -120,3 +120,54 @@ pub fn after(heaps: [Int], at: Size, parts: [Int]) -> List<Int> {
   left.extend(parts)
   left
 }
+
+// An entry in the list of moves. It takes the whole heap if `taken` is none.
+pub data Entry { taken: Int?, part: Int? = none }
+
+pub fn Entry.text(self) -> Text {
+  taken = @taken else return "all"
+  if @part is some(part) { "{taken}/{part}" } else { "{taken}" }
+}
+
+// The heaps that it leaves.
+pub fn Entry.parts(self, heap: Int) -> List<Int> {
+  rest = heap - (@taken else heap)
+  if @part is some(part) { [part, rest - part] } else if rest == 0 { [] } else { [rest] }
+}
+
+pub fn Entry.works(self, rules: [Rule], values: [Int], heap: Int, target: Int) -> Bool {
+  parts = @parts(heap)
+  taken = @taken else heap
+  parts.all(part => part > 0) and total(values, parts) == target and rules.any(rule => {
+    rule.least <= taken <= (rule.most else taken) and match rule.outcome {
+      :clear => parts.size == 0
+      :shrink => parts.size == 1
+      :split => parts.size == 2
+      :uneven => parts is [a, b] and a != b
+    }
+  })
+}
+
+// For each target, the first entry that works on all these heaps. The row's own heap comes first.
+pub fn row(rules: [Rule], values: [Int], heaps: [Int]) -> List<Text>? {
+  own = heaps[0]
+  var entries: List<Entry> = [Entry { taken: none }]
+  for taken in 1..=own { entries.push(Entry { taken }) }
+  for taken in 0..=own {
+    for part in 1..=(own - taken) / 2 { entries.push(Entry { taken, part }) }
+  }
+
+  var found = List<Text>()
+  for target in 0..values[own] {
+    first =
+      entries.first_where(entry => heaps.all(heap => entry.works(rules, values, heap, target)))
+    found.push((try first).text())
+  }
+
+  found
+}
+
+// This heap, and those up to `last` that come down to it by subtracting the period.
+pub fn stood_for(heap: Int, period: Int, last: Int) -> List<Int> {
+  List.filled_by((last - heap) / period + 1, times => heap + times * period)
+}

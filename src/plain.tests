@@ -171,3 +171,26 @@ pub fn row(rules: [Rule], values: [Int], heaps: [Int]) -> List<Text>? {
 pub fn stood_for(heap: Int, period: Int, last: Int) -> List<Int> {
   List.filled_by((last - heap) / period + 1, times => heap + times * period)
 }
+
+// The list of moves, with a row for each heap up to its end. `values` has every heap that's
+// covered.
+pub fn list(rules: [Rule], values: [Int], table_end: Int, period: Int?) -> List<List<Text>> {
+  var end = table_end
+  while period is some(step) and last_rows(rules, values, end, step) is none { end += 1 }
+
+  var rows = List<List<Text>>()
+  for heap in 0..=end - (period else 0) {
+    rows.push(row(rules, values, [heap]) else panic("heap {heap} lacks a move"))
+  }
+
+  rows + (last_rows(rules, values, end, period else 0) else panic("the list ended too soon"))
+}
+
+fn last_rows(rules: [Rule], values: [Int], end: Int, period: Int) -> List<List<Text>>? {
+  var rows = List<List<Text>>()
+  for heap in end - period + 1..=end {
+    rows.push(try row(rules, values, stood_for(heap, period, values.size - 1)))
+  }
+
+  rows
+}

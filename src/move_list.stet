@@ -1,0 +1,70 @@
+// The list in which a reader looks up a move, by its heap and its target.
+import ./entries { Entry, Finder }
+import ./game { Matches, Move, Rule }
+
+pub const max_entries = 20_000
+
+pub type TooManyMoves {}
+
+pub type MoveList {
+  rows: List<List<Entry>>,  // A heap that's worth 0 has an empty row.
+  step_back: Matches?,      // What a reader keeps subtracting, if heaps past the list are covered.
+}
+
+// The last three parameters are the sheet's. It has a period if it says to keep subtracting one.
+pub fn MoveList.new(
+  rules: [Rule],
+  values: [u16],
+  table_end: Matches,
+  period: Matches?,
+  largest_covered: Int?,
+) -> MoveList {
+  room = heaps_that_fit(values)
+  if table_end >= room { fail TooManyMoves {} }
+
+  finder = Finder.new(rules, values)
+  end = match period {
+    some(step) => first_end(finder, table_end, step, room) else fail TooManyMoves {}
+    none => table_end
+  }
+
+  var rows = List<List<Entry>>()
+  for heap in 0..end + 1 {
+    repeat = if period is some(step) and heap > end - step { period } else { none }
+    rows.push(finder.row(heap, repeat) else panic("each target has an entry"))
+  }
+
+  MoveList { rows, step_back: if largest_covered == end { none } else { period } }
+}
+
+// How many heaps, from 0 on, a list has room for. Each has as many entries as its value.
+fn heaps_that_fit(values: [u16]) -> Size {
+  var count = 0
+  for heap, value in values {
+    count += value
+    if count > max_entries { return heap }
+  }
+
+  values.size
+}
+
+// The first heap from the table's end on, and below `room`, that ends a period's worth of rows
+// which can stand for larger heaps.
+fn first_end(finder: Finder, table_end: Matches, period: Matches, room: Size) -> Matches? {
+  var end: Int = table_end
+  for heap in table_end - period + 1..room {
+    if finder.row(heap, period) is none { end = heap + period }
+    if heap == end { return heap }
+  }
+
+  none
+}
+
+fn MoveList.end(self) -> Int { @rows.size - 1 }
+
+// The move that a reader makes on the real heap, or none if the list has no row for it.
+pub fn MoveList.move_for(self, heap: Matches, target: u16) -> Move? {
+  var size: Int = heap
+  while size > @end() { size -= try @step_back }
+  @rows[size][target].on(heap)
+}

@@ -5,6 +5,7 @@ import ./command_line { Options }
 import ./crew
 import ./game { Matches }
 import ./grundy
+import ./move_list
 import ./notation
 import ./sheet { Sheet }
 
@@ -67,6 +68,10 @@ fn main() -> u8 {
       grundy.Overflow(overflow) => report(
         1,
         "the value of heap {overflow.heap} is too large to hold; stop at {overflow.heap - 1}",
+      )
+      move_list.TooManyMoves(_) => report(
+        1,
+        "too many moves: the list can hold {move_list.max_entries.with_commas()}; use a smaller --table",
       )
     }
   }

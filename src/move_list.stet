@@ -1,6 +1,7 @@
 // The list in which a reader looks up a move, by its heap and its target.
 import ./entries { Entry, Finder }
 import ./game { Matches, Move, Rule }
+import ./page { Page }
 
 pub const max_entries = 20_000
 
@@ -67,4 +68,33 @@ pub fn MoveList.move_for(self, heap: Matches, target: u16) -> Move? {
   var size: Int = heap
   while size > @end() { size -= try @step_back }
   @rows[size][target].on(heap)
+}
+
+pub fn MoveList.write(self, has_splits: Bool, edit sheet: Page) {
+  var key = "Each row is a heap, with a move for each target. For a target of 0, 0=2 says to take"
+    + " 2 matches, and 0=all says to take the whole heap."
+  if has_splits {
+    key.add(" 0=2/5 says to take 2, and then split 5 off the rest.")
+  }
+
+  sheet.paragraph(key)
+
+  if @rows.all(row => row.is_empty()) {
+    sheet.line("Every heap here is worth 0.")
+    return
+  }
+
+  for heap, row in @rows {
+    if row.is_empty() { continue }
+    cells = List.filled_by(row.size, target => "{target}={row[target].text()}")
+    sheet.paragraph(cells.join(" "), "{"{heap}".pad_start(4)}: ")
+  }
+
+  if @step_back is some(period) {
+    end = @end().with_commas()
+    sheet.paragraph(
+      "For a heap above {end}, keep subtracting {period.with_commas()} until it is {end} or less."
+        + " Make that row's move on your real heap."
+    )
+  }
 }

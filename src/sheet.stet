@@ -3,6 +3,7 @@ part reader
 
 import ./example
 import ./game { Matches, Rule, are_values }
+import ./move_list { MoveList }
 import ./page { Page }
 import ./pattern { Finding, Pattern }
 import ./periodicity { is_far_out, repeats }
@@ -68,8 +69,14 @@ fn Sheet.step_back(self) -> Matches? {
 // How far a reader has to search among splits. That keeps it short, even in a huge heap.
 fn Sheet.largest_small_part(self) -> Int? { @usable_pattern()?.end() }
 
+fn Sheet.list_moves(self) -> MoveList {
+  MoveList.new(@rules, @values, @table_end, @step_back(), @largest_covered())
+}
+
 // The example works through `position`, or else through one that we choose.
-pub fn Sheet.text(self, name: Str, position: [Matches]? = none) -> Text {
+pub fn Sheet.text(self, name: Str, position: [Matches]? = none, has_moves: Bool = false) -> Text {
+  list = if has_moves { some(@list_moves()) } else { none }
+
   var sheet = Page.new()
   sheet.line("=".repeat(page.width))
   sheet.paragraph("MATCHSTICK CHEAT SHEET: {name}")
@@ -86,7 +93,12 @@ pub fn Sheet.text(self, name: Str, position: [Matches]? = none) -> Text {
   sheet.paragraph(@coverage())
 
   sheet.heading("HOW TO WIN")
-  for at, step in @steps() { sheet.paragraph(step, "{at + 1}. ") }
+  for at, step in @steps(has_moves) { sheet.paragraph(step, "{at + 1}. ") }
+
+  if list is some(moves) {
+    sheet.heading("WHICH MOVE TO MAKE")
+    moves.write(@has_splits(), edit sheet)
+  }
 
   sheet.heading("EXAMPLE")
   chosen = example.choose(@rules, @values, @table_end)
@@ -144,7 +156,14 @@ fn Sheet.coverage(self) -> Text {
   text
 }
 
-fn Sheet.steps(self) -> List<Text> {
+fn Sheet.steps(self, has_moves: Bool) -> List<Text> {
+  last_step: Text = if has_moves {
+    "Find that heap in the list of moves below, and make the move that it gives for your target."
+  } else {
+    "Try that heap's moves until what you leave of it is worth the target. One always is."
+      + " An empty heap is worth 0.{@split_advice()}"
+  }
+
   [
     "Look up each heap's value, and break it into different pieces from 1, 2, 4, 8, 16 and so on.",
     "Combine the values: cross out equal pieces in pairs, and add up what is left. That is the"
@@ -152,13 +171,14 @@ fn Sheet.steps(self) -> List<Text> {
     "If the total is 0, you lose against perfect play. Make any move you can, and hope.",
     "Otherwise pick a heap whose value has the total's largest piece. Combine its value with the"
       + " total. That is your target.",
-    "Try that heap's moves until what you leave of it is worth the target. One always is."
-      + " An empty heap is worth 0.{@split_advice()}",
+    last_step,
   ]
 }
 
+fn Sheet.has_splits(self) -> Bool { @rules.any(rule => rule.outcome.is_split) }
+
 fn Sheet.split_advice(self) -> Text {
-  if not @rules.any(rule => rule.outcome.is_split) { return "" }
+  if not @has_splits() { return "" }
   advice = " For a split, combine the values of both parts."
   largest = @largest_small_part() else return advice
   "{advice} The smaller part never has to be above {largest.with_commas()}."

@@ -249,3 +249,89 @@ test "it has them for each kind of split, with a pattern that's proved, unproved
 test "it has them for a pattern in the thousands" {
   expect_directions(sheet_of("0.156", 5000, 4000), none)
 }
+
+// What's under this heading, on a sheet that has the list of moves.
+fn Sheet.section(self, title: Str, position: [Matches]? = none) -> Text {
+  text = @text("game", position, has_moves: true)
+  rest = text.cut_text("-- {title} ").1 else panic("there's no {title}")
+  rest.cut_text("\n\n").0.trim_chars("-").trim()
+}
+
+fn Sheet.printed_list(self) -> Text { @section("WHICH MOVE TO MAKE") }
+
+// A person who has nothing but the printed list.
+type ListReader { rows: Map<Int, List<plain.Entry>>, end: Int?, period: Int? }
+
+fn ListReader.new(list: Str) -> ListReader {
+  var rows = Map<Int, List<plain.Entry>>(), heap: Int? = none
+  for word in list.words() {
+    if word.strip_suffix(":") is some(label) { heap = label.to_int() }
+    if heap is some(size) and word.cut('=') is (target, some(move)) {
+      edit row = rows.get_or_insert(size, [])
+      (taken, part) = move.cut('/')
+      entry = plain.Entry { taken: taken.to_int(), part: part?.to_int() }
+      expect target == "{row.size}" and entry.text() == move
+      row.push(entry)
+    }
+  }
+
+  prose = unwrapped(list)
+  ListReader {
+    rows,
+    end: number_after(prose, "until it is "),
+    period: number_after(prose, "keep subtracting "),
+  }
+}
+
+fn ListReader.row(self, heap: Int) -> List<plain.Entry> {
+  var size = heap
+  while size > (@end else size) { size -= @period else panic("there's nothing to subtract") }
+  row = @rows.get(size) else return []
+  row
+}
+
+fn expect_good_moves(sheet: Sheet) {
+  truth = plain.many_values(sheet.rules, 3 * sheet.last()).map(value => Int(value))
+  list = sheet.printed_list()
+  expect list.lines().all(line => line.size <= page.width)
+
+  reader = ListReader.new(list)
+  for heap in 0..=(sheet.largest_covered() else (truth.size - 1)) {
+    row = reader.row(heap)
+    expect row.size == truth[heap]
+    for target, entry in row { expect entry.works(sheet.rules, truth, heap, target) }
+  }
+}
+
+test "the printed list has a good move for each covered heap and target" (
+  game: SmallGame,
+  last: Last,
+  end: Last?,
+) {
+  rules = plain.expanded(game)
+  expect_good_moves(Sheet.new(rules, grundy.values(rules, last), end.map(heap => min(heap, last))))
+}
+
+test "it has them for splits of heaps that are past the list" {
+  line = each("0.77", "0.54", "0.75", "0.26", "1 1:uneven", "4.3", "2,4 1,4:split")
+  expect_good_moves(sheet_of(line, each(25, 150, 200)))
+}
+
+test "a long row wraps under its first entry" {
+  expect sheet_of("1+", 14).printed_list().lines().last_items(2)
+    == ["  14: 0=all 1=13 2=12 3=11 4=10 5=9 6=8 7=7 8=6 9=5 10=4", "      11=3 12=2 13=1"]
+}
+
+test "rows have no commas, and the paragraph after them does" {
+  expect sheet_of("9999,10000", 10_001, 10_001).printed_list().lines().last_items(3)
+    == ["9999: 0=all", "10000: 0=all", "10001: 0=9999"]
+  expect unwrapped(sheet_of("1,1000", 4000, 1002).printed_list()).ends_with(
+    "1000: 0=1000 1=1 1002: 0=1 For a heap above 1,002, keep subtracting 1,001 until it is 1,002"
+      + " or less. Make that row's move on your real heap."
+  )
+}
+
+test "a list with no rows says so, and nothing else" {
+  sheet = sheet_of("50", each(9, 40))
+  expect sheet.printed_list().ends_with("take the whole heap.\nEvery heap here is worth 0.")
+}

@@ -1,7 +1,8 @@
 // Chooses a position, and works through it by the sheet's steps.
 import ./game { Matches, Move, Rule }
+import ./move_list { MoveList }
 import ./page { Page, series }
-import ./strategy { total, winning_move }
+import ./strategy { Advice, total, winning_move }
 
 // The example is made of this many of the smallest heaps that are worth anything.
 const heaps_to_try = 10
@@ -39,7 +40,15 @@ fn interest(rules: [Rule], values: [u16], heaps: [Matches]) -> Int {
   features.count(is_shown => is_shown)
 }
 
-pub fn write(rules: [Rule], values: [u16], heaps: [Matches], edit sheet: Page) {
+// A list of moves has no say in which heap to move on, but gives the move if it covers that heap.
+fn advise(rules: [Rule], values: [u16], heaps: [Matches], list: MoveList?) -> Advice? {
+  advice = try winning_move(rules, values, heaps)
+  heap = heaps[advice.at]
+  listed = list?.move_for(heap, values[heap] ^ total(values, heaps))
+  Advice { at: advice.at, move: listed else advice.move }
+}
+
+pub fn write(rules: [Rule], values: [u16], heaps: [Matches], list: MoveList?, edit sheet: Page) {
   // So a total above 0 has a winning move.
   proved require game.are_values(rules, values)
 
@@ -54,7 +63,7 @@ pub fn write(rules: [Rule], values: [u16], heaps: [Matches], edit sheet: Page) {
     return
   }
 
-  advice = winning_move(rules, values, heaps) else panic("a total above 0 has a winning move")
+  advice = advise(rules, values, heaps, list) else panic("a total above 0 has a winning move")
   heap = heaps[advice.at]
   sheet.paragraph(
     "Crossing out pairs leaves a total of {in_pieces(sum)}, so you can win. Its largest piece is"

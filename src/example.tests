@@ -5,7 +5,7 @@ fn worked(line: Str, heaps: [Matches]) -> Text { prose_of(rules_of(line), heaps)
 
 fn prose_of(rules: [Rule], heaps: [Matches]) -> Text {
   var sheet = Page.new()
-  write(rules, grundy.values(rules, 20), heaps, edit sheet)
+  write(rules, grundy.values(rules, 20), heaps, none, edit sheet)
   sheet.text.words().list().join(" ")
 }
 

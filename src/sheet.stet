@@ -107,7 +107,7 @@ pub fn Sheet.text(self, name: Str, position: [Matches]? = none, has_moves: Bool 
     sheet.paragraph("(This uses values that the sheet doesn't cover.)")
   }
 
-  example.write(@rules, @values, heaps, edit sheet)
+  example.write(@rules, @values, heaps, list, edit sheet)
   sheet.text
 }
 

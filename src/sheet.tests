@@ -335,3 +335,46 @@ test "a list with no rows says so, and nothing else" {
   sheet = sheet_of("50", each(9, 40))
   expect sheet.printed_list().ends_with("take the whole heap.\nEvery heap here is worth 0.")
 }
+
+fn expect_example_follows_list(sheet: Sheet, position: [Matches]?) {
+  usual = unwrapped(sheet.text("game", position))
+  worked = unwrapped(sheet.section("EXAMPLE", position))
+  (reasons, move) = worked.cut_text("=> ")
+  expect usual.contains("- {reasons}")
+
+  heap = number_after(reasons, "which heap ")
+  if heap is some(size) and size <= (sheet.largest_covered() else size) {
+    target = number_after(reasons, "which is ") else panic("there's no target")
+    parts = ListReader.new(sheet.printed_list()).row(size)[target].parts(size)
+    leaving: Text = match parts {
+      [rest] => ", leaving {rest},"
+      [small, large] => " and split the rest into {small} and {large}."
+      else => ", which clears it."
+    }
+
+    expect move is some(words)
+      and words.replace("nothing", "0")
+        .starts_with("Take {size - parts.sum()} from heap {size}{leaving}")
+  } else {
+    expect usual.ends_with(worked)
+  }
+}
+
+type Heaps = List<Last> where 1 <= it.size <= 3
+
+test "the example makes the list's move on a covered heap, and otherwise the usual one" (
+  game: SmallGame,
+  end: Last?,
+  heaps: Heaps,
+) {
+  rules = plain.expanded(game)
+  sheet = Sheet.new(rules, grundy.values(rules, 80), end.map(heap => Matches(heap)))
+  expect_example_follows_list(sheet, none)
+  expect_example_follows_list(sheet, heaps.map(heap => Matches(heap)))
+}
+
+// In Kayles, heap 97 is worth 1. So the move is on the other heap, unless that's worth 1 too.
+test "it does on each side of the list's end, even if another heap isn't covered" {
+  sheet = sheet_of("0.77", each(150, 200), each(5, 82))
+  for heap in [4, 5, 6, 82, 83, 150] { expect_example_follows_list(sheet, [97, heap]) }
+}

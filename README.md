@@ -8,6 +8,7 @@ a table, directions for combining heaps and a worked example.
     tmp/matchsticks 1-2:any
     tmp/matchsticks 1,3,4 2:split --heaps 9,14,30
     tmp/matchsticks 0.127 --up-to 100000
+    tmp/matchsticks 0.77 --moves
 
 ## Describing a game
 Each rule is `COUNTS` or `COUNTS:OUTCOMES`, and a move may follow any one of them. `COUNTS` says how
@@ -37,14 +38,33 @@ even with the same value.
 | `--up-to N` | Works out heaps up to N, which is 30,000 unless given, and at most 100,000 |
 | `--table N` | Ends the table at heap N. Otherwise it's sized for a pocket |
 | `--heaps 3,5,7` | Works through your own position in the example |
+| `--moves` | Lists the move to make for each heap and target, so that you needn't try any |
 
-The exit code is 1 if a value is above 65,535, 2 for a bad command line, and 3 if the sheet couldn't
-be written.
+The exit code is 1 if a value is above 65,535 or there are too many moves to list, 2 for a bad
+command line, and 3 if the sheet couldn't be written.
+
+## The list of moves
+With `--moves`, each heap that's worth more than 0 gets a row, with an entry for each target below
+its value. The entry is the first that works in this order, then by fewest taken, and then by
+smallest part.
+
+| For a target of 3 | The move |
+|-|-|
+| `3=all` | Take the whole heap |
+| `3=2` | Take 2, which may empty the heap |
+| `3=2/5` | Take 2, and split 5 off the rest |
+
+If the sheet says to keep subtracting, the last rows stand for larger heaps too, and their entries
+work on all of those that the sheet covers. The list runs past the table if it needs to for that: in
+`0.54` the table ends at 9, and the list at 12. The example makes the list's move, unless it moves
+on a heap that the sheet doesn't cover.
 
 ## Limits
 - Values are worked out for 30,000 heaps unless you ask, and for 100,000 at most.
 - A value can be at most 65,535. Values can grow faster than heaps, so `1+ 1+:split 0:uneven` is
   refused from heap 32,769 on.
+- The list of moves can have at most 20,000 entries. A heap has as many as its value, so Nim's list
+  can go up to `--table 199`.
 - A split that takes tens of thousands of matches can need half a gigabyte (see Speed).
 - Values that repeat while climbing, as Nim's do, don't count as a pattern. A game with a count such
   as `2+` never gets a proved pattern, since the theorem needs a largest take. In both cases the sheet

@@ -25,6 +25,7 @@ pub const help: Text = """
     --up-to N      work out the values of heaps up to this size (1 to {max_matches}) ({usual_up_to} by default)
     --table N      end the table at this heap (1 to {max_matches})
     --heaps SIZES  work through this position in the example, such as 3,5,7
+    --moves        list the move to make for each heap and target
     -h, --help
   """
 
@@ -35,11 +36,12 @@ pub data Options {
   up_to: Heap = usual_up_to,
   table: Heap? = none,
   heaps: Text? = none,
+  moves: Bool = false,
 }
 
 // A list keeps the order that the arguments were typed in, which a field for each would lose.
 data CommandLine { arguments: List<Argument> }
-type Argument = rule(Text) | up_to(Heap) | table(Heap) | heaps(Text)
+type Argument = rule(Text) | up_to(Heap) | table(Heap) | heaps(Text) | moves
 
 CommandLine is cli.Cli
 Argument is cli.Cli { rule as "RULE", heaps as "--heaps SIZES" }
@@ -50,6 +52,7 @@ fn Argument.option_name(self) -> Str? {
     :up_to(_) => "--up-to"
     :table(_) => "--table"
     :heaps(_) => "--heaps"
+    :moves => "--moves"
   }
 }
 
@@ -81,6 +84,7 @@ spec fn is_well_formed(arguments: [Argument]) -> Bool {
         :up_to(_) => arguments[earlier] is not :up_to(_)
         :table(_) => arguments[earlier] is not :table(_)
         :heaps(_) => arguments[earlier] is not :heaps(_)
+        :moves => arguments[earlier] is not :moves
       }
     }
   }
@@ -103,6 +107,7 @@ fn options_of(arguments: [Argument]) -> Options {
         :up_to(heap) => result.up_to == heap
         :table(heap) => result.table == heap
         :heaps(sizes) => result.heaps == sizes
+        :moves => result.moves
       }
     }
   }
@@ -112,6 +117,7 @@ fn options_of(arguments: [Argument]) -> Options {
     (result.up_to == usual_up_to or arguments.has(:up_to(result.up_to)))
       and (if result.table is some(heap) { arguments.has(:table(heap)) })
       and (if result.heaps is some(sizes) { arguments.has(:heaps(sizes)) })
+      and (if result.moves { arguments.has(:moves) })
   }
 
   var options = Options { rules: [] }
@@ -128,6 +134,7 @@ fn options_of(arguments: [Argument]) -> Options {
       :up_to(heap) => options.up_to = heap
       :table(heap) => options.table = heap
       :heaps(sizes) => options.heaps = sizes
+      :moves => options.moves = true
     }
   }
 

@@ -17,17 +17,19 @@ fn sheet_text(options: Options) -> Text {
       and any notation.parse(words) returned given { words == options.rules and shown == given }
   }
 
-  // The text is that sheet's, and its example is the user's position if there is one.
+  // The text is that sheet's. It has the list of moves just if that was asked for, and its example
+  // is the user's position if there is one.
   claim if succeeds {
-    any Sheet.text(_, _, _) returned printed { printed == result }
+    any Sheet.text(_, _, _, _) returned printed { printed == result }
   }
 
-  claim before Sheet.text(_, _, worked) {
-    if options.heaps is some(sizes) {
-      any notation.parse_heaps(word) returned given { word == sizes and worked == given }
-    } else {
-      worked is none
-    }
+  claim before Sheet.text(_, _, worked, has_moves) {
+    has_moves == options.moves
+      and if options.heaps is some(sizes) {
+        any notation.parse_heaps(word) returned given { word == sizes and worked == given }
+      } else {
+        worked is none
+      }
   }
 
   rules = notation.parse(options.rules)
@@ -37,7 +39,7 @@ fn sheet_text(options: Options) -> Text {
   for heap in position else [] { last = max(last, heap) }
 
   values = crew.values(rules, last)
-  Sheet.new(rules, values, options.table).text(options.rules.join(" "), position)
+  Sheet.new(rules, values, options.table).text(options.rules.join(" "), position, options.moves)
 }
 
 fn report(exit_code: u8, message: Str) -> u8 {

@@ -45,6 +45,25 @@ test "a value that's too large prints no sheet" with scenarios {
   })
 }
 
+test "a list of moves that's too long prints no sheet" with scenarios {
+  with_tool(() => {
+    expect run_command("1+ --table 200 --moves") == CommandResult {
+      exit_code: 1,
+      stderr: "matchsticks: too many moves: the list can hold 20,000; use a smaller --table\n",
+    }
+
+    expect run_command("1+ --table 65536 --moves") == run_command("1+ --table 65536")
+  })
+}
+
+test "--moves takes no value" with scenarios {
+  line = each("1-3 --moves=4", "1-3 --moves=true", "1-3 --moves=false", "1-3 --moves=")
+  with_tool(() => {
+    result = run_command(line)
+    expect result.exit_code == 2 and result.stdout == ""
+  })
+}
+
 test "a sheet that can't be written exits with 3"
     with Env = FakeEnv { arguments: ["1-3"] },
       Stdout, Console = FakeStdout.new(),
@@ -85,6 +104,7 @@ test "a word after an option isn't taken for a rule" with scenarios {
     expect run_command("--table 20 1-3") == misplaced("1-3")
     expect run_command("1 --heaps 3 5 7") == misplaced("5")
     expect run_command("1 --heaps 3 -- 5") == misplaced("5")
+    expect run_command("1-3 --moves 4") == misplaced("4")
   })
 }
 
@@ -95,6 +115,7 @@ test "an option that's given twice is refused" with scenarios {
     expect run_command("1-3 --heaps 5 --heaps 5") == repeated("--heaps")
     expect run_command("1-3 --table 20 --up-to 50 --table=30") == repeated("--table")
     expect run_command("1-3 --up-to=30000 --up-to=30000") == repeated("--up-to")
+    expect run_command("1-3 --moves --moves") == repeated("--moves")
   })
 }
 
@@ -106,12 +127,14 @@ test "the help gives the order, wherever it's asked for" with scenarios {
     "1-3 --heaps 4 4 --help",
     "--table x 1-3 -h",
     "1-3 --heaps 5 --heaps 5 --help",
+    "1-3 --moves --moves --help",
   )
   with_tool(() => {
     result = run_command(line)
     expect result == CommandResult { stdout: "{command_line.help}\n" }
     expect result.stdout.starts_with("usage: matchsticks RULE... [options]\n")
     expect result.stdout.contains("rules come before options")
+    expect result.stdout.contains("\n  --moves ")
   })
 }
 
@@ -130,7 +153,7 @@ test "a bare -- is neither a rule nor an option" with scenarios {
 }
 
 // One thing that a user types. An option's value is joined to it by "=", or is the next word.
-type Typed = word(Word) | option(Name, value: Small, is_joined: Bool)
+type Typed = word(Word) | option(Name, value: Small, is_joined: Bool) | moves
 type Small = Int where 1 <= it <= 30
 
 table Word | text: Str {
@@ -151,6 +174,7 @@ fn line_of(typed: [Typed]) -> Text {
     .map(item => match item {
       :word(word) => "{word.text}"
       :option(name, value, is_joined) => "{name.text}{if is_joined { "=" } else { " " }}{value}"
+      :moves => "--moves"
     })
     .join(" ")
 }
@@ -175,9 +199,10 @@ fn right_answers(first_rule: Str, rest: [Typed]) -> List<CommandResult> {
     if values_of(rest, name).size > 1 { refusals.push(repeated(name.text)) }
   }
 
+  if rest.count(item => item is :moves) > 1 { refusals.push(repeated("--moves")) }
   if not refusals.is_empty() { return refusals }
 
-  var options = Options { rules: ["{first_rule}"] }
+  var options = Options { rules: ["{first_rule}"], moves: rest.has(:moves) }
   options.rules.append(words_of(rest[..first_option]))
   for value in values_of(rest, :up_to) { options.up_to = value }
   for value in values_of(rest, :table) { options.table = value }
@@ -346,4 +371,131 @@ test "the whole sheet for a game with splits" with scenarios {
     The total is now 0, so they lose.
     """
   expect_sheet("0.77", sheet)
+}
+
+test "the whole sheet for a list of moves" with scenarios {
+  sheet = """
+    ============================================================
+    MATCHSTICK CHEAT SHEET: 1-3
+    ============================================================
+    On your turn, pick one heap and make one move:
+     * Take 1 to 3 matches.
+    Whoever moves last wins.
+
+    -- WHAT EACH HEAP IS WORTH ---------------------------------
+    heap |  +0  +1  +2  +3  +4  +5  +6  +7  +8  +9
+    -----+----------------------------------------
+       0 |   0   1   2   3   0
+
+    Proved to last forever: from heap 1 on, the values repeat
+    every 4.
+    This sheet covers heaps of any size. For a heap above 4,
+    keep subtracting 4 until it is in the table.
+
+    -- HOW TO WIN ----------------------------------------------
+    1. Look up each heap's value, and break it into different
+       pieces from 1, 2, 4, 8, 16 and so on.
+    2. Combine the values: cross out equal pieces in pairs, and
+       add up what is left. That is the total. So 5 (4+1) and 6
+       (4+2) combine to 3.
+    3. If the total is 0, you lose against perfect play. Make
+       any move you can, and hope.
+    4. Otherwise pick a heap whose value has the total's largest
+       piece. Combine its value with the total. That is your
+       target.
+    5. Find that heap in the list of moves below, and make the
+       move that it gives for your target.
+
+    -- WHICH MOVE TO MAKE --------------------------------------
+    Each row is a heap, with a move for each target. For a
+    target of 0, 0=2 says to take 2 matches, and 0=all says to
+    take the whole heap.
+       1: 0=1
+       2: 0=2 1=1
+       3: 0=3 1=2 2=1
+    For a heap above 4, keep subtracting 4 until it is 4 or
+    less. Make that row's move on your real heap.
+
+    -- EXAMPLE -------------------------------------------------
+    It is your turn, and you face heaps of 2, 2 and 3.
+       Heap 2 is worth 2.
+       Heap 2 is worth 2.
+       Heap 3 is worth 3 (2+1).
+    Crossing out pairs leaves a total of 3 (2+1), so you can
+    win. Its largest piece is 2, which heap 2 has. The target is
+    2 combined with 3, which is 1.
+    => Take 1 from heap 2, leaving 1, which is worth 1.
+    Your opponent faces heaps of 1, 2 and 3.
+    The total is now 0, so they lose.
+    """
+  expect_sheet("1-3 --table 4 --moves", sheet)
+}
+
+test "the whole sheet for a list that doesn't cover the example's heap" with scenarios {
+  sheet = """
+    ============================================================
+    MATCHSTICK CHEAT SHEET: 0:uneven
+    ============================================================
+    On your turn, pick one heap and make one move:
+     * Take no matches and split the rest into two unequal
+       heaps.
+    Whoever moves last wins.
+
+    -- WHAT EACH HEAP IS WORTH ---------------------------------
+    heap |  +0  +1  +2  +3  +4  +5  +6  +7  +8  +9
+    -----+----------------------------------------
+       0 |   0   0   0   1   0   2   1   0   2   1
+      10 |   0   2   1   3   2   1   3   2   4   3
+      20 |   0
+
+    Checked up to heap 30,000, and found no repeating pattern.
+    This sheet covers heaps of up to 20 matches.
+
+    -- HOW TO WIN ----------------------------------------------
+    1. Look up each heap's value, and break it into different
+       pieces from 1, 2, 4, 8, 16 and so on.
+    2. Combine the values: cross out equal pieces in pairs, and
+       add up what is left. That is the total. So 5 (4+1) and 6
+       (4+2) combine to 3.
+    3. If the total is 0, you lose against perfect play. Make
+       any move you can, and hope.
+    4. Otherwise pick a heap whose value has the total's largest
+       piece. Combine its value with the total. That is your
+       target.
+    5. Find that heap in the list of moves below, and make the
+       move that it gives for your target.
+
+    -- WHICH MOVE TO MAKE --------------------------------------
+    Each row is a heap, with a move for each target. For a
+    target of 0, 0=2 says to take 2 matches, and 0=all says to
+    take the whole heap. 0=2/5 says to take 2, and then split 5
+    off the rest.
+       3: 0=0/1
+       5: 0=0/1 1=0/2
+       6: 0=0/2
+       8: 0=0/1 1=0/2
+       9: 0=0/2
+      11: 0=0/1 1=0/2
+      12: 0=0/2
+      13: 0=0/5 1=0/1 2=0/2
+      14: 0=0/4 1=0/2
+      15: 0=0/3
+      16: 0=0/5 1=0/1 2=0/2
+      17: 0=0/7 1=0/2
+      18: 0=0/3 1=0/5 2=0/1 3=0/2
+      19: 0=0/5 1=0/4 2=0/2
+
+    -- EXAMPLE -------------------------------------------------
+    (This uses values that the sheet doesn't cover.)
+    It is your turn, and you face a heap of 500.
+       Heap 500 is worth 11 (8+2+1).
+    Crossing out pairs leaves a total of 11 (8+2+1), so you can
+    win. Its largest piece is 8, which heap 500 has. The target
+    is 11 combined with 11, which is 0.
+    => Take nothing from heap 500 and split the rest into 30 and
+       470. They are worth 3 and 3, which combine to 0.
+    Your opponent faces heaps of 30 and 470.
+    The total is now 0, so they lose.
+    """
+  expect_sheet("0:uneven --table 20 --moves --heaps 500", sheet)
 }

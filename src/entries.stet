@@ -27,6 +27,7 @@ pub type Finder {
   values: [u16],
   offered: List<[Bool; 4]>,  // Whether some rule allows each count, with each outcome.
   counts: List<Matches>,     // The counts that have an outcome, from the fewest up.
+  splits: SplitWorths,
 }
 
 pub fn Finder.new(rules: [Rule], values: [u16]) -> Finder {
@@ -42,18 +43,18 @@ pub fn Finder.new(rules: [Rule], values: [u16]) -> Finder {
     if outcomes.has(true) { counts.push(taken) }
   }
 
-  Finder { values, offered, counts }
+  Finder { values, offered, counts, splits: SplitWorths { values } }
 }
 
 // Returns the first entry that works for each target below the heap's value. With a period, each
 // also has to work on the heaps that come down to this one, so there may be no such row.
-pub fn Finder.row(self, heap: Matches, period: Matches?) -> List<Entry>? {
+pub fn Finder.row(edit self, heap: Matches, period: Matches?) -> List<Entry>? {
   var row = List<Entry>()
   for target in 0..Int(@values[heap]) { row.push(try @first_entry(heap, target, period)) }
   row
 }
 
-fn Finder.first_entry(self, heap: Matches, target: Int, period: Matches?) -> Entry? {
+fn Finder.first_entry(edit self, heap: Matches, target: Int, period: Matches?) -> Entry? {
   if @lasts(:all, heap, target, period) { return :all }
 
   for taken in @counts {
@@ -64,6 +65,7 @@ fn Finder.first_entry(self, heap: Matches, target: Int, period: Matches?) -> Ent
   for taken in @counts {
     if taken > heap { break }
     if not (@offers(:split, taken) or @offers(:uneven, taken)) { continue }
+    if not @splits.has(heap - taken, target) { continue }
     for part in 1..(heap - taken) / 2 + 1 {
       if @lasts(:count(taken, part), heap, target, period) { return :count(taken, part) }
     }
@@ -97,3 +99,24 @@ fn Finder.works(self, entry: Entry, heap: Matches, target: Int) -> Bool {
 }
 
 fn Finder.offers(self, outcome: Outcome, taken: Matches) -> Bool { @offered[taken][Int(outcome)] }
+
+// What the splits of each rest are worth. Under a wide rule, thousands of heaps can leave the same
+// rest, and would each search it in vain.
+type SplitWorths { values: [u16], by_rest: List<List<Bool>> = [] }
+
+fn SplitWorths.has(edit self, rest: Matches, target: Int) -> Bool {
+  while @by_rest.size <= rest { @by_rest.push(split_worths(@values, @by_rest.size)) }
+  @by_rest[rest].get(target) == true
+}
+
+// Whether some split of the rest has each value, up to the largest that one does.
+fn split_worths(values: [u16], rest: Matches) -> List<Bool> {
+  var found = List<Bool>()
+  for part in 1..rest / 2 + 1 {
+    value = Int(values[part] ^ values[rest - part])
+    if value >= found.size { found.grow_to(value + 1, false) }
+    found[value] = true
+  }
+
+  found
+}

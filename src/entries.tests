@@ -6,7 +6,8 @@ fn texts(row: [Entry]) -> List<Text> { row.map(entry => entry.text()) }
 fn row_of(line: Str, heap: Matches, period: Matches? = none) -> Text? {
   rules = rules_of(line)
   values = grundy.values(rules, 100)
-  texts(try Finder.new(rules, values).row(heap, period)).join(" ")
+  var finder = Finder.new(rules, values)
+  texts(try finder.row(heap, period)).join(" ")
 }
 
 test "the whole heap comes first, then a count, and then a split" {
@@ -31,7 +32,7 @@ test "rows match the plain version" (game: SmallGame, period: Period?) {
   rules = plain.expanded(game)
   values = grundy.values(rules, last)
   truth = plain.values(rules, last)
-  finder = Finder.new(rules, values)
+  var finder = Finder.new(rules, values)
   for heap in 0..=last {
     heaps = if period is some(step) { plain.stood_for(heap, step, last) } else { [heap] }
     expect finder.row(heap, period).map(row => texts(row)) == plain.row(rules, truth, heaps)

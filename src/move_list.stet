@@ -23,9 +23,9 @@ pub fn MoveList.new(
   room = heaps_that_fit(values)
   if table_end >= room { fail TooManyMoves {} }
 
-  finder = Finder.new(rules, values)
+  var finder = Finder.new(rules, values)
   end = match period {
-    some(step) => first_end(finder, table_end, step, room) else fail TooManyMoves {}
+    some(step) => first_end(edit finder, table_end, step, room) else fail TooManyMoves {}
     none => table_end
   }
 
@@ -51,7 +51,7 @@ fn heaps_that_fit(values: [u16]) -> Size {
 
 // The first heap from the table's end on, and below `room`, that ends a period's worth of rows
 // which can stand for larger heaps.
-fn first_end(finder: Finder, table_end: Matches, period: Matches, room: Size) -> Matches? {
+fn first_end(edit finder: Finder, table_end: Matches, period: Matches, room: Size) -> Matches? {
   var end: Int = table_end
   for heap in table_end - period + 1..room {
     if finder.row(heap, period) is none { end = heap + period }

@@ -1,13 +1,82 @@
 // Finds the entries for a row in the list of moves.
-import ./game { Matches, Move, Outcome, Rule }
+import ./game { Matches, Move, Outcome, Rule, is_legal, max_matches, offers, worth }
+
+pub type Period = Int where 1 <= it <= max_matches
 
 // A move, put so that it can be tried on a heap of any size.
 pub type Entry =
   | all                                   // Take the whole heap.
   | count(taken: Matches, part: Matches)  // Take this many, and split any part off the rest.
 
+pub spec fn Entry.small(self) -> Int {
+  if self is :count(_, part) { part } else { 0 }
+}
+
+pub spec fn Entry.large(self, heap: Int) -> Int {
+  if self is :count(taken, part) { heap - taken - part } else { 0 }
+}
+
+// Whether the entry is a legal move on the heap, and leaves the target.
+pub spec fn works(rules: [Rule], values: [u16], entry: Entry, heap: Int, target: Int) -> Bool {
+  is_legal(rules, heap, entry.small(), entry.large(heap))
+    and worth(values, entry.small(), entry.large(heap)) == target
+}
+
+// Whether it works on the heap, and on each one with a value that comes down to it by the period.
+pub spec fn lasts(
+  rules: [Rule],
+  values: [u16],
+  entry: Entry,
+  heap: Int,
+  target: Int,
+  period: Period?,
+) -> Bool {
+  claim if result { works(rules, values, entry, heap, target) }
+  decreases max(values.size - heap, 0)
+
+  works(rules, values, entry, heap, target)
+    and if period is some(step) and heap + step < values.size {
+      lasts(rules, values, entry, heap + step, target, period)
+    }
+}
+
+// The whole heap, then a count alone, and then a split, by fewest taken and then by smallest part.
+spec fn Entry.comes_before(self, other: Entry) -> Bool {
+  :count(other_taken, other_part) = other else return false
+  :count(taken, part) = self else return true
+  if (part == 0) != (other_part == 0) { return part == 0 }
+  taken < other_taken or (taken == other_taken and part < other_part)
+}
+
+pub spec fn is_first(
+  rules: [Rule],
+  values: [u16],
+  entry: Entry,
+  heap: Int,
+  target: Int,
+  period: Period?,
+) -> Bool {
+  lasts(rules, values, entry, heap, target, period) and every other: Entry {
+    not (other.comes_before(entry) and lasts(rules, values, other, heap, target, period))
+  }
+}
+
+pub spec fn is_row(rules: [Rule], values: [u16], row: [Entry], heap: Int, period: Period?) -> Bool {
+  values.get(heap) is some(value)
+    and row.size == value
+    and every target, entry in row { is_first(rules, values, entry, heap, target, period) }
+}
+
+pub spec fn has_row(rules: [Rule], values: [u16], heap: Int, period: Period?) -> Bool {
+  values.get(heap) is some(value) and every target in 0..Int(value) {
+    any entry: Entry { lasts(rules, values, entry, heap, target, period) }
+  }
+}
+
 // The two parts that the entry leaves of a heap that's large enough for it.
 pub fn Entry.on(self, heap: Matches) -> Move {
+  claim result.small == @small() and result.large == @large(heap)
+
   match self {
     :all => Move { small: 0, large: 0 }
     :count(taken, part) => Move { small: part, large: heap - taken - part }
@@ -24,16 +93,44 @@ pub fn Entry.text(self) -> Text {
 
 // A game may have thousands of rules, or only huge counts, so this indexes its rules by count.
 pub type Finder {
-  values: [u16],
+  pub readonly rules: [Rule],
+  pub readonly values: [u16],
   offered: List<[Bool; 4]>,  // Whether some rule allows each count, with each outcome.
   counts: List<Matches>,     // The counts that have an outcome, from the fewest up.
   splits: SplitWorths,
 }
+  claim @offered.size == @values.size and @splits.values == @values
+  claim every taken, outcomes in @offered {
+    every outcome: Outcome { outcomes[Int(outcome)] == offers(@rules, outcome, taken) }
+  }
+  claim every taken, outcomes in @offered {
+    if outcomes.has(true) {
+      any count in @counts { count == taken }
+    }
+  }
+  claim @counts.is_sorted()
 
 pub fn Finder.new(rules: [Rule], values: [u16]) -> Finder {
+  require values.size <= max_matches + 1
+  claim result.rules == rules and result.values == values
+
   var offered = List.filled(values.size, [false; 4])
-  for rule in rules {
+  for at, rule in rules {
+    invariant every count, outcomes in offered {
+      every outcome: Outcome {
+        outcomes[Int(outcome)] == offers(rules[..at], outcome, count)
+      }
+    }
+
     for taken in rule.least..min(rule.largest() + 1, values.size) {
+      invariant every count, outcomes in offered {
+        every outcome: Outcome {
+          outcomes[Int(outcome)]
+            == (offers(rules[..at], outcome, count)
+              or (count < taken and rule.offers(outcome, count)))
+        }
+      }
+
       offered[taken][Int(rule.outcome)] = true
     }
   }
@@ -43,42 +140,114 @@ pub fn Finder.new(rules: [Rule], values: [u16]) -> Finder {
     if outcomes.has(true) { counts.push(taken) }
   }
 
-  Finder { values, offered, counts, splits: SplitWorths { values } }
+  Finder { rules, values, offered, counts, splits: SplitWorths { values } }
 }
 
 // Returns the first entry that works for each target below the heap's value. With a period, each
 // also has to work on the heaps that come down to this one, so there may be no such row.
-pub fn Finder.row(edit self, heap: Matches, period: Matches?) -> List<Entry>? {
+pub fn Finder.row(edit self, heap: Matches, period: Period?) -> List<Entry>? {
+  claim @rules == old @rules and @values == old @values
+  claim (result is not none) == has_row(@rules, @values, heap, period)
+  claim if result is some(found) { is_row(@rules, @values, found, heap, period) }
+
   var row = List<Entry>()
   for target in 0..Int(@values[heap]) { row.push(try @first_entry(heap, target, period)) }
   row
 }
 
-fn Finder.first_entry(edit self, heap: Matches, target: Int, period: Matches?) -> Entry? {
-  if @lasts(:all, heap, target, period) { return :all }
-
-  for taken in @counts {
-    if taken > heap { break }
-    if @lasts(:count(taken, 0), heap, target, period) { return :count(taken, 0) }
+fn Finder.first_entry(edit self, heap: Matches, target: Int, period: Period?) -> Entry? {
+  require heap < @values.size
+  claim @rules == old @rules and @values == old @values
+  claim match result {
+    some(entry) => is_first(@rules, @values, entry, heap, target, period)
+    none => every entry: Entry { not lasts(@rules, @values, entry, heap, target, period) }
   }
 
-  for taken in @counts {
+  if @lasts(:all, heap, target, period) { return :all }
+  if @fewest_taken(heap, target, period) is some(taken) { return :count(taken, 0) }
+
+  (taken, part) = try @first_split(heap, target, period)
+  :count(taken, part)
+}
+
+fn Finder.fewest_taken(self, heap: Matches, target: Int, period: Period?) -> Matches? {
+  require heap < @values.size
+  claim if result is some(found) {
+    lasts(@rules, @values, :count(found, 0), heap, target, period)
+  }
+
+  claim every other: Matches {
+    if lasts(@rules, @values, :count(other, 0), heap, target, period) {
+      result is some(found) and found <= other
+    }
+  }
+
+  for at, taken in @counts {
+    invariant every earlier in @counts[..at] {
+      not lasts(@rules, @values, :count(earlier, 0), heap, target, period)
+    }
+
+    if taken > heap { break }
+    if @lasts(:count(taken, 0), heap, target, period) { return taken }
+  }
+
+  none
+}
+
+// Returns the count and the part.
+fn Finder.first_split(
+  edit self,
+  heap: Matches,
+  target: Int,
+  period: Period?,
+) -> (Matches, Matches)? {
+  require heap < @values.size
+  claim @rules == old @rules and @values == old @values
+  claim if result is some(found) {
+    found.1 > 0 and lasts(@rules, @values, :count(found.0, found.1), heap, target, period)
+  }
+
+  claim every count: Matches {
+    every small: Matches {
+      if small > 0 and lasts(@rules, @values, :count(count, small), heap, target, period) {
+        result is some(found) and (found.0 < count or (found.0 == count and found.1 <= small))
+      }
+    }
+  }
+
+  for at, taken in @counts {
+    invariant every earlier in @counts[..at] {
+      every small: Matches {
+        small == 0 or not lasts(@rules, @values, :count(earlier, small), heap, target, period)
+      }
+    }
+
     if taken > heap { break }
     if not (@offers(:split, taken) or @offers(:uneven, taken)) { continue }
     if not @splits.has(heap - taken, target) { continue }
     for part in 1..(heap - taken) / 2 + 1 {
-      if @lasts(:count(taken, part), heap, target, period) { return :count(taken, part) }
+      invariant every less in 1..part {
+        not lasts(@rules, @values, :count(taken, less), heap, target, period)
+      }
+
+      if @lasts(:count(taken, part), heap, target, period) { return (taken, part) }
     }
   }
 
   none
 }
 
-// Whether the entry works on this heap, and a period apart from there to the last one with a value.
-// A pattern is only proved once its values go so far that such an entry works forever.
-fn Finder.lasts(self, entry: Entry, heap: Matches, target: Int, period: Matches?) -> Bool {
+// A pattern is only proved once its values go so far that an entry which lasts works forever.
+fn Finder.lasts(self, entry: Entry, heap: Matches, target: Int, period: Period?) -> Bool {
+  require heap < @values.size
+  proved require entry.small() <= entry.large(heap)
+  claim result == lasts(@rules, @values, entry, heap, target, period)
+
   var size: Int = heap
   while size < @values.size {
+    invariant lasts(@rules, @values, entry, heap, target, period)
+      == (size >= @values.size or lasts(@rules, @values, entry, size, target, period))
+
     if not @works(entry, size, target) { return false }
     size += period else return true
   }
@@ -87,6 +256,9 @@ fn Finder.lasts(self, entry: Entry, heap: Matches, target: Int, period: Matches?
 }
 
 fn Finder.works(self, entry: Entry, heap: Matches, target: Int) -> Bool {
+  proved require entry.small() <= entry.large(heap)
+  claim result == works(@rules, @values, entry, heap, target)
+
   Move { small, large } = entry.on(heap)
   if (@values[small] ^ @values[large]) != target { return false }
 
@@ -103,14 +275,24 @@ fn Finder.offers(self, outcome: Outcome, taken: Matches) -> Bool { @offered[take
 // What the splits of each rest are worth. Under a wide rule, thousands of heaps can leave the same
 // rest, and would each search it in vain.
 type SplitWorths { values: [u16], by_rest: List<List<Bool>> = [] }
+  claim every rest, found in @by_rest { marks_splits(@values, rest, found) }
+
+spec fn marks_splits(values: [u16], rest: Int, found: [Bool]) -> Bool {
+  every part in 1..rest / 2 + 1 { found.get(worth(values, part, rest - part)) == true }
+}
 
 fn SplitWorths.has(edit self, rest: Matches, target: Int) -> Bool {
+  claim @values == old @values
+  claim result or every part in 1..rest / 2 + 1 { worth(@values, part, rest - part) != target }
+
   while @by_rest.size <= rest { @by_rest.push(split_worths(@values, @by_rest.size)) }
   @by_rest[rest].get(target) == true
 }
 
 // Whether some split of the rest has each value, up to the largest that one does.
 fn split_worths(values: [u16], rest: Matches) -> List<Bool> {
+  claim marks_splits(values, rest, result)
+
   var found = List<Bool>()
   for part in 1..rest / 2 + 1 {
     value = Int(values[part] ^ values[rest - part])

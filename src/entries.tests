@@ -3,7 +3,7 @@ import ./plain { SmallGame, rules_of }
 
 fn texts(row: [Entry]) -> List<Text> { row.map(entry => entry.text()) }
 
-fn row_of(line: Str, heap: Matches, period: Matches? = none) -> Text? {
+fn row_of(line: Str, heap: Matches, period: Period? = none) -> Text? {
   rules = rules_of(line)
   values = grundy.values(rules, 100)
   var finder = Finder.new(rules, values)
@@ -25,9 +25,9 @@ test "a row that stands for larger heaps has to work on them too" {
   expect row_of("0.54", 5, 7) is none
 }
 
-type Period = Int where 1 <= it <= 24
+type ShortPeriod = Int where 1 <= it <= 24
 
-test "rows match the plain version" (game: SmallGame, period: Period?) {
+test "rows match the plain version" (game: SmallGame, period: ShortPeriod?) {
   last = 24
   rules = plain.expanded(game)
   values = grundy.values(rules, last)

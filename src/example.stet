@@ -42,6 +42,27 @@ fn interest(rules: [Rule], values: [u16], heaps: [Matches]) -> Int {
 
 // A list of moves has no say in which heap to move on, but gives the move if it covers that heap.
 fn advise(rules: [Rule], values: [u16], heaps: [Matches], list: MoveList?) -> Advice? {
+  proved require if list is some(moves) { moves.is_right(rules, values) }
+
+  // Unless the total is 0 already, there's a move, which is legal and makes it 0.
+  claim if game.are_values(rules, values) { (result is none) == (total(values, heaps) == 0) }
+  claim if result is some(Advice { at, move }) {
+    at < heaps.size
+      and game.is_legal(rules, heaps[at], move.small, move.large)
+      and strategy.sum_after(values, heaps, at, move) == 0
+  }
+
+  claim if result is some(Advice { at, move }) {
+    winning_move(rules, values, heaps) is some(usual)
+      and at == usual.at
+      and if list is some(moves) and moves.covers(heaps[at]) {
+        moves.look_up(heaps[at], values[heaps[at]] ^ total(values, heaps)) is some(entry)
+          and move == entry.on(heaps[at])
+      } else {
+        move == usual.move
+      }
+  }
+
   advice = try winning_move(rules, values, heaps)
   heap = heaps[advice.at]
   listed = list?.move_for(heap, values[heap] ^ total(values, heaps))
@@ -51,6 +72,7 @@ fn advise(rules: [Rule], values: [u16], heaps: [Matches], list: MoveList?) -> Ad
 pub fn write(rules: [Rule], values: [u16], heaps: [Matches], list: MoveList?, edit sheet: Page) {
   // So a total above 0 has a winning move.
   proved require game.are_values(rules, values)
+  proved require if list is some(moves) { moves.is_right(rules, values) }
 
   sheet.paragraph("It is your turn, and you face {heap_list(heaps)}.")
   for heap in heaps {

@@ -1,6 +1,6 @@
 // The list in which a reader looks up a move, by its heap and its target.
-import ./entries { Entry, Finder }
-import ./game { Matches, Move, Rule }
+import ./entries { Entry, Finder, Period, has_row, is_row, lasts, works }
+import ./game { Matches, Move, Rule, are_values }
 import ./page { Page }
 
 pub const max_entries = 20_000
@@ -8,8 +8,55 @@ pub const max_entries = 20_000
 pub type TooManyMoves {}
 
 pub type MoveList {
-  rows: List<List<Entry>>,  // A heap that's worth 0 has an empty row.
-  step_back: Matches?,      // What a reader keeps subtracting, if heaps past the list are covered.
+  pub readonly rows: List<List<Entry>>,  // A heap that's worth 0 has an empty row.
+  pub readonly step_back: Period?,       // It's none if no heap past the list is covered.
+}
+
+pub spec fn MoveList.covers(self, heap: Int) -> Bool { heap < @rows.size or @step_back is not none }
+
+// "Find that heap in the list", and "keep subtracting … until it is … or less".
+pub spec fn MoveList.look_up(self, heap: Int, target: Int) -> Entry? {
+  decreases max(heap + 1, 0)
+
+  if heap < @rows.size { return (try @rows.get(heap)).get(target) }
+  @look_up(heap - (try @step_back), target)
+}
+
+// "Make that row's move on your real heap."
+pub spec fn MoveList.gives_move(
+  self,
+  rules: [Rule],
+  values: [u16],
+  heap: Int,
+  target: Int,
+) -> Bool {
+  @look_up(heap, target) is some(entry) and works(rules, values, entry, heap, target)
+}
+
+pub spec fn MoveList.is_right(self, rules: [Rule], values: [u16]) -> Bool {
+  every heap, value in values {
+    every target in 0..Int(value) {
+      if @covers(heap) { @gives_move(rules, values, heap, target) }
+    }
+  }
+}
+
+// Whether the last rows of a list that ends here can stand for the larger heaps.
+spec fn can_end(rules: [Rule], values: [u16], end: Int, period: Period?) -> Bool {
+  every heap in end - (period else 0) + 1..end + 1 { has_row(rules, values, heap, period) }
+}
+
+// Whether each entry is the first that works on all the heaps that its row stands for.
+spec fn are_rows(rules: [Rule], values: [u16], rows: [List<Entry>], period: Period?) -> Bool {
+  every heap, row in rows {
+    is_row(rules, values, row, heap, if heap + (period else 0) < rows.size { none } else { period })
+  }
+}
+
+// Whether subtracting the period from a heap past the table leaves its value as it was.
+spec fn steps_back(values: [u16], table_end: Int, period: Period) -> Bool {
+  period <= table_end
+    and every heap in table_end + 1..values.size { values[heap] == values[heap - period] }
 }
 
 // The last three parameters are the sheet's. It has a period if it says to keep subtracting one.
@@ -17,9 +64,34 @@ pub fn MoveList.new(
   rules: [Rule],
   values: [u16],
   table_end: Matches,
-  period: Matches?,
+  period: Period?,
   largest_covered: Int?,
 ) -> MoveList {
+  require table_end < values.size
+  proved require if period is some(step) { steps_back(values, table_end, step) }
+
+  // Each heap that the sheet covers gets a legal move to each of its targets.
+  claim if succeeds {
+    result.is_right(rules, values)
+      and result.covers(table_end)
+      and result.rows.size <= values.size
+      and result.step_back == if largest_covered == result.end() { none } else { period }
+  }
+
+  // The list ends as soon as it can, and has the first entries that work.
+  claim if succeeds {
+    are_rows(rules, values, result.rows, period)
+      and every sooner in table_end..result.end() { not can_end(rules, values, sooner, period) }
+  }
+
+  // It's refused just if it would be too long.
+  claim if succeeds { values[..result.rows.size].sum() <= 20_000 }
+  claim if fails {
+    every last in table_end..values.size {
+      if can_end(rules, values, last, period) { values[..last + 1].sum() > 20_000 }
+    }
+  }
+
   room = heaps_that_fit(values)
   if table_end >= room { fail TooManyMoves {} }
 
@@ -31,15 +103,32 @@ pub fn MoveList.new(
 
   var rows = List<List<Entry>>()
   for heap in 0..end + 1 {
+    invariant rows.size == heap and every earlier, row in rows {
+      is_row(
+        rules,
+        values,
+        row,
+        earlier,
+        if earlier + (period else 0) <= end { none } else { period },
+      )
+    }
+
     repeat = if period is some(step) and heap > end - step { period } else { none }
     rows.push(finder.row(heap, repeat) else panic("each target has an entry"))
   }
 
-  MoveList { rows, step_back: if largest_covered == end { none } else { period } }
+  list = MoveList { rows, step_back: if largest_covered == end { none } else { period } }
+  proof rows_are_right(rules, values, list, table_end, period)
+  list
 }
 
 // How many heaps, from 0 on, a list has room for. Each has as many entries as its value.
 fn heaps_that_fit(values: [u16]) -> Size {
+  claim result <= values.size
+  claim every size in 0..values.size + 1 {
+    (size <= result) == (values[..size].sum() <= max_entries)
+  }
+
   var count = 0
   for heap, value in values {
     count += value
@@ -51,9 +140,23 @@ fn heaps_that_fit(values: [u16]) -> Size {
 
 // The first heap from the table's end on, and below `room`, that ends a period's worth of rows
 // which can stand for larger heaps.
-fn first_end(edit finder: Finder, table_end: Matches, period: Matches, room: Size) -> Matches? {
+fn first_end(edit finder: Finder, table_end: Matches, period: Period, room: Size) -> Matches? {
+  spec rules = (old finder).rules
+  spec values = (old finder).values
+
+  claim finder.rules == rules and finder.values == values
+  claim if result is some(found) {
+    table_end <= found < room and can_end(rules, values, found, period)
+  }
+
+  claim every sooner in table_end..(result else room) { not can_end(rules, values, sooner, period) }
+
   var end: Int = table_end
   for heap in table_end - period + 1..room {
+    invariant max(table_end, heap) <= end < heap + period
+    invariant every earlier in end - period + 1..heap { has_row(rules, values, earlier, period) }
+    invariant every sooner in table_end..end { not can_end(rules, values, sooner, period) }
+
     if finder.row(heap, period) is none { end = heap + period }
     if heap == end { return heap }
   }
@@ -65,8 +168,20 @@ fn MoveList.end(self) -> Int { @rows.size - 1 }
 
 // The move that a reader makes on the real heap, or none if the list has no row for it.
 pub fn MoveList.move_for(self, heap: Matches, target: u16) -> Move? {
+  claim (result is not none) == @covers(heap)
+  claim if result is some(move) {
+    @look_up(heap, target) is some(entry)
+      and move.small == entry.small()
+      and move.large == entry.large(heap)
+  }
+
   var size: Int = heap
-  while size > @end() { size -= try @step_back }
+  while size > @end() {
+    invariant @look_up(size, target) == @look_up(heap, target)
+
+    size -= try @step_back
+  }
+
   @rows[size][target].on(heap)
 }
 
@@ -96,5 +211,47 @@ pub fn MoveList.write(self, has_splits: Bool, edit sheet: Page) {
       "For a heap above {end}, keep subtracting {period.with_commas()} until it is {end} or less."
         + " Make that row's move on your real heap."
     )
+  }
+}
+
+proof fn rows_are_right(
+  rules: [Rule],
+  values: [u16],
+  list: MoveList,
+  table_end: Int,
+  period: Period?,
+) {
+  require are_rows(rules, values, list.rows, period), table_end < list.rows.size
+  require if list.step_back is some(step) { period == step and steps_back(values, table_end, step) }
+  claim list.is_right(rules, values)
+
+  prove every heap, value in values {
+    every target in 0..Int(value) {
+      if list.covers(heap) { list.gives_move(rules, values, heap, target) }
+    }
+  } by {
+    if heap >= list.rows.size and list.step_back is some(step) {
+      entry_still_lasts(rules, values, list, step, heap, target)
+    }
+  }
+}
+
+proof fn entry_still_lasts(
+  rules: [Rule],
+  values: [u16],
+  list: MoveList,
+  period: Period,
+  heap: Int,
+  target: Int,
+) {
+  require list.step_back == period, steps_back(values, list.rows.size - 1, period)
+  require are_rows(rules, values, list.rows, period)
+  require list.rows.size - period <= heap < values.size, 0 <= target < values[heap]
+  claim list.look_up(heap, target) is some(entry)
+    and lasts(rules, values, entry, heap, target, period)
+  decreases heap
+
+  if heap >= list.rows.size {
+    entry_still_lasts(rules, values, list, period, heap - period, target)
   }
 }

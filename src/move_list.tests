@@ -3,7 +3,7 @@ import ./pattern
 import ./plain { SmallGame, rules_of }
 
 // The list for a sheet that covers every heap up to `last`.
-fn list_of(line: Str, table_end: Matches, period: Matches?, last: Matches) -> MoveList {
+fn list_of(line: Str, table_end: Matches, period: Period?, last: Matches) -> MoveList {
   rules = rules_of(line)
   MoveList.new(rules, grundy.values(rules, last), table_end, period, last)
 }

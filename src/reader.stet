@@ -2,6 +2,7 @@
 // for as many heaps as you like.
 part of sheet
 
+import ./entries { Entry, works }
 import ./game { is_legal, worth }
 
 // "This sheet covers heaps of up to …"
@@ -75,6 +76,23 @@ pub proof fn search_is_right(
   look_up_is_right(sheet, truth, small)
 }
 
+// "Make the move that it gives for your target": the list has one, and it's legal on the real heap
+// and leaves the target.
+pub proof fn listed_move_is_right(sheet: Sheet, truth: [u16], heap: Int, target: Int) {
+  require sheet.values.is_prefix_of(truth), are_values(sheet.rules, truth)
+  require sheet.covers(heap), heap < truth.size, 0 <= target < truth[heap]
+  claim if sheet.list_moves() returns list { list.gives_move(sheet.rules, truth, heap, target) }
+  decreases heap
+
+  if heap >= sheet.values.size and sheet.finding is :forever(found) {
+    pattern_holds(sheet, truth, heap)
+    listed_move_is_right(sheet, truth, heap - found.period, target)
+    if sheet.list_moves() returns list and list.look_up(heap, target) is some(entry) {
+      works_a_period_later(sheet.rules, truth, found, entry, heap - found.period, target)
+    }
+  }
+}
+
 // "Pick a heap whose value has the total's largest piece": those are just the heaps whose target is
 // below their value.
 pub proof fn largest_piece_lowers(value: u16, total: u16, bit: Int) {
@@ -112,4 +130,18 @@ proof fn finds_one_as_good(sheet: Sheet, truth: [u16], heap: Int, small: Int, la
 
   look_up_is_right(sheet, truth, less)
   look_up_is_right(sheet, truth, large + small - less)
+}
+
+// Far enough out, the larger part that a move leaves is inside the pattern.
+proof fn works_a_period_later(
+  rules: [Rule],
+  truth: [u16],
+  found: Pattern,
+  entry: Entry,
+  heap: Int,
+  target: Int,
+) {
+  require is_far_out(rules, found, heap), repeats(truth, found, heap + found.period + 1)
+  require works(rules, truth, entry, heap, target)
+  claim works(rules, truth, entry, heap + found.period, target)
 }

@@ -1,6 +1,7 @@
 // Lays out the cheat sheet.
 part reader
 
+import ./entries { Period }
 import ./example
 import ./game { Matches, Rule, are_values }
 import ./move_list { MoveList }
@@ -61,7 +62,7 @@ fn Sheet.largest_covered(self) -> Int? {
 }
 
 // What a reader keeps subtracting from a heap that's past the table, if any such heap is covered.
-fn Sheet.step_back(self) -> Matches? {
+fn Sheet.step_back(self) -> Period? {
   found = try @usable_pattern()
   if @largest_covered() == @table_end { none } else { found.period }
 }
@@ -70,6 +71,13 @@ fn Sheet.step_back(self) -> Matches? {
 fn Sheet.largest_small_part(self) -> Int? { @usable_pattern()?.end() }
 
 fn Sheet.list_moves(self) -> MoveList {
+  claim if succeeds { result.is_right(@rules, @values) }
+
+  // The list covers the heaps that the sheet does, and no others that have a value.
+  claim if succeeds {
+    every heap in 0..@values.size { result.covers(heap) == @covers(heap) }
+  }
+
   MoveList.new(@rules, @values, @table_end, @step_back(), @largest_covered())
 }
 

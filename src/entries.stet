@@ -73,6 +73,29 @@ pub spec fn has_row(rules: [Rule], values: [u16], heap: Int, period: Period?) ->
   }
 }
 
+// A heap that stands for no other has a row. So a list can always end, at the last heap if no
+// sooner.
+pub proof fn lone_heap_has_row(rules: [Rule], values: [u16], heap: Matches, period: Period?) {
+  require game.are_values(rules, values), heap < values.size
+  require if period is some(step) { heap + step >= values.size }
+  claim has_row(rules, values, heap, period)
+
+  prove every large in 0..heap {
+    every small in 0..large + 1 {
+      if is_legal(rules, heap, small, large) {
+        lasts(
+          rules,
+          values,
+          :count(heap - small - large, small),
+          heap,
+          worth(values, small, large),
+          period,
+        )
+      }
+    }
+  }
+}
+
 // The two parts that the entry leaves of a heap that's large enough for it.
 pub fn Entry.on(self, heap: Matches) -> Move {
   claim result.small == @small() and result.large == @large(heap)

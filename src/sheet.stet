@@ -83,6 +83,15 @@ fn Sheet.list_moves(self) -> MoveList {
 
 // The example works through `position`, or else through one that we choose.
 pub fn Sheet.text(self, name: Str, position: [Matches]? = none, has_moves: Bool = false) -> Text {
+  // The example goes by the list that was printed, if any was.
+  claim before example.write(_, _, _, used, _) {
+    if used is some(moves) {
+      MoveList.write(moves, _, _) called
+    } else {
+      MoveList.write never called
+    }
+  }
+
   list = if has_moves { some(@list_moves()) } else { none }
 
   var sheet = Page.new()

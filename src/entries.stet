@@ -138,22 +138,8 @@ pub fn Finder.new(rules: [Rule], values: [u16]) -> Finder {
   claim result.rules == rules and result.values == values
 
   var offered = List.filled(values.size, [false; 4])
-  for at, rule in rules {
-    invariant every count, outcomes in offered {
-      every outcome: Outcome {
-        outcomes[Int(outcome)] == offers(rules[..at], outcome, count)
-      }
-    }
-
+  for rule in rules {
     for taken in rule.least..min(rule.largest() + 1, values.size) {
-      invariant every count, outcomes in offered {
-        every outcome: Outcome {
-          outcomes[Int(outcome)]
-            == (offers(rules[..at], outcome, count)
-              or (count < taken and rule.offers(outcome, count)))
-        }
-      }
-
       offered[taken][Int(rule.outcome)] = true
     }
   }

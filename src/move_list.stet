@@ -176,11 +176,7 @@ pub fn MoveList.move_for(self, heap: Matches, target: u16) -> Move? {
   }
 
   var size: Int = heap
-  while size > @end() {
-    invariant @look_up(size, target) == @look_up(heap, target)
-
-    size -= try @step_back
-  }
+  while size > @end() { size -= try @step_back }
 
   @rows[size][target].on(heap)
 }

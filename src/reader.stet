@@ -87,6 +87,8 @@ pub proof fn listed_move_is_right(sheet: Sheet, truth: [u16], heap: Int, target:
   if heap >= sheet.values.size and sheet.finding is :forever(found) {
     pattern_holds(sheet, truth, heap)
     listed_move_is_right(sheet, truth, heap - found.period, target)
+
+    // This is why it's enough to try an entry on the heaps that were worked out.
     if sheet.list_moves() returns list and list.look_up(heap, target) is some(entry) {
       works_a_period_later(sheet.rules, truth, found, entry, heap - found.period, target)
     }

@@ -144,6 +144,8 @@ fn first_end(edit finder: Finder, table_end: Matches, period: Period, room: Size
   spec rules = (old finder).rules
   spec values = (old finder).values
 
+  require table_end < room <= finder.values.size
+  proved require steps_back(finder.values, table_end, period)
   claim finder.rules == rules and finder.values == values
   claim if result is some(found) {
     table_end <= found < room and can_end(rules, values, found, period)
@@ -151,17 +153,30 @@ fn first_end(edit finder: Finder, table_end: Matches, period: Period, room: Size
 
   claim every sooner in table_end..(result else room) { not can_end(rules, values, sooner, period) }
 
-  var end: Int = table_end
-  for heap in table_end - period + 1..room {
-    invariant max(table_end, heap) <= end < heap + period
-    invariant every earlier in end - period + 1..heap { has_row(rules, values, earlier, period) }
-    invariant every sooner in table_end..end { not can_end(rules, values, sooner, period) }
+  // Most lists end at the table or soon after, so this doubles its way up before it bisects.
+  var low: Int = table_end, high: Int = room, end: Int = table_end
+  while low < high {
+    invariant table_end <= low <= high <= room and (low == high or low <= end < high)
+    invariant high == room or can_end(rules, values, high, period)
+    invariant every sooner in table_end..low { not can_end(rules, values, sooner, period) }
 
-    if finder.row(heap, period) is none { end = heap + period }
-    if heap == end { return heap }
+    proof can_end_later(rules, values, table_end, period, end)
+    if has_last_rows(edit finder, end, period) { high = end } else { low = end + 1 }
+    end = min(2 * low, (low + high) / 2)
   }
 
-  none
+  if high < room { high } else { none }
+}
+
+fn has_last_rows(edit finder: Finder, end: Matches, period: Period) -> Bool {
+  claim finder.rules == old finder.rules and finder.values == old finder.values
+  claim result == can_end(finder.rules, finder.values, end, period)
+
+  for heap in end - period + 1..end + 1 {
+    if finder.row(heap, period) is none { return false }
+  }
+
+  true
 }
 
 fn MoveList.end(self) -> Int { @rows.size - 1 }
@@ -250,4 +265,17 @@ proof fn entry_still_lasts(
   if heap >= list.rows.size {
     entry_still_lasts(rules, values, list, period, heap - period, target)
   }
+}
+
+// A list that could end sooner can end here too, since an entry that lasts also does a period
+// later.
+proof fn can_end_later(rules: [Rule], values: [u16], table_end: Int, period: Period, end: Int) {
+  require steps_back(values, table_end, period), end < values.size
+  claim every sooner in table_end..end {
+    if can_end(rules, values, sooner, period) { can_end(rules, values, end, period) }
+  }
+
+  decreases max(end - table_end, 0)
+
+  if end > table_end { can_end_later(rules, values, table_end, period, end - 1) }
 }

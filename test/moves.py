@@ -74,6 +74,7 @@ for arguments in [
     "0.6 --table 100000",
     "80000 --table 100000",
     "1-20000:clear 19999-20000:split --up-to 100000",
+    "1-99999:clear 99990-99991:split --up-to 100000",
 ]:
     result = run(f"{arguments} --moves")
     assert (result.returncode, result.stdout) == (1, ""), arguments

@@ -156,6 +156,7 @@ fn first_end(edit finder: Finder, table_end: Matches, period: Period, room: Size
   // Most lists end at the table or soon after, so this doubles its way up before it bisects.
   var low: Int = table_end, high: Int = room, end: Int = table_end
   while low < high {
+    // The first end is from `low` to `high`, where `room` stands for none.
     invariant table_end <= low <= high <= room and (low == high or low <= end < high)
     invariant high == room or can_end(rules, values, high, period)
     invariant every sooner in table_end..low { not can_end(rules, values, sooner, period) }

@@ -80,6 +80,9 @@ millisecond or two. It uses up to eight cores, or fewer if `STET_CORES` says so.
 Memory grows with the size of the values times the number of matches that a split takes.
 `1-15000 29000:split` needs 44 MB, and `1-60000 99999:split --up-to 100000` needs 524 MB.
 
+`--moves` adds a few milliseconds to a pocket sheet. The slowest lists that were tried, with 20,000
+splits, add under a second.
+
 | In src/ | What it does for speed |
 |-|-|
 | grundy.stet | Works in blocks of heaps, and stops as soon as a pattern is certain |
@@ -99,15 +102,18 @@ value is the smallest that no move from it reaches.
 |-|-|-|
 | Every value on a sheet is the one that the definition gives, for the game that was read. That covers the SIMD code, the sharing among cores, and all the work that the solver skips. | At the numbers, before they're printed | `crew.values`, `Sheet`, `main.sheet_text` |
 | The rules are the words before the first option, and no option is dropped or made up. The arguments are refused just if they have no rule, a rule after an option or an option twice. | It starts from the list of rules and options that the cli library makes of the words. Handing that list over, and the answer back, is only tested | `command_line.options_of` |
-| The sheet is given the table's end and the position that were read from the options. | Before they're printed | `main.main`, `main.sheet_text`, `Sheet.new` |
+| The sheet is given the table's end, the position and the choice of `--moves` that were read from the options. | Before they're printed | `main.main`, `main.sheet_text`, `Sheet.new` |
 | If writing the sheet fails, the exit code is 3. Once a sheet is made, the code is 0 only if that sheet was written. | Before the message | `main.main` |
 | The solver refuses a game only at the first heap whose value is above 65,535, and never holds such a value as another number. | Before the message and the exit code | `crew.values` |
 | A pattern that's called certain holds for heaps of every size. This is Guy and Smith's periodicity theorem, extended to uneven splits. | It doesn't say that a pattern will be found | `pattern.forever_is_forever` |
 | A sheet covers at least its table, and "keep subtracting" gives the right value for each heap that it covers. | At the numbers, before they're printed | sheet.stet, reader.stet |
 | If the total of such heaps isn't 0, the sheet's steps find a legal move that makes it 0, within the limit on the smaller part. Every legal reply makes it something else. | The steps are restated for the proof, and aren't read from the English | reader.stet, strategy.stet |
 | The search behind the example finds a legal move to a total of 0, unless the total is 0 already. | At the move, before it's put in words | `strategy.winning_move` |
+| With `--moves`, for each heap that the sheet covers and each target below its value, the list gives a move that is legal on that heap and leaves the target. With a proved pattern, that's heaps of any size. | At the entries, before they're printed. Looking one up is restated for the proof, and isn't read from the English | `listed_move_is_right` in reader.stet |
+| Each entry is the first that works on all the heaps that its row stands for. The list ends as soon as it can, and is refused just if it would have more than 20,000 entries. | Before the rows, the message and the exit code | `MoveList.new` |
+| With `--moves`, the example moves on the same heap of its position. It makes the list's move if the sheet covers that heap, and otherwise the usual one. Either is legal, and leaves a total of 0. | At the move, before it's put in words. That the position is the same is only tested | `example.advise`, `Sheet.list_moves`, `Sheet.text` |
 | The game has the moves of each rule that was given and no others, however their ranges are joined. It's refused just if one of those rules is. | It takes the reading of each single rule as given | `notation.parse` |
-| The sheet's list of moves offers the game's moves and no others. | At each sentence's counts and outcome, before they're put in words | `wording.sentences` |
+| The rules at the top of the sheet offer the game's moves and no others. | At each sentence's counts and outcome, before they're put in words | `wording.sentences` |
 
 The proofs are about runs that finish. They don't show that the program never hangs, or never stops
 at one of the checks below.
@@ -117,6 +123,7 @@ at one of the checks below.
   carry on from those that it has. The proof of the values relies on both checks.
 - A reported pattern holds up to the last heap that was worked out. The proofs about patterns rely
   on that.
+- The search found an entry for each target in the list of moves.
 - Each index and sum is in range, where the compiler hasn't proved it.
 
 **Only tested:**
@@ -131,6 +138,9 @@ at one of the checks below.
 - The printed text, its width and the other exit codes. Tests read the table, the pattern, the
   limits, the moves and the example back from the sheet. A simulated reader, who takes all its
   numbers from the printed sheet, follows the steps and wins.
-- The English of the directions. On generated games it's compared word for word with a copy in
-  sheet.tests, so any rewording fails. That the copy means what the proofs and the simulated reader
-  do was checked only by reading it.
+- The printed list of moves. A simulated reader looks up every target in it on generated games, and
+  `test/moves.py` does so on the longest lists, up to heap 100,000. The example's move is compared
+  with the printed list's. Six whole sheets fix the words that `--moves` adds.
+- The English of the other directions. On generated games it's compared word for word with a copy
+  in sheet.tests, so any rewording fails. That the copy means what the proofs and the simulated
+  reader do was checked only by reading it.

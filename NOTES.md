@@ -1,10 +1,8 @@
 # Notes
 
 ## Open questions
-- In the list of moves, should a five-digit heap widen the other rows too? We take "at least four
-  columns" row by row, so `9999:` is followed by `10000:`, with no space before either.
-- Do the numbers in the list's "For a heap above…" paragraph have commas? Only rows are said to have
-  none, so we write 1,000 there, as the same sentence under the table does.
+- Does a pattern that isn't proved give values to heaps above 100,000? We say no, since they could be
+  wrong (rule 1). So `1-2 1+:clear --heaps 100001` is "too large", though its values repeat that far.
 
 ## Rules that must always hold
 1. Every value on my sheet is the one that the plain definition gives.
@@ -18,9 +16,14 @@
 8. For every heap that the sheet covers, and every target below its value, the list of moves leads me
    to a move that is legal on my real heap and leaves that target.
 9. The example never disagrees with the list on a heap that the sheet covers.
+10. A heap above 100,000 gets its value from a proved pattern, or I get no sheet.
+11. A heap of a billion takes about as much time and memory as a heap of 100,000.
 
 ## Other rules that a user would notice
-- Values are worked out as far as `--table` and `--heaps` need, even past `--up-to`.
+- Values are worked out as far as `--table` and `--heaps` need, even past `--up-to`, but never past
+  heap 100,000.
+- If several heaps are too large for the game, the message names the first. A value above 65,535, or
+  too many moves, is reported in its place.
 - The table ends with the row that completes the pattern, if that's by heap 199, and otherwise at 99.
   It ends sooner if fewer heaps were worked out.
 - The sheet covers heaps past its table only if the table holds the whole pattern. If it doesn't, the
@@ -35,3 +38,5 @@
   if it doesn't cover the position's other heaps.
 - A list of moves with no rows has its key, and then "Every heap here is worth 0." on a line of its own.
   It has no "For a heap above…" paragraph, even if the sheet covers larger heaps.
+- In the list of moves, each row's heap is padded to four columns by itself, so `10000:` doesn't widen
+  `9999:`. The numbers in the "For a heap above…" paragraph have commas.

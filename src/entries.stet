@@ -1,5 +1,5 @@
 // Finds the entries for a row in the list of moves.
-import ./game { Matches, Move, Outcome, Rule, is_legal, max_matches, offers, worth }
+import ./game { HeapSize, Matches, Move, Outcome, Rule, is_legal, max_matches, offers, worth }
 
 pub type Period = Int where 1 <= it <= max_matches
 
@@ -97,7 +97,7 @@ pub proof fn lone_heap_has_row(rules: [Rule], values: [u16], heap: Matches, peri
 }
 
 // The two parts that the entry leaves of a heap that's large enough for it.
-pub fn Entry.on(self, heap: Matches) -> Move {
+pub fn Entry.on(self, heap: HeapSize) -> Move {
   claim result.small == @small() and result.large == @large(heap)
 
   match self {

@@ -1,9 +1,13 @@
 // What a game is, and which moves it allows.
 
 pub const max_matches = 100_000
+pub const max_heap_size = 1_000_000_000
 
-// The size of a heap, or a number of matches taken from one.
+// The size of a heap whose value we can work out, or a number of matches in a rule.
 pub type Matches = Int where 0 <= it <= max_matches
+
+// The size of a heap in a position.
+pub type HeapSize = Int where 0 <= it <= max_heap_size
 
 // What a move does with the matches that it doesn't take.
 pub table Outcome | is_split: Bool {
@@ -25,7 +29,7 @@ pub fn Rule.largest(self) -> Matches { @most else max_matches }
 pub fn Rule.counts(self) -> Size { @largest() - @least + 1 }
 
 // A move on one heap, given by the two parts that it leaves. A part of 0 stands for no heap.
-pub data Move { small: Matches, large: Matches }
+pub data Move { small: HeapSize, large: HeapSize }
 
 pub spec fn leaves(outcome: Outcome, small: Int, large: Int) -> Bool {
   match outcome {

@@ -1,7 +1,8 @@
 // The list in which a reader looks up a move, by its heap and its target.
 import ./entries { Entry, Finder, Period, has_row, is_row, lasts, works }
-import ./game { Matches, Move, Rule, are_values }
+import ./game { HeapSize, Matches, Move, Rule, are_values }
 import ./page { Page }
+import ./pattern { stepped_back }
 
 pub const max_entries = 20_000
 
@@ -183,7 +184,7 @@ fn has_last_rows(edit finder: Finder, end: Matches, period: Period) -> Bool {
 fn MoveList.end(self) -> Int { @rows.size - 1 }
 
 // The move that a reader makes on the real heap, or none if the list has no row for it.
-pub fn MoveList.move_for(self, heap: Matches, target: u16) -> Move? {
+pub fn MoveList.move_for(self, heap: HeapSize, target: u16) -> Move? {
   claim (result is not none) == @covers(heap)
   claim if result is some(move) {
     @look_up(heap, target) is some(entry)
@@ -191,9 +192,7 @@ pub fn MoveList.move_for(self, heap: Matches, target: u16) -> Move? {
       and move.large == entry.large(heap)
   }
 
-  var size: Int = heap
-  while size > @end() { size -= try @step_back }
-
+  size = if heap <= @end() { heap } else { stepped_back(heap, @end(), try @step_back) }
   @rows[size][target].on(heap)
 }
 

@@ -1,5 +1,5 @@
 // Finds a repeating pattern in the values, and decides whether it is bound to last forever.
-import ./game { Matches, Rule, max_matches }
+import ./game { HeapSize, Matches, Rule, max_matches }
 import ./periodicity { is_far_out, repeats }
 
 // From heap `start` on, adding `period` matches doesn't change a heap's value. A pattern never
@@ -8,6 +8,13 @@ pub data Pattern { start: Matches, period: Matches } where start > 0 and period 
 
 // The largest heap of the first repeat. A table that goes this far holds the whole pattern.
 pub fn Pattern.end(self) -> Int { @start + @period - 1 }
+
+// Where a heap ends up if you keep subtracting the period until it's `end` or less.
+pub fn stepped_back(heap: HeapSize, end: Matches, period: Matches) -> Matches {
+  require period > 0
+
+  if heap <= end { heap } else { heap - (heap - end).ceil_div(period) * period }
+}
 
 pub type Finding =
   | forever(Pattern)

@@ -40,6 +40,16 @@ test "a long run of zeros is only counted once" {
 
 test "too few values" { expect finding("1-3", each(0, 1, 2)) == :no_pattern }
 
+test "stepping back is the same as subtracting one period at a time" {
+  for period in 1..=6 {
+    for heap in 0..40 {
+      var size = heap
+      while size > 6 { size -= period }
+      expect stepped_back(heap, 6, period) == size
+    }
+  }
+}
+
 type Last = Int where 0 <= it <= 80
 
 test "a pattern holds as far as it's said to" (game: SmallGame, last: Last) {

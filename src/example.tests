@@ -1,11 +1,12 @@
+import ./game { Rule }
 import ./grundy
-import ./plain { SmallGame, rules_of }
+import ./plain { SmallGame, rules_of, solution_of }
 
-fn worked(line: Str, heaps: [Matches]) -> Text { prose_of(rules_of(line), heaps) }
+fn worked(line: Str, heaps: [HeapSize]) -> Text { prose_of(rules_of(line), heaps) }
 
-fn prose_of(rules: [Rule], heaps: [Matches]) -> Text {
+fn prose_of(rules: [Rule], heaps: [HeapSize]) -> Text {
   var sheet = Page.new()
-  write(rules, grundy.values(rules, 20), heaps, none, edit sheet)
+  write(solution_of(rules, grundy.values(rules, 20)), heaps, none, edit sheet)
   sheet.text.words().list().join(" ")
 }
 
@@ -36,9 +37,10 @@ type TableEnd = Int where 1 <= it <= 20
 test "the chosen position is in the table, and a win if possible" (game: SmallGame, end: TableEnd) {
   rules = plain.expanded(game)
   values = grundy.values(rules, end)
-  heaps = choose(rules, values, end)
+  solved = solution_of(rules, values)
+  heaps = choose(solved, end)
   expect heaps.all(heap => 1 <= heap <= end)
-  expect (total(values, heaps) != 0) == values.any(value => value != 0)
+  expect (total(solved, heaps) != 0) == values.any(value => value != 0)
 }
 
 // The numbers from this phrase to the end of its sentence.
@@ -71,7 +73,7 @@ test "the printed move is legal, and leaves the opponent lost" (game: SmallGame,
   rules = plain.expanded(game)
   values = plain.values(rules, 20)
   heaps = start.map(size => Int(size))
-  prose = prose_of(rules, start.map(size => Matches(size)))
+  prose = prose_of(rules, start.map(size => HeapSize(size)))
   expect numbers_after(prose, "you face") == heaps
   for size in heaps {
     expect numbers_after(prose, "Heap {size} is worth") == [values[size]]

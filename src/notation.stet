@@ -1,5 +1,5 @@
 // Reads a game from the words of a command line. README.md describes the notation.
-import ./game { Matches, Outcome, Rule, offers }
+import ./game { HeapSize, Matches, Outcome, Rule, offers }
 
 pub table Problem | message: Str {
   bad_count       | "expected counts such as 2, 1-3, 1,3,4 or 2+, and none above 100000"
@@ -38,8 +38,8 @@ pub fn parse(words: [Text]) -> List<Rule> {
 }
 
 // Reads a position, such as 3,5,7.
-pub fn parse_heaps(word: Str) -> List<Matches> {
-  var heaps = List<Matches>()
+pub fn parse_heaps(word: Str) -> List<HeapSize> {
+  var heaps = List<HeapSize>()
   for digits in word.split(',') {
     heap = parse_count(digits) catch _ { fail BadWord { word, problem: :bad_heaps } }
     if heap == 0 { fail BadWord { word, problem: :bad_heaps } }

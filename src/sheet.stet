@@ -3,11 +3,12 @@ part reader
 
 import ./entries { Period }
 import ./example
-import ./game { Matches, Rule, are_values }
+import ./game { HeapSize, Matches, Rule, are_values }
 import ./move_list { MoveList }
 import ./page { Page }
 import ./pattern { Finding, Pattern }
 import ./periodicity { is_far_out, repeats }
+import ./solution { Solution }
 import ./wording
 
 const usual_columns = 10
@@ -82,9 +83,9 @@ fn Sheet.list_moves(self) -> MoveList {
 }
 
 // The example works through `position`, or else through one that we choose.
-pub fn Sheet.text(self, name: Str, position: [Matches]? = none, has_moves: Bool = false) -> Text {
+pub fn Sheet.text(self, name: Str, position: [HeapSize]? = none, has_moves: Bool = false) -> Text {
   // The example goes by the list that was printed, if any was.
-  claim before example.write(_, _, _, used, _) {
+  claim before example.write(_, _, used, _) {
     if used is some(moves) {
       MoveList.write(moves, _, _) called
     } else {
@@ -118,13 +119,14 @@ pub fn Sheet.text(self, name: Str, position: [Matches]? = none, has_moves: Bool 
   }
 
   sheet.heading("EXAMPLE")
-  chosen = example.choose(@rules, @values, @table_end)
+  solved = Solution.new(@rules, @values, @finding)
+  chosen = example.choose(solved, @table_end)
   heaps = position else chosen
   if @largest_covered() is some(covered) and heaps.any(heap => heap > covered) {
     sheet.paragraph("(This uses values that the sheet doesn't cover.)")
   }
 
-  example.write(@rules, @values, heaps, list, edit sheet)
+  example.write(solved, heaps, list, edit sheet)
   sheet.text
 }
 

@@ -217,7 +217,7 @@ fn checked_split_advice(sheet: Sheet) -> Text {
 const ruling = ascii_set("-=")
 
 // Each passage runs up to a heading, so that nothing can be added to it either.
-fn expect_directions(sheet: Sheet, position: [Matches]?) {
+fn expect_directions(sheet: Sheet, position: [HeapSize]?) {
   text = sheet.text("game", position)
   prose = unwrapped(text.lines().map(line => "{line.trim_chars(ruling)}").join(" "))
   expect prose.starts_with(
@@ -251,7 +251,7 @@ test "it has them for a pattern in the thousands" {
 }
 
 // What's under this heading, on a sheet that has the list of moves.
-fn Sheet.section(self, title: Str, position: [Matches]? = none) -> Text {
+fn Sheet.section(self, title: Str, position: [HeapSize]? = none) -> Text {
   text = @text("game", position, has_moves: true)
   rest = text.cut_text("-- {title} ").1 else panic("there's no {title}")
   rest.cut_text("\n\n").0.trim_chars("-").trim()
@@ -336,7 +336,7 @@ test "a list with no rows says so, and nothing else" {
   expect sheet.printed_list().ends_with("take the whole heap.\nEvery heap here is worth 0.")
 }
 
-fn expect_example_follows_list(sheet: Sheet, position: [Matches]?) {
+fn expect_example_follows_list(sheet: Sheet, position: [HeapSize]?) {
   usual = unwrapped(sheet.text("game", position))
   worked = unwrapped(sheet.section("EXAMPLE", position))
   (reasons, move) = worked.cut_text("=> ")
@@ -370,11 +370,40 @@ test "the example makes the list's move on a covered heap, and otherwise the usu
   rules = plain.expanded(game)
   sheet = Sheet.new(rules, grundy.values(rules, 80), end.map(heap => Matches(heap)))
   expect_example_follows_list(sheet, none)
-  expect_example_follows_list(sheet, heaps.map(heap => Matches(heap)))
+  expect_example_follows_list(sheet, heaps.map(heap => HeapSize(heap)))
 }
 
 // In Kayles, heap 97 is worth 1. So the move is on the other heap, unless that's worth 1 too.
 test "it does on each side of the list's end, even if another heap isn't covered" {
   sheet = sheet_of("0.77", each(150, 200), each(5, 82))
   for heap in [4, 5, 6, 82, 83, 150] { expect_example_follows_list(sheet, [97, heap]) }
+}
+
+// A sheet with a proved pattern doesn't say how many heaps were worked out, so the two are the
+// same.
+fn expect_example_as_if_worked_out(rules: [Rule], last: Matches, end: Matches, heaps: [HeapSize]) {
+  values = grundy.values(rules, 3 * last)
+  sheet = Sheet.new(rules, values[..last + 1], end)
+  if sheet.finding is not :forever(_) { return }
+
+  longer = Sheet.new(rules, values, end)
+  for has_moves in [false, true] {
+    expect sheet.text("game", heaps, has_moves) == longer.text("game", heaps, has_moves)
+  }
+}
+
+test "heaps past the last get the sheet that they would if they were worked out" (
+  game: SmallGame,
+  end: Last,
+  heaps: Heaps,
+) {
+  position = heaps.map(heap => HeapSize(3 * heap))
+  expect_example_as_if_worked_out(plain.expanded(game), 80, end, position)
+}
+
+test "they do on each side of the table that holds the pattern" {
+  (line, last, end) = each(("0.77", 179, 81), ("0.77", 179, 82), ("0.54", 29, 8), ("0.54", 29, 9))
+  for heap in last..last + 13 {
+    expect_example_as_if_worked_out(rules_of(line), last, end, [heap, 2])
+  }
 }

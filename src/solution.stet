@@ -1,5 +1,5 @@
 // Gives the values of heaps, even past the last one that was worked out.
-import ./game { HeapSize, Matches, Rule, are_values, max_matches }
+import ./game { HeapSize, Matches, Rule, are_values, max_heap_size, max_matches }
 import ./pattern { Finding, Pattern, stepped_back }
 import ./periodicity { is_far_out, repeats }
 
@@ -20,6 +20,19 @@ pub fn Solution.new(rules: [Rule], values: [u16], finding: Finding) -> Solution 
   proved require if finding is :forever(found) { is_proved(rules, values, found) }
 
   Solution { rules, values, forever: if finding is :forever(found) { some(found) } else { none } }
+}
+
+// The value of every heap that has one.
+pub spec fn Solution.all_values(self) -> [u16] {
+  if @forever is some(found) { carried_on(@values, found, max_heap_size + 1) } else { @values }
+}
+
+spec fn carried_on(values: [u16], found: Pattern, size: Int) -> [u16] {
+  decreases max(size, 0)
+
+  if size <= values.size { return values }
+  earlier = carried_on(values, found, size - 1)
+  earlier + [earlier.get(size - 1 - found.period) else 0]
 }
 
 pub fn Solution.has_value(self, heap: HeapSize) -> Bool {

@@ -1,10 +1,10 @@
 import ./grundy
-import ./plain { SmallGame, rules_of }
+import ./plain { SmallGame, rules_of, solution_of }
 
 fn value_of(line: Str, last: Matches, heap: HeapSize) -> u16? {
   rules = rules_of(line)
   values = grundy.values(rules, last)
-  solved = Solution.new(rules, values, pattern.find(rules, values))
+  solved = solution_of(rules, values)
   if solved.has_value(heap) { solved.value(heap) } else { none }
 }
 
@@ -25,8 +25,7 @@ type Last = Int where 1 <= it <= 80
 test "every value that is given is the plain one" (game: SmallGame, last: Last) {
   rules = plain.expanded(game)
   truth = plain.many_values(rules, 240)
-  values = truth[..last + 1]
-  solved = Solution.new(rules, values, pattern.find(rules, values))
+  solved = solution_of(rules, truth[..last + 1])
   for heap, value in truth {
     if heap <= last or solved.has_value(heap) { expect solved.value(heap) == value }
   }

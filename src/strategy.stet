@@ -1,51 +1,64 @@
 // Finds a winning move, by the steps that the sheet gives its reader.
-import ./game { Matches, Move, Outcome, Rule, allows, are_values, is_legal, leaves, reaches, worth }
+import ./game {
+  HeapSize, Matches, Move, Outcome, Rule, allows, are_values, is_legal, leaves, reaches, worth,
+}
+import ./solution { Solution }
 
 // Make this move on the heap at index `at`.
 pub data Advice { at: Size, move: Move }
 
-pub spec fn nim_sum(values: [u16], heaps: [Matches]) -> u16 {
+pub spec fn nim_sum(values: [u16], heaps: [HeapSize]) -> u16 {
   last = heaps.last() else return 0
   nim_sum(values, heaps[..heaps.size - 1]) ^ (values.get(last) else 0)
 }
 
 // The nim-sum of the other heaps and the two parts that a move on `heaps[at]` leaves.
-pub spec fn sum_after(values: [u16], heaps: [Matches], at: Int, move: Move) -> u16 {
+pub spec fn sum_after(values: [u16], heaps: [HeapSize], at: Int, move: Move) -> u16 {
   nim_sum(values, heaps.without(at)) ^ worth(values, move.small, move.large)
 }
 
 // The exclusive-or of the heaps' values. The player to move is lost exactly when it's 0.
-pub fn total(values: [u16], heaps: [Matches]) -> u16 {
-  claim result == nim_sum(values, heaps)
+pub fn total(solved: Solution, heaps: [HeapSize]) -> u16 {
+  claim result == nim_sum(solved.all_values(), heaps)
 
   var sum: u16 = 0
-  for heap in heaps { sum ^= values[heap] }
+  for heap in heaps { sum ^= solved.value(heap) }
 
   sum
 }
 
 // Returns none if the position is lost.
-pub fn winning_move(rules: [Rule], values: [u16], heaps: [Matches]) -> Advice? {
-  require every heap in heaps { heap < values.size }
+pub fn winning_move(solved: Solution, heaps: [HeapSize]) -> Advice? {
+  spec values = solved.all_values()
+
+  require every heap in heaps { solved.has_value(heap) }
 
   // The move is legal, and leaves a total of 0.
   claim if result is some(advice) {
     advice.at < heaps.size
-      and is_legal(rules, heaps[advice.at], advice.move.small, advice.move.large)
+      and is_legal(solved.rules, heaps[advice.at], advice.move.small, advice.move.large)
       and sum_after(values, heaps, advice.at, advice.move) == 0
   }
 
   // Every other total has such a move.
-  claim if are_values(rules, values) { (result is none) == (nim_sum(values, heaps) == 0) }
+  claim (result is none) == (nim_sum(values, heaps) == 0)
 
-  sum = total(values, heaps)
+  sum = total(solved, heaps)
   proof some_heap_can_drop(values, heaps, sum)
 
   // The heaps whose value this lowers are those that have the total's highest bit.
-  at = try heaps.find_where(heap => (values[heap] ^ sum) < values[heap])
+  at = try heaps.find_where(heap => (solved.value(heap) ^ sum) < solved.value(heap))
   heap = heaps[at]
   proof sum_without(values, heaps, at)
-  Advice { at, move: try move_to(rules, values, heap, values[heap] ^ sum) }
+  Advice { at, move: try move_on_any_heap(solved, heap, solved.value(heap) ^ sum) }
+}
+
+// Searching a huge heap could take a step for each of its splits. Its stand-in has the same first
+// move, except that the periods between them are missing from the larger part.
+fn move_on_any_heap(solved: Solution, heap: HeapSize, target: u16) -> Move? {
+  stand_in = solved.stand_in(heap)
+  Move { small, large } = try move_to(solved.rules, solved.values, stand_in, target)
+  Move { small, large: large + heap - stand_in }
 }
 
 // Returns a move that leaves parts whose values combine to `target`, if there is one.
@@ -124,7 +137,7 @@ fn smaller_parts(outcome: Outcome, rest: Matches) -> (Int, Int) {
 }
 
 // A reader may choose another heap or move than `winning_move` does, and wins just the same.
-pub proof fn any_target_wins(values: [u16], heaps: [Matches], at: Size, move: Move) {
+pub proof fn any_target_wins(values: [u16], heaps: [HeapSize], at: Size, move: Move) {
   spec sum = nim_sum(values, heaps)
 
   require at < heaps.size, every heap in heaps { heap < values.size }
@@ -143,7 +156,7 @@ pub proof fn any_target_wins(values: [u16], heaps: [Matches], at: Size, move: Mo
 
 // The other half of the Sprague-Grundy theorem: whatever the opponent does with a total of 0, the
 // total is no longer 0. Every game ends, so the player who keeps restoring 0 moves last.
-pub proof fn zero_is_lost(rules: [Rule], values: [u16], heaps: [Matches], at: Size, move: Move) {
+pub proof fn zero_is_lost(rules: [Rule], values: [u16], heaps: [HeapSize], at: Size, move: Move) {
   require are_values(rules, values), nim_sum(values, heaps) == 0
   require at < heaps.size, heaps[at] < values.size
   require is_legal(rules, heaps[at], move.small, move.large)
@@ -153,7 +166,7 @@ pub proof fn zero_is_lost(rules: [Rule], values: [u16], heaps: [Matches], at: Si
   prove reaches(rules, values, heaps[at], worth(values, move.small, move.large))
 }
 
-proof fn sum_without(values: [u16], heaps: [Matches], at: Int) {
+proof fn sum_without(values: [u16], heaps: [HeapSize], at: Int) {
   require 0 <= at < heaps.size, heaps[at] < values.size
   claim nim_sum(values, heaps.without(at)) == nim_sum(values, heaps) ^ values[heaps[at]]
 
@@ -165,7 +178,7 @@ proof fn sum_without(values: [u16], heaps: [Matches], at: Int) {
 }
 
 // If the nim-sum has the highest bit of `mask`, then so does some heap's value.
-proof fn some_heap_can_drop(values: [u16], heaps: [Matches], mask: u16) {
+proof fn some_heap_can_drop(values: [u16], heaps: [HeapSize], mask: u16) {
   require every heap in heaps { heap < values.size }
   claim if (nim_sum(values, heaps) ^ mask) < nim_sum(values, heaps) {
     any heap in heaps { (values[heap] ^ mask) < values[heap] }

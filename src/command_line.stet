@@ -1,7 +1,7 @@
 // Reads the command line, which is a game's rules and then any options.
 import cli
 import system
-import ./game { max_matches }
+import ./game { max_heap_size, max_matches }
 
 const usual_up_to = 30_000
 
@@ -24,7 +24,7 @@ pub const help: Text = """
   All rules come before options. The options may come in any order, each at most once:
     --up-to N      work out the values of heaps up to this size (1 to {max_matches}) ({usual_up_to} by default)
     --table N      end the table at this heap (1 to {max_matches})
-    --heaps SIZES  work through this position in the example, such as 3,5,7
+    --heaps SIZES  work through this position in the example, such as 3,5,7 (each 1 to {max_heap_size})
     --moves        list the move to make for each heap and target
     -h, --help
   """

@@ -8,6 +8,9 @@ import ./strategy { Advice, total, winning_move }
 // The example is made of this many of the smallest heaps that are worth anything.
 const heaps_to_try = 10
 
+// This heap is past the last that was worked out, and no pattern was proved.
+pub data TooLarge { heap: HeapSize }
+
 // Returns an instructive position whose heaps are all in the table. It's a win if any such is.
 pub fn choose(solved: Solution, table_end: Matches) -> List<HeapSize> {
   var useful = List<HeapSize>()
@@ -72,6 +75,8 @@ fn advise(solved: Solution, heaps: [HeapSize], list: MoveList?) -> Advice? {
 
 pub fn write(solved: Solution, heaps: [HeapSize], list: MoveList?, edit sheet: Page) {
   proved require if list is some(moves) { moves.is_right(solved.rules, solved.all_values()) }
+
+  if heaps.first_where(heap => not solved.has_value(heap)) is some(heap) { fail TooLarge { heap } }
 
   sheet.paragraph("It is your turn, and you face {heap_list(heaps)}.")
   for heap in heaps {

@@ -3,7 +3,8 @@ import io
 import system
 import ./command_line { Options }
 import ./crew
-import ./game { Matches }
+import ./example
+import ./game { Matches, max_matches }
 import ./grundy
 import ./move_list
 import ./notation
@@ -36,7 +37,7 @@ fn sheet_text(options: Options) -> Text {
   position = if options.heaps is some(sizes) { some(notation.parse_heaps(sizes)) } else { none }
 
   var last: Matches = max(options.up_to, options.table else 0)
-  for heap in position else [] { last = max(last, heap) }
+  for heap in position else [] { last = max(last, min(heap, max_matches)) }
 
   values = crew.values(rules, last)
   Sheet.new(rules, values, options.table).text(options.rules.join(" "), position, options.moves)
@@ -70,6 +71,10 @@ fn main() -> u8 {
       grundy.Overflow(overflow) => report(
         1,
         "the value of heap {overflow.heap} is too large to hold; stop at {overflow.heap - 1}",
+      )
+      example.TooLarge(large) => report(
+        1,
+        "heap {large.heap} is too large for this game, which has no proved pattern; stop at {max_matches}",
       )
       move_list.TooManyMoves(_) => report(
         1,

@@ -56,6 +56,55 @@ test "a list of moves that's too long prints no sheet" with scenarios {
   })
 }
 
+fn too_large(heap: Int) -> CommandResult {
+  CommandResult {
+    exit_code: 1,
+    stderr: "matchsticks: heap {heap} is too large for this game, which has no proved pattern;"
+      + " stop at 100000\n",
+  }
+}
+
+test "a heap above 100,000 gets no sheet if the game has no pattern" with scenarios {
+  with_tool(() => {
+    expect run_command("100000 --heaps 3,100001") == too_large(100_001)
+  })
+}
+
+// In the first game, heap 100,001 is the first that's worth more than 0. The second's pattern
+// lasts.
+test "it gets none if the pattern isn't proved" with scenarios {
+  rules = each("100000:shrink", "1-2 1+:clear")
+  options = each("", "--moves")
+  with_tool(() => {
+    expect run_command("{rules} --heaps 100000,100002,100001 {options}") == too_large(100_002)
+    expect run_command("{rules} --heaps 100000 {options}").exit_code == 0
+  })
+}
+
+test "a large value, or too many moves, is reported before a heap that's too large" with scenarios {
+  line = each("1+", "1+:clear --table 20001 --moves")
+  with_tool(() => {
+    result = run_command("{line} --heaps 1000000000")
+    expect result.exit_code == 1 and result == run_command("{line} --heaps 100000")
+  })
+}
+
+test "a heap above a billion is refused, and the other limits stay" with scenarios {
+  with_tool(() => {
+    expect run_command("1-3 --heaps 1000000001") == CommandResult {
+      exit_code: 2,
+      stderr: "matchsticks: can't use \"1000000001\": expected sizes such as 3,5,7, each from 1 to"
+        + " 1000000000\n",
+    }
+
+    for line in ["100001", "1 --up-to 100001", "1 --table 100001"] {
+      expect run_command("{line} --heaps 100001").exit_code == 2
+    }
+
+    expect run_command("--help").stdout.contains("3,5,7 (each 1 to 1000000000)\n")
+  })
+}
+
 test "--moves takes no value" with scenarios {
   line = each("1-3 --moves=4", "1-3 --moves=true", "1-3 --moves=false", "1-3 --moves=")
   with_tool(() => {
@@ -882,4 +931,51 @@ test "the whole sheet for a list with an unproved pattern" with scenarios {
     The total is now 0, so they lose.
     """
   expect_sheet("1-2 1+:clear --moves --heaps 1001", sheet)
+}
+
+test "the whole sheet for a heap of over a million" with scenarios {
+  sheet = """
+    ============================================================
+    MATCHSTICK CHEAT SHEET: 1-3
+    ============================================================
+    On your turn, pick one heap and make one move:
+     * Take 1 to 3 matches.
+    Whoever moves last wins.
+
+    -- WHAT EACH HEAP IS WORTH ---------------------------------
+    heap |  +0  +1  +2  +3  +4  +5  +6  +7  +8  +9
+    -----+----------------------------------------
+       0 |   0   1   2   3   0   1   2   3   0   1
+
+    Proved to last forever: from heap 1 on, the values repeat
+    every 4.
+    This sheet covers heaps of any size. For a heap above 9,
+    keep subtracting 4 until it is in the table.
+
+    -- HOW TO WIN ----------------------------------------------
+    1. Look up each heap's value, and break it into different
+       pieces from 1, 2, 4, 8, 16 and so on.
+    2. Combine the values: cross out equal pieces in pairs, and
+       add up what is left. That is the total. So 5 (4+1) and 6
+       (4+2) combine to 3.
+    3. If the total is 0, you lose against perfect play. Make
+       any move you can, and hope.
+    4. Otherwise pick a heap whose value has the total's largest
+       piece. Combine its value with the total. That is your
+       target.
+    5. Try that heap's moves until what you leave of it is worth
+       the target. One always is. An empty heap is worth 0.
+
+    -- EXAMPLE -------------------------------------------------
+    It is your turn, and you face a heap of 1000001.
+       Heap 1000001 is worth 1.
+    Crossing out pairs leaves a total of 1, so you can win. Its
+    largest piece is 1, which heap 1000001 has. The target is 1
+    combined with 1, which is 0.
+    => Take 1 from heap 1000001, leaving 1000000, which is worth
+       0.
+    Your opponent faces a heap of 1000000.
+    The total is now 0, so they lose.
+    """
+  expect_sheet("1-3 --heaps 1000001", sheet)
 }

@@ -8,7 +8,7 @@ pub table Problem | message: Str {
   bad_outcome     | "after the colon, list clear, shrink, split or uneven, or write just any"
   passes          | "a move that takes no matches has to split the heap, as in 0:split"
   bad_octal       | "expected an octal code that starts with 0. or 4., such as 0.77"
-  bad_heaps       | "expected sizes such as 3,5,7, each from 1 to 100000"
+  bad_heaps       | "expected sizes such as 3,5,7, each from 1 to 1000000000"
   no_moves        | "this code allows no moves"
 }
 
@@ -41,7 +41,8 @@ pub fn parse(words: [Text]) -> List<Rule> {
 pub fn parse_heaps(word: Str) -> List<HeapSize> {
   var heaps = List<HeapSize>()
   for digits in word.split(',') {
-    heap = parse_count(digits) catch _ { fail BadWord { word, problem: :bad_heaps } }
+    number = parse_number(digits) catch _ { fail BadWord { word, problem: :bad_heaps } }
+    heap = HeapSize.of(number) else fail BadWord { word, problem: :bad_heaps }
     if heap == 0 { fail BadWord { word, problem: :bad_heaps } }
     heaps.push(heap)
   }
@@ -80,11 +81,15 @@ fn parse_range(range: Str) -> (Matches, Matches?) {
 }
 
 fn parse_count(digits: Str) -> Matches {
+  Matches.of(parse_number(digits)) else fail Problem.bad_count
+}
+
+fn parse_number(digits: Str) -> Int {
   number = digits.parse_digits(10) else fail Problem.bad_count
 
   // It's the end of a number such as 1,000, or an octal code that has lost its point.
   if digits.size > 1 and digits.starts_with("0") { fail Problem.leading_zero }
-  Matches.of(number) else fail Problem.bad_count
+  number
 }
 
 // Digit k after the point is for taking k matches, and the one before it is for taking none.

@@ -51,7 +51,10 @@ test "a thousands comma, or a code without its point, isn't read as other number
 
 test "positions" {
   expect parse_heaps("3,100000,3") == [3, 100_000, 3]
-  expect parse_heaps(each("", "0", "3,", "1-3", "100001")) fails BadWord { problem: :bad_heaps, .. }
+  expect parse_heaps("100001,1000000000") == [100_001, 1_000_000_000]
+  expect parse_heaps(
+    each("", "0", "3,", "1-3", "1000000001", "99999999999999999999")
+  ) fails BadWord { problem: :bad_heaps, .. }
 }
 
 test "any word is read or refused without a panic" (word: Text) {
@@ -60,7 +63,7 @@ test "any word is read or refused without a panic" (word: Text) {
 }
 
 type Digit = Int where 0 <= it <= 9
-type Digits = List<Digit> where 1 <= it.size <= 7
+type Digits = List<Digit> where 1 <= it.size <= 11
 
 test "a number is read only if it's spelled as the sheet would spell it" (digits: Digits) {
   word = digits.map(digit => "{digit}").join("")
@@ -73,7 +76,9 @@ test "a number is read only if it's spelled as the sheet would spell it" (digits
   }
 
   expect (parse_word("0-{word}:split")[0].most catch _ { none }) == meant
-  expect (parse_heaps("5,{word}").last() catch _ { none }) == if number > 0 { meant } else { none }
+
+  heap = if word == "{number}" and 1 <= number <= 1_000_000_000 { some(number) } else { none }
+  expect (parse_heaps("5,{word}").last() catch _ { none }) == heap
 }
 
 type Small = Int where 1 <= it <= 9

@@ -1,12 +1,14 @@
 #!/usr/bin/env python3
 """Runs the built program, $PROGRAM, on heaps above 100,000."""
 import os
+import re
 import subprocess
 
 
 def run(arguments):
     command = [os.environ["PROGRAM"], *arguments.split()]
-    return subprocess.run(command, capture_output=True, text=True, timeout=30)
+    one_core = {**os.environ, "STET_CORES": "1"}  # Idle helpers would add to the processor's time.
+    return subprocess.run(command, capture_output=True, text=True, timeout=30, env=one_core)
 
 
 def sheet(arguments):
@@ -14,6 +16,51 @@ def sheet(arguments):
     assert (result.returncode, result.stderr) == (0, ""), (arguments, result.stderr)
     return result.stdout
 
+
+def timed_example(arguments):
+    """Also returns the processor's time, which depends little on how busy the machine is."""
+    before = os.times()
+    prose = " ".join(sheet(arguments).split("-- EXAMPLE")[1].split())
+    after = os.times()
+    seconds = after.children_user + after.children_system
+    return prose, seconds - before.children_user - before.children_system
+
+
+def follow(rules, options, counts, has_splits):
+    """Checks the examples for the largest heaps against the table, and times them."""
+    text = sheet(f"{rules} --table 100000")
+    table = [int(cell) for row in re.findall(r"\d \|(.*)", text) for cell in row.split()]
+    period = int(re.search(r"every\s([\d,]+)", text)[1].replace(",", ""))
+
+    def value(heap):
+        return table[heap if heap <= 100_000 else 100_000 - (100_000 - heap) % period]
+
+    usual_seconds = huge_seconds = 0
+    for less in range(12):
+        heap = 1_000_000_000 - less
+        usual_seconds += timed_example(f"{rules} {options} --heaps {100_000 - less}")[1]
+        prose, seconds = timed_example(f"{rules} {options} --heaps {heap}")
+        huge_seconds += seconds
+
+        assert re.search(rf"Heap {heap} is worth {value(heap)}\b", prose), (rules, heap)
+        assert ("you lose" in prose) == (value(heap) == 0), (rules, heap)
+        if value(heap) > 0:
+            parts = [int(part) for part in re.findall(r"\d+", prose.split("faces")[1].split(".")[0])]
+            taken = heap - sum(parts)
+            assert taken in counts and len(parts) <= 1 + has_splits, (rules, heap)
+            assert f"Take {taken} from heap {heap}" in prose, (rules, heap)
+            small, large = [0, *parts][-2:]
+            assert value(small) == value(large), (rules, heap)
+
+    # A step for each period or each split would take seconds.
+    assert huge_seconds < 2 * usual_seconds + 0.5, (rules, options, usual_seconds, huge_seconds)
+
+
+for options in ["", "--moves"]:
+    follow("1", options, [1], has_splits=False)
+    follow("1,1000", options, [1, 1000], has_splits=False)
+    follow("0.77", options, [1, 2], has_splits=True)
+    follow("0.156", options, [2, 3], has_splits=True)
 
 # The first game has no pattern. The second repeats from heap 1 on, but that's never proved.
 for rules in ["0:uneven", "1-2 1+:clear"]:

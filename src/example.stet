@@ -76,6 +76,10 @@ fn advise(solved: Solution, heaps: [HeapSize], list: MoveList?) -> Advice? {
 pub fn write(solved: Solution, heaps: [HeapSize], list: MoveList?, edit sheet: Page) {
   proved require if list is some(moves) { moves.is_right(solved.rules, solved.all_values()) }
 
+  // A position is refused just if one of its heaps has no value.
+  claim succeeds == every heap in heaps { solved.has_value(heap) }
+  claim if fails TooLarge { heap } { heaps.has(heap) and not solved.has_value(heap) }
+
   if heaps.first_where(heap => not solved.has_value(heap)) is some(heap) { fail TooLarge { heap } }
 
   sheet.paragraph("It is your turn, and you face {heap_list(heaps)}.")

@@ -18,6 +18,16 @@ fn sheet_text(options: Options) -> Text {
       and any notation.parse(words) returned given { words == options.rules and shown == given }
   }
 
+  // They go as far as the position's heaps too, but never past heap 100,000.
+  claim before Sheet.new(_, solved, _) {
+    solved.size <= 100_001
+      and if options.heaps is some(sizes) {
+        any notation.parse_heaps(word) returned given {
+          word == sizes and every heap in given { solved.size > min(heap, 100_000) }
+        }
+      }
+  }
+
   // The text is that sheet's. It has the list of moves just if that was asked for, and its example
   // is the user's position if there is one.
   claim if succeeds {
@@ -37,7 +47,7 @@ fn sheet_text(options: Options) -> Text {
   position = if options.heaps is some(sizes) { some(notation.parse_heaps(sizes)) } else { none }
 
   var last: Matches = max(options.up_to, options.table else 0)
-  for heap in position else [] { last = max(last, min(heap, max_matches)) }
+  if position?.max() is some(largest) { last = max(last, min(largest, max_matches)) }
 
   values = crew.values(rules, last)
   Sheet.new(rules, values, options.table).text(options.rules.join(" "), position, options.moves)

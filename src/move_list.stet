@@ -2,7 +2,7 @@
 import ./entries { Entry, Finder, Period, has_row, is_row, lasts, works }
 import ./game { HeapSize, Matches, Move, Rule, are_values }
 import ./page { Page }
-import ./pattern { stepped_back }
+import ./pattern { kept_subtracting, stepped_back }
 
 pub const max_entries = 20_000
 
@@ -192,6 +192,7 @@ pub fn MoveList.move_for(self, heap: HeapSize, target: u16) -> Move? {
       and move.large == entry.large(heap)
   }
 
+  proof looks_up_stepped_back(self, heap, target)
   size = if heap <= @end() { heap } else { stepped_back(heap, @end(), try @step_back) }
   @rows[size][target].on(heap)
 }
@@ -222,6 +223,19 @@ pub fn MoveList.write(self, has_splits: Bool, edit sheet: Page) {
       "For a heap above {end}, keep subtracting {period.with_commas()} until it is {end} or less."
         + " Make that row's move on your real heap."
     )
+  }
+}
+
+proof fn looks_up_stepped_back(list: MoveList, heap: Int, target: Int) {
+  claim if list.step_back is some(period) {
+    list.look_up(heap, target)
+      == list.look_up(kept_subtracting(heap, list.rows.size - 1, period), target)
+  }
+
+  decreases max(heap + 1, 0)
+
+  if heap >= list.rows.size and list.step_back is some(period) {
+    looks_up_stepped_back(list, heap - period, target)
   }
 }
 

@@ -10,10 +10,31 @@ pub data Pattern { start: Matches, period: Matches } where start > 0 and period 
 pub fn Pattern.end(self) -> Int { @start + @period - 1 }
 
 // Where a heap ends up if you keep subtracting the period until it's `end` or less.
+pub spec fn kept_subtracting(heap: Int, end: Int, period: Int) -> Int {
+  require period > 0
+  claim if heap <= end { result == heap } else { end - period < result <= end }
+  decreases max(heap - end, 0)
+
+  if heap <= end { heap } else { kept_subtracting(heap - period, end, period) }
+}
+
+// The same in one step, however large the heap is.
 pub fn stepped_back(heap: HeapSize, end: Matches, period: Matches) -> Matches {
   require period > 0
+  claim result == kept_subtracting(heap, end, period)
 
-  if heap <= end { heap } else { heap - (heap - end).ceil_div(period) * period }
+  if heap <= end { return heap }
+  times = (heap - end).ceil_div(period)
+  proof subtracts_at_once(heap, end, period, times)
+  heap - times * period
+}
+
+proof fn subtracts_at_once(heap: Int, end: Int, period: Int, times: Int) {
+  require period > 0, times >= 0, end - period < heap - times * period <= end
+  claim kept_subtracting(heap, end, period) == heap - times * period
+  decreases times
+
+  if times > 0 { subtracts_at_once(heap - period, end, period, times - 1) }
 }
 
 pub type Finding =

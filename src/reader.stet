@@ -95,6 +95,23 @@ pub proof fn listed_move_is_right(sheet: Sheet, truth: [u16], heap: Int, target:
   }
 }
 
+// The same for all the heaps that have a value, which the example relies on.
+proof fn whole_list_is_right(sheet: Sheet, truth: [u16]) {
+  require sheet.values.is_prefix_of(truth), are_values(sheet.rules, truth)
+  require sheet.has_value(truth.size - 1)
+  claim if sheet.list_moves() returns list { list.is_right(sheet.rules, truth) }
+
+  if sheet.list_moves() returns list {
+    prove every heap, value in truth {
+      every target in 0..Int(value) {
+        if list.covers(heap) { list.gives_move(sheet.rules, truth, heap, target) }
+      }
+    } by {
+      if list.covers(heap) { listed_move_is_right(sheet, truth, heap, target) }
+    }
+  }
+}
+
 // "Pick a heap whose value has the total's largest piece": those are just the heaps whose target is
 // below their value.
 pub proof fn largest_piece_lowers(value: u16, total: u16, bit: Int) {

@@ -45,6 +45,8 @@ fn pocket_table_end(finding: Finding) -> Int {
 // The largest heap whose value was worked out.
 fn Sheet.last(self) -> Int { @values.size - 1 }
 
+spec fn Sheet.has_value(self, heap: Int) -> Bool { heap < @values.size or @finding is :forever(_) }
+
 // The pattern, if the table holds all of it.
 fn Sheet.usable_pattern(self) -> Pattern? {
   match @finding {
@@ -76,7 +78,9 @@ fn Sheet.list_moves(self) -> MoveList {
 
   // The list covers the heaps that the sheet does, and no others that have a value.
   claim if succeeds {
-    every heap in 0..@values.size { result.covers(heap) == @covers(heap) }
+    every heap: Int {
+      if heap >= 0 and @has_value(heap) { result.covers(heap) == @covers(heap) }
+    }
   }
 
   MoveList.new(@rules, @values, @table_end, @step_back(), @largest_covered())
@@ -84,6 +88,22 @@ fn Sheet.list_moves(self) -> MoveList {
 
 // The example works through `position`, or else through one that we choose.
 pub fn Sheet.text(self, name: Str, position: [HeapSize]? = none, has_moves: Bool = false) -> Text {
+  // A heap past the last is refused just if no pattern was proved.
+  claim if succeeds and position is some(heaps) {
+    every heap in heaps { @has_value(heap) }
+  }
+
+  claim if fails example.TooLarge { heap } {
+    not @has_value(heap) and if position is some(heaps) { heaps.has(heap) }
+  }
+
+  // The example is for this game, and for the user's real heaps.
+  claim before example.write(solved, worked, _, _) {
+    solved.rules == @rules
+      and solved.values == @values
+      and if position is some(heaps) { worked == heaps }
+  }
+
   // The example goes by the list that was printed, if any was.
   claim before example.write(_, _, used, _) {
     if used is some(moves) {
@@ -126,6 +146,7 @@ pub fn Sheet.text(self, name: Str, position: [HeapSize]? = none, has_moves: Bool
     sheet.paragraph("(This uses values that the sheet doesn't cover.)")
   }
 
+  proof if has_moves { whole_list_is_right(self, solved.all_values()) }
   example.write(solved, heaps, list, edit sheet)
   sheet.text
 }

@@ -1,6 +1,6 @@
 // Gives the values of heaps, even past the last one that was worked out.
-import ./game { HeapSize, Matches, Rule, are_values, max_heap_size, max_matches }
-import ./pattern { Finding, Pattern, stepped_back }
+import ./game { HeapSize, Matches, Rule, are_values, is_legal, max_heap_size, max_matches, worth }
+import ./pattern { Finding, Pattern, kept_subtracting, stepped_back }
 import ./periodicity { is_far_out, repeats }
 
 pub type Solution {
@@ -18,16 +18,31 @@ pub spec fn is_proved(rules: [Rule], values: [u16], found: Pattern) -> Bool {
 pub fn Solution.new(rules: [Rule], values: [u16], finding: Finding) -> Solution {
   proved require are_values(rules, values)
   proved require if finding is :forever(found) { is_proved(rules, values, found) }
+  claim result.rules == rules and result.values == values
+  claim result.all_values().size == if finding is :forever(_) { 1_000_000_001 } else { values.size }
 
   Solution { rules, values, forever: if finding is :forever(found) { some(found) } else { none } }
 }
 
 // The value of every heap that has one.
 pub spec fn Solution.all_values(self) -> [u16] {
+  // Each is the one that the plain definition gives.
+  claim are_values(@rules, result) and @values.is_prefix_of(result)
+
+  proof if @forever is some(found) {
+    all = carried_on(@values, found, max_heap_size + 1)
+    periodicity.carrying_on_is_right(@rules, @values, all, found)
+  }
+
   if @forever is some(found) { carried_on(@values, found, max_heap_size + 1) } else { @values }
 }
 
 spec fn carried_on(values: [u16], found: Pattern, size: Int) -> [u16] {
+  claim result.size == max(size, values.size) and values.is_prefix_of(result)
+  claim if repeats(values, found, values.size) and found.end() < values.size {
+    repeats(result, found, result.size)
+  }
+
   decreases max(size, 0)
 
   if size <= values.size { return values }
@@ -36,6 +51,8 @@ spec fn carried_on(values: [u16], found: Pattern, size: Int) -> [u16] {
 }
 
 pub fn Solution.has_value(self, heap: HeapSize) -> Bool {
+  claim result == (heap < @all_values().size)
+
   heap < @values.size or @forever is not none
 }
 
@@ -47,4 +64,69 @@ pub fn Solution.stand_in(self, heap: HeapSize) -> Matches {
   if @forever is some(found) { stepped_back(heap, @values.size - 1, found.period) } else { heap }
 }
 
-pub fn Solution.value(self, heap: HeapSize) -> u16 { @values[@stand_in(heap)] }
+pub fn Solution.value(self, heap: HeapSize) -> u16 {
+  claim @all_values().get(heap) == result
+
+  proof if @forever is some(found) and @has_value(heap) {
+    value_is_kept(@all_values(), found, @values.size - 1, heap)
+  }
+
+  @values[@stand_in(heap)]
+}
+
+// A move on the stand-in is one on the heap, if its larger part keeps the periods between them.
+pub proof fn move_carries_over(solved: Solution, heap: HeapSize, small: Int, large: Int) {
+  require solved.has_value(heap)
+  claim if solved.stand_in(heap) returns stand_in
+      and is_legal(solved.rules, stand_in, small, large) {
+    is_legal(solved.rules, heap, small, large + heap - stand_in)
+      and worth(solved.all_values(), small, large + heap - stand_in)
+        == worth(solved.values, small, large)
+  }
+
+  if solved.forever is some(found) {
+    move_is_kept(
+      solved.rules,
+      solved.all_values(),
+      found,
+      solved.values.size - 1,
+      heap,
+      small,
+      large,
+    )
+  }
+}
+
+proof fn value_is_kept(all: [u16], found: Pattern, last: Int, heap: Int) {
+  require repeats(all, found, all.size), found.end() <= last, heap < all.size
+  claim all.get(heap) == all.get(kept_subtracting(heap, last, found.period))
+  decreases max(heap - last, 0)
+
+  if heap > last { value_is_kept(all, found, last, heap - found.period) }
+}
+
+proof fn move_is_kept(
+  rules: [Rule],
+  all: [u16],
+  found: Pattern,
+  last: Int,
+  heap: Int,
+  small: Int,
+  large: Int,
+) {
+  spec stand_in = kept_subtracting(heap, last, found.period)
+
+  require repeats(all, found, all.size), is_far_out(rules, found, last + 1 - found.period)
+  require heap < all.size
+
+  claim if is_legal(rules, stand_in, small, large) {
+    is_legal(rules, heap, small, large + heap - stand_in)
+      and worth(all, small, large + heap - stand_in) == worth(all, small, large)
+  }
+
+  decreases max(heap - last, 0)
+
+  if heap > last {
+    move_is_kept(rules, all, found, last, heap - found.period, small, large)
+  }
+}

@@ -56,8 +56,15 @@ pub fn winning_move(solved: Solution, heaps: [HeapSize]) -> Advice? {
 // Searching a huge heap could take a step for each of its splits. Its stand-in has the same first
 // move, except that the periods between them are missing from the larger part.
 fn move_on_any_heap(solved: Solution, heap: HeapSize, target: u16) -> Move? {
+  claim match result {
+    some(move) => is_legal(solved.rules, heap, move.small, move.large)
+      and worth(solved.all_values(), move.small, move.large) == target
+    none => target >= solved.value(heap)
+  }
+
   stand_in = solved.stand_in(heap)
   Move { small, large } = try move_to(solved.rules, solved.values, stand_in, target)
+  proof solution.move_carries_over(solved, heap, small, large)
   Move { small, large: large + heap - stand_in }
 }
 

@@ -9,6 +9,7 @@ a table, directions for combining heaps and a worked example.
     tmp/matchsticks 1,3,4 2:split --heaps 9,14,30
     tmp/matchsticks 0.127 --up-to 100000
     tmp/matchsticks 0.77 --moves
+    tmp/matchsticks 0.77 --heaps 1000000
 
 ## Describing a game
 Each rule is `COUNTS` or `COUNTS:OUTCOMES`, and a move may follow any one of them. `COUNTS` says how
@@ -37,11 +38,17 @@ even with the same value.
 |-|-|
 | `--up-to N` | Works out heaps up to N, which is 30,000 unless given, and at most 100,000 |
 | `--table N` | Ends the table at heap N. Otherwise it's sized for a pocket |
-| `--heaps 3,5,7` | Works through your own position in the example |
+| `--heaps 3,5,7` | Works through your own position in the example. Each heap is at most 1,000,000,000, typed with no commas |
 | `--moves` | Lists the move to make for each heap and target, so that you needn't try any |
 
-The exit code is 1 if a value is above 65,535 or there are too many moves to list, 2 for a bad
-command line, and 3 if the sheet couldn't be written.
+The exit code is 1 if a value is above 65,535, there are too many moves to list or a heap is too
+large for the game. It's 2 for a bad command line, and 3 if the sheet couldn't be written.
+
+## Heaps above 100,000
+If `--heaps` has one, values are worked out up to heap 100,000, whatever `--up-to` says. Larger heaps
+get theirs from the game's pattern, even if the table is too short to hold it. The pattern has to be
+proved to last forever. If it's missing or unproved, the heap is too large for the game, and there's
+no sheet.
 
 ## The list of moves
 With `--moves`, each heap that's worth more than 0 gets a row, with an entry for each target below
@@ -61,6 +68,7 @@ on a heap that the sheet doesn't cover.
 
 ## Limits
 - Values are worked out for 30,000 heaps unless you ask, and for 100,000 at most.
+- A heap in `--heaps` can be at most 1,000,000,000. `--table` and a rule's counts stop at 100,000.
 - A value can be at most 65,535. Values can grow faster than heaps, so `1+ 1+:split 0:uneven` is
   refused from heap 32,769 on.
 - The list of moves can have at most 20,000 entries. A heap has as many as its value, so Nim's list
@@ -81,7 +89,7 @@ Memory grows with the size of the values times the number of matches that a spli
 `1-15000 29000:split` needs 44 MB, and `1-60000 99999:split --up-to 100000` needs 524 MB.
 
 `--moves` adds a few milliseconds to a pocket sheet. The slowest lists that were tried, with 20,000
-splits, add under a second.
+splits, add under a second. A heap of a billion takes the same time and memory as one of 100,000.
 
 | In src/ | What it does for speed |
 |-|-|
@@ -108,7 +116,9 @@ value is the smallest that no move from it reaches.
 | A pattern that's called certain holds for heaps of every size. This is Guy and Smith's periodicity theorem, extended to uneven splits. | It doesn't say that a pattern will be found | `pattern.forever_is_forever` |
 | A sheet covers at least its table, and "keep subtracting" gives the right value for each heap that it covers. | At the numbers, before they're printed | sheet.stet, reader.stet |
 | If the total of such heaps isn't 0, the sheet's steps find a legal move that makes it 0, within the limit on the smaller part. Every legal reply makes it something else. | The steps are restated for the proof, and aren't read from the English | reader.stet, strategy.stet |
-| The search behind the example finds a legal move to a total of 0, unless the total is 0 already. | At the move, before it's put in words | `strategy.winning_move` |
+| The example's value for each heap, up to a billion, is the one that the definition gives. | At the numbers, before they're printed | `Solution.value`, `Solution.all_values`, `Sheet.text` |
+| Values are worked out as far as the position's heaps, but never past heap 100,000. A larger heap is refused as too large only if no pattern was proved, and then it never gets a sheet. | Before the message and the exit code | `main.sheet_text`, `Sheet.text` |
+| The search behind the example finds a move that's legal on the real heap and leaves a total of 0, unless the total is 0 already. | At the move, before it's put in words | `strategy.winning_move` |
 | With `--moves`, for each heap that the sheet covers and each target below its value, the list gives a move that is legal on that heap and leaves the target. With a proved pattern, that's heaps of any size. | At the entries, before they're printed. Looking one up is restated for the proof, and isn't read from the English | `listed_move_is_right` in reader.stet |
 | Each entry is the first that works on all the heaps that its row stands for. The list ends as soon as it can, and is refused just if it would have more than 20,000 entries. | Before the rows, the message and the exit code | `MoveList.new` |
 | With `--moves`, the example moves on the same heap of its position. It makes the list's move if the sheet covers that heap, and otherwise the usual one. Either is legal, and leaves a total of 0. | At the move, before it's put in words. That the position is the same is only tested | `example.advise`, `Sheet.list_moves`, `Sheet.text` |
@@ -135,6 +145,10 @@ at one of the checks below.
 - Telling options and their values from rules, the help, and the messages for a bad command line.
   Tests run generated command lines, with options in any order and in both spellings.
 - Finding a pattern when there is one.
+- That a heap past the last one worked out gets the very move that a search of it would find first.
+  Generated games compare the two, and their whole sheets, with 80 heaps or fewer worked out.
+  `test/huge_heaps.py` checks the printed examples for heaps near a billion, and times them. Their
+  memory was only measured by hand.
 - The printed text, its width and the other exit codes. Tests read the table, the pattern, the
   limits, the moves and the example back from the sheet. A simulated reader, who takes all its
   numbers from the printed sheet, follows the steps and wins.

@@ -97,7 +97,7 @@ pub proof fn lone_heap_has_row(rules: [Rule], values: [u16], heap: Matches, peri
 }
 
 // The two parts that the entry leaves of a heap that's large enough for it.
-pub fn Entry.on(self, heap: HeapSize) -> Move {
+pub inline fn Entry.on(self, heap: HeapSize) -> Move {
   claim result.small == @small() and result.large == @large(heap)
 
   match self {
@@ -265,6 +265,7 @@ fn Finder.lasts(self, entry: Entry, heap: Matches, target: Int, period: Period?)
 }
 
 fn Finder.works(self, entry: Entry, heap: Matches, target: Int) -> Bool {
+  require heap < @values.size
   proved require entry.small() <= entry.large(heap)
   claim result == works(@rules, @values, entry, heap, target)
 

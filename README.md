@@ -104,29 +104,47 @@ splits, add under a second. A heap of a billion takes the same time and memory a
 The proofs rest on the short definitions in game.stet: which moves a rule allows, and that a heap's
 value is the smallest that no move from it reaches.
 
-**Proved,** for any game:
+**Proved,** for any game. The proofs stop at the numbers and moves, before they're printed. Their
+other gaps follow the table.
 
-| What | Where the proof stops | Claims in src/ |
-|-|-|-|
-| Every value on a sheet is the one that the definition gives, for the game that was read. That covers the SIMD code, the sharing among cores, and all the work that the solver skips. | At the numbers, before they're printed | `crew.values`, `Sheet`, `main.sheet_text` |
-| The rules are the words before the first option, and no option is dropped or made up. The arguments are refused just if they have no rule, a rule after an option or an option twice. | It starts from the list of rules and options that the cli library makes of the words. Handing that list over, and the answer back, is only tested | `command_line.options_of` |
-| The sheet is given the table's end, the position and the choice of `--moves` that were read from the options. | Before they're printed | `main.main`, `main.sheet_text`, `Sheet.new` |
-| If writing the sheet fails, the exit code is 3. Once a sheet is made, the code is 0 only if that sheet was written. | Before the message | `main.main` |
-| The solver refuses a game only at the first heap whose value is above 65,535, and never holds such a value as another number. | Before the message and the exit code | `crew.values` |
-| A pattern that's called certain holds for heaps of every size. This is Guy and Smith's periodicity theorem, extended to uneven splits. | It doesn't say that a pattern will be found | `pattern.forever_is_forever` |
-| A sheet covers at least its table, and "keep subtracting" gives the right value for each heap that it covers. | At the numbers, before they're printed | sheet.stet, reader.stet |
-| If the total of such heaps isn't 0, the sheet's steps find a legal move that makes it 0, within the limit on the smaller part. Every legal reply makes it something else. | The steps are restated for the proof, and aren't read from the English | reader.stet, strategy.stet |
-| The example's value for each heap, up to a billion, is the one that the definition gives. | At the numbers, before they're printed | `Solution.value`, `Solution.all_values`, `Sheet.text` |
-| Values are worked out as far as the position's heaps, but never past heap 100,000. A larger heap is refused as too large only if no pattern was proved, and then it never gets a sheet. | Before the message and the exit code | `main.sheet_text`, `Sheet.text` |
-| The search behind the example finds a move that's legal on the real heap and leaves a total of 0, unless the total is 0 already. | At the move, before it's put in words | `strategy.winning_move` |
-| With `--moves`, for each heap that the sheet covers and each target below its value, the list gives a move that is legal on that heap and leaves the target. With a proved pattern, that's heaps of any size. | At the entries, before they're printed. Looking one up is restated for the proof, and isn't read from the English | `listed_move_is_right` in reader.stet |
-| Each entry is the first that works on all the heaps that its row stands for. The list ends as soon as it can, and is refused just if it would have more than 20,000 entries. | Before the rows, the message and the exit code | `MoveList.new` |
-| With `--moves`, the example moves on the same heap of its position. It makes the list's move if the sheet covers that heap, and otherwise the usual one. Either is legal, and leaves a total of 0. | At the move, before it's put in words. That the position is the same is only tested | `example.advise`, `Sheet.list_moves`, `Sheet.text` |
-| The game has the moves of each rule that was given and no others, however their ranges are joined. It's refused just if one of those rules is. | It takes the reading of each single rule as given | `notation.parse` |
-| The rules at the top of the sheet offer the game's moves and no others. | At each sentence's counts and outcome, before they're put in words | `wording.sentences` |
+| What | Claims in src/ |
+|-|-|
+| **Values** | |
+| Every value in the table is right, even with SIMD, several cores and the solver's shortcuts. | `crew.values`, `Sheet`, `main.sheet_text` |
+| A value above 65,535 never becomes another number. The solver stops at the first such heap, and refuses nothing else. | `crew.values` |
+| A pattern that's "proved to last forever" does. This is Guy and Smith's periodicity theorem, extended to uneven splits. | `pattern.forever_is_forever` |
+| A sheet covers at least its table, and "keep subtracting" gives the right value for each heap that it covers. | sheet.stet, reader.stet |
+| **Winning** | |
+| If the sheet covers your heaps and their total isn't 0, its steps find a legal move that makes it 0. You never need a larger "smaller part" than it says. | reader.stet, strategy.stet |
+| From a total of 0, no legal move leaves a total of 0. | `strategy.zero_is_lost` |
+| **The list of moves** | |
+| For each heap that the sheet covers, and each target below its value, the list gives a legal move that leaves the target. | `listed_move_is_right` in reader.stet |
+| Each entry is the first that works on all the heaps that its row stands for. | `MoveList.new` |
+| The list runs no further past the table than it has to. It's refused if it would have more than 20,000 entries, and only then. | `MoveList.new` |
+| **The example** | |
+| Each heap's value is right, up to a billion. | `Solution.value`, `Solution.all_values`, `Sheet.text` |
+| Unless the total is 0 already, a move is found that's legal on your real heap and makes it 0. | `strategy.winning_move`, `example.advise` |
+| A list of moves doesn't change which heap is moved on. If the sheet covers that heap, the move is the list's, and otherwise it's the usual one. | `example.advise`, `Sheet.list_moves`, `Sheet.text` |
+| Values are worked out as far as your heaps, but never past heap 100,000. A larger heap never gets a sheet without a proved pattern, and is never "too large" with one. | `main.sheet_text`, `Sheet.text` |
+| **The command** | |
+| The game has the moves of your rules and no others, and so does the top of the sheet. Rules that are each allowed are never refused together. | `notation.parse`, `wording.sentences` |
+| Your rules are the words before the first option. No option is dropped or made up. | `command_line.options_of` |
+| A command line of valid words is refused only if it has no rule, a rule after an option or an option twice. Those are always refused. | `command_line.options_of` |
+| Your `--table`, `--heaps` and `--moves` reach the code that makes the sheet. | `main.main`, `main.sheet_text`, `Sheet.new` |
+| If the sheet can't be written, the exit code is 3, and never 0. | `main.main` |
 
-The proofs are about runs that finish. They don't show that the program never hangs, or never stops
-at one of the checks below.
+What those proofs leave out:
+- **Reading what you type.** Understanding each word, and refusing a bad one, is only tested. So is
+  passing the words and options to and from `command_line.options_of`.
+- **Printing.** No proof says that the right numbers and moves reach the page, or covers the messages
+  and the other exit codes. So it's only tested that `--moves` prints the list, and that the example
+  prints the move that was proved, for the same position with or without `--moves`.
+- **The English.** The sheet's directions are restated as code for the proofs, which don't read the
+  printed words.
+- **Finding a pattern.** One that lasts forever may be missed or left unproved. A heap above 100,000
+  is then too large for the game.
+- **Finishing.** They don't show that the program never hangs, or never stops at one of the checks
+  below.
 
 **Checked on every run,** so that a slip would stop the program before it printed a sheet:
 - Each search result is for the work that the solver asked for, and the values that go to a helper

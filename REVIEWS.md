@@ -36,3 +36,49 @@
 
 Too small to hurt: `--help` to a full disk exits with 101, which README.md doesn't list. And
 `1-3 -- 4` takes 4 as a rule, since a word after `--` is refused only once an option has come.
+
+## 2027-01-07, a second review, at b7edd97
+**One bug found.** No sheet gave a wrong answer.
+
+### Bug: `--moves` can take minutes on the table that the sheet itself suggests
+The sheet for `10000+:split` says "To print the whole pattern, use --table 20003". Do that, and ask
+for the moves:
+
+    matchsticks 10000+:split --table 20003 --moves
+
+- **What it should do:** print the sheet in a second or so. The game has one rule and the usual
+  30,000 heaps, and its list has about 10,000 entries, which is half the limit. README.md says that
+  the slowest lists that were tried "add under a second". With `--table 20002` it takes 0.2 s, and a
+  short C program on one core worked out the values and the very same rows in 0.6 s.
+- **What it did:** printed nothing for **430 s**, and then the right sheet.
+
+It's the same for other games with a wide range of large counts that split, once the table holds
+their pattern. These ran side by side, on a core each:
+
+| Arguments | Time |
+|-|-|
+| `10000+:split --table 25000 --moves` | 146 s |
+| `2-6307:clear 85821-86560:split --up-to 100000 --table 85824 --moves` | 60 s |
+| `10000-10390:split --table 20003 --moves` | 47 s, to say "too many moves". The C program agreed in 0.3 s |
+| `10000+:uneven --table 20004 --moves` | Stopped after 30 s |
+
+No pocket sheet was slow. With counts that start at 2,000 or less, the slowest list took 5 s.
+
+### What was tried
+- `--moves` on the longest table that fits and on the one that holds the pattern, in about 1,850
+  random games with large counts. Eight of them passed 30 s, which is the bug above.
+- `--moves` on the pocket sheet in about 11,900 games, mostly with smaller counts, and then on the
+  `--table` that the sheet suggested, if any.
+- The pattern's line in 20,000 games, against a search of every period. None was missed or misjudged,
+  and each of the 4,825 proved patterns held for three times as many heaps.
+- 308 tables of 9,000 to 100,000 heaps against a plain solver, with three and eight threads on a busy
+  machine, and some with all eight on one core. 114 had values above 8,192, and 15 overflowed. All
+  matched.
+- Twelve games without AVX-512, under valgrind. Their sheets were the same, and it saw no bad read
+  or write.
+- The memory for a heap of a billion against one of 100,000, on eight command lines. It was within 3%.
+- Stopping and resuming a run, interrupting it, a slow pipe that doesn't block, a limit on the file's
+  size, the heaps that "stop at" names, and about 30 odd words.
+
+Too small to hurt: `1-25000:clear 24999:split --moves --table 1` says to "use a smaller --table",
+though there's none. Its list has to run past the table, and beyond 20,000 entries.

@@ -1,8 +1,15 @@
 #!/usr/bin/env python3
-"""Times what --moves adds to the built program, $PROGRAM, on games with large counts."""
+"""Times what --moves adds to the built program, $PROGRAM, on games with large counts.
+
+Usage: waits.py [GAMES [SEED]]
+"""
 import os
+import random
+import re
 import subprocess
+import sys
 import zlib
+from itertools import accumulate
 
 MOST_SECONDS_ADDED = 3
 
@@ -30,6 +37,36 @@ def with_moves(arguments):
     return result.stdout
 
 
+def any_rule(rng):
+    """Large counts keep the values low, so that the list has room for thousands of heaps."""
+    least = rng.randint(2000, rng.choice([10_000, 20_000, 40_000]))
+    most = least + rng.choice([0, least // 20, rng.randint(0, least)])
+    some = ",".join(map(str, sorted(rng.sample(range(least, least + 1000), 20))))
+    counts = rng.choice([f"{least}+", f"{least}-{most}", f"{least}-{most}", some])
+    outcomes = rng.choice(["split", "split", "uneven", "uneven", "shrink", "clear", "any"])
+    return f"{counts}:{outcomes}"
+
+
+def hardest_tables(game, last):
+    """The longest table that a list may have room for, and the shortest that holds the pattern."""
+    text = timed(f"{game} --table {last}")[0].stdout
+    values = [int(cell) for row in re.findall(r"\d \|(.*)", text) for cell in row.split()]
+    longest = sum(total <= 20_000 for total in accumulate(values)) - 1
+    prose = " ".join(text.replace(",", "").split())
+    pattern = re.search(r"from heap (\d+) on the values repeat every (\d+)", prose)
+    end = int(pattern[1]) + int(pattern[2]) - 1 if pattern else longest
+    return {min(end, longest), longest}
+
+
+def main(games=80, seed=1):
+    rng = random.Random(seed)
+    for _ in range(games):
+        last = rng.choice([30_000, 30_000, 60_000, 100_000])
+        game = " ".join(any_rule(rng) for _ in range(rng.choice([1, 1, 2, 3]))) + f" --up-to {last}"
+        for table_end in hardest_tables(game, last):
+            with_moves(f"{game} --table {table_end}")
+
+
 # The checksums are of the sheets that a search of every split gave.
 for arguments, checksum in [
     ("10000+:uneven --table 20004", 0x4A13D641),
@@ -40,3 +77,5 @@ for arguments, checksum in [
     assert zlib.crc32(with_moves(arguments).encode()) == checksum, arguments
 
 assert with_moves("10000-10390:split --table 20003") is None
+
+main(*map(int, sys.argv[1:]))

@@ -1,5 +1,6 @@
 // Finds the entries for a row in the list of moves.
 import ./game { HeapSize, Matches, Move, Outcome, Rule, is_legal, max_matches, offers, worth }
+import ./spans { Spans, span }
 
 pub type Period = Int where 1 <= it <= max_matches
 
@@ -118,24 +119,22 @@ pub fn Entry.text(self) -> Text {
 pub type Finder {
   pub readonly rules: [Rule],
   pub readonly values: [u16],
-  offered: List<[Bool; 4]>,  // Whether some rule allows each count, with each outcome.
-  counts: List<Matches>,     // The counts that have an outcome, from the fewest up.
-  splits: SplitWorths,
+  pub readonly period: Period?,  // The sheet's. A row is asked for with this one, or with none.
+  offered: List<[Bool; 4]>,      // Whether some rule allows each count, with each outcome.
+  shrink_counts: List<Matches>,  // The counts that may leave one heap, from the fewest up.
+  split_counts: List<Matches>,   // Those that may leave two.
+  spans: Spans,
 }
-  claim @offered.size == @values.size and @splits.values == @values
+  claim @offered.size == @values.size and @spans.values == @values and @spans.period == @period
   claim every taken, outcomes in @offered {
     every outcome: Outcome { outcomes[Int(outcome)] == offers(@rules, outcome, taken) }
   }
-  claim every taken, outcomes in @offered {
-    if outcomes.has(true) {
-      any count in @counts { count == taken }
-    }
-  }
-  claim @counts.is_sorted()
+  claim has_counts(@offered, [:shrink], @shrink_counts)
+  claim has_counts(@offered, [:split, :uneven], @split_counts)
 
-pub fn Finder.new(rules: [Rule], values: [u16]) -> Finder {
+pub fn Finder.new(rules: [Rule], values: [u16], period: Period?) -> Finder {
   require values.size <= max_matches + 1
-  claim result.rules == rules and result.values == values
+  claim result.rules == rules and result.values == values and result.period == period
 
   var offered = List.filled(values.size, [false; 4])
   for rule in rules {
@@ -144,18 +143,46 @@ pub fn Finder.new(rules: [Rule], values: [u16]) -> Finder {
     }
   }
 
+  shrink_counts = counts_with(offered, [:shrink])
+  split_counts = counts_with(offered, [:split, :uneven])
+  Finder {
+    rules,
+    values,
+    period,
+    offered,
+    shrink_counts,
+    split_counts,
+    spans: Spans(values, period),
+  }
+}
+
+spec fn has_counts(offered: [[Bool; 4]], wanted: [Outcome], counts: [Matches]) -> Bool {
+  counts.is_sorted() and every taken, outcomes in offered {
+    if wanted.any(outcome => outcomes[Int(outcome)]) {
+      any count in counts { count == taken }
+    }
+  }
+}
+
+fn counts_with(offered: [[Bool; 4]], wanted: [Outcome]) -> List<Matches> {
+  claim has_counts(offered, wanted, result)
+
   var counts = List<Matches>()
   for taken, outcomes in offered {
-    if outcomes.has(true) { counts.push(taken) }
+    invariant has_counts(offered[..taken], wanted, counts)
+    invariant every count in counts { count < taken }
+
+    if wanted.any(outcome => outcomes[Int(outcome)]) { counts.push(taken) }
   }
 
-  Finder { rules, values, offered, counts, splits: SplitWorths { values } }
+  counts
 }
 
 // Returns the first entry that works for each target below the heap's value. With a period, each
 // also has to work on the heaps that come down to this one, so there may be no such row.
 pub fn Finder.row(edit self, heap: Matches, period: Period?) -> List<Entry>? {
-  claim @rules == old @rules and @values == old @values
+  require period is none or period == @period
+  claim @rules == old @rules and @values == old @values and @period == old @period
   claim (result is not none) == has_row(@rules, @values, heap, period)
   claim if result is some(found) { is_row(@rules, @values, found, heap, period) }
 
@@ -166,7 +193,8 @@ pub fn Finder.row(edit self, heap: Matches, period: Period?) -> List<Entry>? {
 
 fn Finder.first_entry(edit self, heap: Matches, target: Int, period: Period?) -> Entry? {
   require heap < @values.size
-  claim @rules == old @rules and @values == old @values
+  proved require period is none or period == @period
+  claim @rules == old @rules and @values == old @values and @period == old @period
   claim match result {
     some(entry) => is_first(@rules, @values, entry, heap, target, period)
     none => every entry: Entry { not lasts(@rules, @values, entry, heap, target, period) }
@@ -179,8 +207,11 @@ fn Finder.first_entry(edit self, heap: Matches, target: Int, period: Period?) ->
   :count(taken, part)
 }
 
+// This skips the counts that may only clear the heap, since they last no longer than `:all`.
 fn Finder.fewest_taken(self, heap: Matches, target: Int, period: Period?) -> Matches? {
   require heap < @values.size
+  proved require not lasts(@rules, @values, :all, heap, target, period)
+  proved require period is none or period == @period
   claim if result is some(found) {
     lasts(@rules, @values, :count(found, 0), heap, target, period)
   }
@@ -191,8 +222,8 @@ fn Finder.fewest_taken(self, heap: Matches, target: Int, period: Period?) -> Mat
     }
   }
 
-  for at, taken in @counts {
-    invariant every earlier in @counts[..at] {
+  for at, taken in @shrink_counts {
+    invariant every earlier in @shrink_counts[..at] {
       not lasts(@rules, @values, :count(earlier, 0), heap, target, period)
     }
 
@@ -211,7 +242,8 @@ fn Finder.first_split(
   period: Period?,
 ) -> (Matches, Matches)? {
   require heap < @values.size
-  claim @rules == old @rules and @values == old @values
+  proved require period is none or period == @period
+  claim @rules == old @rules and @values == old @values and @period == old @period
   claim if result is some(found) {
     found.1 > 0 and lasts(@rules, @values, :count(found.0, found.1), heap, target, period)
   }
@@ -224,17 +256,26 @@ fn Finder.first_split(
     }
   }
 
-  for at, taken in @counts {
-    invariant every earlier in @counts[..at] {
+  needed = @span_needed(heap, period)
+  for at, taken in @split_counts {
+    invariant every earlier in @split_counts[..at] {
       every small: Matches {
         small == 0 or not lasts(@rules, @values, :count(earlier, small), heap, target, period)
       }
     }
 
     if taken > heap { break }
-    if not (@offers(:split, taken) or @offers(:uneven, taken)) { continue }
-    if not @splits.has(heap - taken, target) { continue }
-    for part in 1..(heap - taken) / 2 + 1 {
+
+    // Many heaps leave the same rest, so its uneven splits are only searched if one of them lasts.
+    rest = heap - taken
+    first = if @spans.longest(rest, target) < needed { max((rest + 1) / 2, 1) } else { 1 }
+    prove every part in 1..first {
+      not lasts(@rules, @values, :count(taken, part), heap, target, period)
+    } by {
+      lasting_needs_span(@rules, @values, :count(taken, part), heap, target, period)
+    }
+
+    for part in first..rest / 2 + 1 {
       invariant every less in 1..part {
         not lasts(@rules, @values, :count(taken, less), heap, target, period)
       }
@@ -246,8 +287,25 @@ fn Finder.first_split(
   none
 }
 
+// The span that an entry's larger part needs, if the entry is to last.
+fn Finder.span_needed(self, heap: Matches, period: Period?) -> Int {
+  if period is none { 1 } else { @values.size - heap }
+}
+
+// The searches call this for each entry that they try, so it rules most out in a few steps.
+inline fn Finder.lasts(self, entry: Entry, heap: Matches, target: Int, period: Period?) -> Bool {
+  require heap < @values.size
+  proved require entry.small() <= entry.large(heap), period is none or period == @period
+  claim result == lasts(@rules, @values, entry, heap, target, period)
+
+  proof lasting_needs_span(@rules, @values, entry, heap, target, period)
+  @works(entry, heap, target)
+    and (entry is :all or @spans.by_heap[entry.on(heap).large] >= @span_needed(heap, period))
+    and @works_on_each(entry, heap, target, period)
+}
+
 // A pattern is only proved once its values go so far that an entry which lasts works forever.
-fn Finder.lasts(self, entry: Entry, heap: Matches, target: Int, period: Period?) -> Bool {
+fn Finder.works_on_each(self, entry: Entry, heap: Matches, target: Int, period: Period?) -> Bool {
   require heap < @values.size
   proved require entry.small() <= entry.large(heap)
   claim result == lasts(@rules, @values, entry, heap, target, period)
@@ -264,7 +322,7 @@ fn Finder.lasts(self, entry: Entry, heap: Matches, target: Int, period: Period?)
   true
 }
 
-fn Finder.works(self, entry: Entry, heap: Matches, target: Int) -> Bool {
+inline fn Finder.works(self, entry: Entry, heap: Matches, target: Int) -> Bool {
   require heap < @values.size
   proved require entry.small() <= entry.large(heap)
   claim result == works(@rules, @values, entry, heap, target)
@@ -282,33 +340,33 @@ fn Finder.works(self, entry: Entry, heap: Matches, target: Int) -> Bool {
 
 fn Finder.offers(self, outcome: Outcome, taken: Matches) -> Bool { @offered[taken][Int(outcome)] }
 
-// What the splits of each rest are worth. Under a wide rule, thousands of heaps can leave the same
-// rest, and would each search it in vain.
-type SplitWorths { values: [u16], by_rest: List<List<Bool>> = [] }
-  claim every rest, found in @by_rest { marks_splits(@values, rest, found) }
-
-spec fn marks_splits(values: [u16], rest: Int, found: [Bool]) -> Bool {
-  every part in 1..rest / 2 + 1 { found.get(worth(values, part, rest - part)) == true }
-}
-
-fn SplitWorths.has(edit self, rest: Matches, target: Int) -> Bool {
-  claim @values == old @values
-  claim result or every part in 1..rest / 2 + 1 { worth(@values, part, rest - part) != target }
-
-  while @by_rest.size <= rest { @by_rest.push(split_worths(@values, @by_rest.size)) }
-  @by_rest[rest].get(target) == true
-}
-
-// Whether some split of the rest has each value, up to the largest that one does.
-fn split_worths(values: [u16], rest: Matches) -> List<Bool> {
-  claim marks_splits(values, rest, result)
-
-  var found = List<Bool>()
-  for part in 1..rest / 2 + 1 {
-    value = Int(values[part] ^ values[rest - part])
-    if value >= found.size { found.grow_to(value + 1, false) }
-    found[value] = true
+// The smaller part stays as it is, so the larger one has to keep its value.
+proof fn lasting_needs_span(
+  rules: [Rule],
+  values: [u16],
+  entry: Entry,
+  heap: Int,
+  target: Int,
+  period: Period?,
+) {
+  claim if entry is :count(_, _)
+      and period is not none
+      and lasts(rules, values, entry, heap, target, period) {
+    heap + span(values, entry.large(heap), period) >= values.size
   }
 
-  found
+  decreases max(values.size - heap, 0)
+
+  if period is some(step) and heap + step < values.size {
+    lasting_needs_span(rules, values, entry, heap + step, target, period)
+    xor_cancels(
+      values.get(entry.small()) else 0,
+      values.get(entry.large(heap)) else 0,
+      values.get(entry.large(heap + step)) else 0,
+    )
+  }
+}
+
+proof fn xor_cancels(a: u16, b: u16, c: u16) {
+  claim if (a ^ b) == (a ^ c) { b == c } by bits
 }

@@ -6,7 +6,7 @@ fn texts(row: [Entry]) -> List<Text> { row.map(entry => entry.text()) }
 fn row_of(line: Str, heap: Matches, period: Period? = none) -> Text? {
   rules = rules_of(line)
   values = grundy.values(rules, 100)
-  var finder = Finder.new(rules, values)
+  var finder = Finder.new(rules, values, period)
   texts(try finder.row(heap, period)).join(" ")
 }
 
@@ -32,7 +32,7 @@ test "rows match the plain version" (game: SmallGame, period: ShortPeriod?) {
   rules = plain.expanded(game)
   values = grundy.values(rules, last)
   truth = plain.values(rules, last)
-  var finder = Finder.new(rules, values)
+  var finder = Finder.new(rules, values, period)
   for heap in 0..=last {
     heaps = if period is some(step) { plain.stood_for(heap, step, last) } else { [heap] }
     expect finder.row(heap, period).map(row => texts(row)) == plain.row(rules, truth, heaps)

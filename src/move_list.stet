@@ -96,7 +96,7 @@ pub fn MoveList.new(
   room = heaps_that_fit(values)
   if table_end >= room { fail TooManyMoves {} }
 
-  var finder = Finder.new(rules, values)
+  var finder = Finder.new(rules, values, period)
   end = match period {
     some(step) => first_end(edit finder, table_end, step, room) else fail TooManyMoves {}
     none => table_end
@@ -146,8 +146,8 @@ fn first_end(edit finder: Finder, table_end: Matches, period: Period, room: Size
   spec values = (old finder).values
 
   require table_end < room <= finder.values.size
-  proved require steps_back(finder.values, table_end, period)
-  claim finder.rules == rules and finder.values == values
+  proved require finder.period == period, steps_back(finder.values, table_end, period)
+  claim finder.rules == rules and finder.values == values and finder.period == period
   claim if result is some(found) {
     table_end <= found < room and can_end(rules, values, found, period)
   }
@@ -172,6 +172,7 @@ fn first_end(edit finder: Finder, table_end: Matches, period: Period, room: Size
 
 fn has_last_rows(edit finder: Finder, end: Matches, period: Period) -> Bool {
   claim finder.rules == old finder.rules and finder.values == old finder.values
+  claim finder.period == old finder.period
   claim result == can_end(finder.rules, finder.values, end, period)
 
   for heap in end - period + 1..end + 1 {

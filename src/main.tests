@@ -45,14 +45,27 @@ test "a value that's too large prints no sheet" with scenarios {
   })
 }
 
+fn too_many_moves(advice: Str) -> CommandResult {
+  CommandResult {
+    exit_code: 1,
+    stderr: "matchsticks: too many moves: the list can hold 20,000; {advice}\n",
+  }
+}
+
 test "a list of moves that's too long prints no sheet" with scenarios {
   with_tool(() => {
-    expect run_command("1+ --table 200 --moves") == CommandResult {
-      exit_code: 1,
-      stderr: "matchsticks: too many moves: the list can hold 20,000; use a smaller --table\n",
+    for line in ["1+ --table 200 --moves", "0.156 --moves --table 3827"] {
+      expect run_command(line) == too_many_moves("leave out --moves, or use a smaller --table")
     }
 
     expect run_command("1+ --table 65536 --moves") == run_command("1+ --table 65536")
+  })
+}
+
+test "no smaller table is suggested than one that ends at heap 1" with scenarios {
+  with_tool(() => {
+    expect run_command("1-25000:clear 24999:split --moves --table 1")
+      == too_many_moves("leave out --moves")
   })
 }
 
@@ -1212,4 +1225,65 @@ test "the whole sheet for a lost position with a huge heap" with scenarios {
     The total is 0, so you lose against perfect play.
     """
   expect_sheet("1,3,4 --heaps 700000004,6", sheet)
+}
+
+test "the whole sheet for a pattern that's too long for a list of moves" with scenarios {
+  sheet = """
+    ============================================================
+    MATCHSTICK CHEAT SHEET: 0.156
+    ============================================================
+    On your turn, pick one heap and make one move:
+     * Take 1 or 2 matches, if that is the whole heap.
+     * Take 3 matches, if that leaves at least one.
+     * Take 2 or 3 matches and split the rest into two heaps.
+    Whoever moves last wins.
+
+    -- WHAT EACH HEAP IS WORTH ---------------------------------
+    heap |  +0  +1  +2  +3  +4  +5  +6  +7  +8  +9
+    -----+----------------------------------------
+       0 |   0   1   1   0   2   2
+
+    Proved to last forever: from heap 3,479 on, the values
+    repeat every 349.
+    This sheet covers heaps of up to 5 matches. To print the
+    whole pattern, use --table 3827 without --moves.
+
+    -- HOW TO WIN ----------------------------------------------
+    1. Look up each heap's value, and break it into different
+       pieces from 1, 2, 4, 8, 16 and so on.
+    2. Combine the values: cross out equal pieces in pairs, and
+       add up what is left. That is the total. So 5 (4+1) and 6
+       (4+2) combine to 3.
+    3. If the total is 0, you lose against perfect play. Make
+       any move you can, and hope.
+    4. Otherwise pick a heap whose value has the total's largest
+       piece. Combine its value with the total. That is your
+       target.
+    5. Find that heap in the list of moves below, and make the
+       move that it gives for your target.
+
+    -- WHICH MOVE TO MAKE --------------------------------------
+    Each row is a heap, with a move for each target. For a
+    target of 0, 0=2 says to take 2 matches, and 0=all says to
+    take the whole heap. 0=2/5 says to take 2, and then split 5
+    off the rest.
+       1: 0=all
+       2: 0=all
+       4: 0=2/1 1=3
+       5: 0=2/1 1=3
+
+    -- EXAMPLE -------------------------------------------------
+    It is your turn, and you face heaps of 1, 2 and 4.
+       Heap 1 is worth 1.
+       Heap 2 is worth 1.
+       Heap 4 is worth 2.
+    Crossing out pairs leaves a total of 2, so you can win. Its
+    largest piece is 2, which heap 4 has. The target is 2
+    combined with 2, which is 0.
+    => Take 2 from heap 4 and split the rest into 1 and 1. They
+       are worth 1 and 1, which combine to 0.
+    Your opponent faces heaps of 1, 2, 1 and 1.
+    The total is now 0, so they lose.
+    """
+  expect_sheet("0.156 --moves --table 5", sheet)
 }

@@ -69,6 +69,18 @@ test "no smaller table is suggested than one that ends at heap 1" with scenarios
   })
 }
 
+// This game's list has to run past 20,000 entries, even from the shortest table.
+test "a refusal's advice is something that I can do" with scenarios {
+  game = "1-25000:clear 24999:split"
+  end = each(1, 2, 3, 9, 20_001)
+  with_tool(() => {
+    advice = run_command("{game} --table {end} --moves").stderr
+    expect advice.contains("leave out --moves")
+    expect run_command("{game} --table {end}").exit_code == 0
+    expect advice.contains("smaller") == (run_command("{game} --table {end - 1}").exit_code == 0)
+  })
+}
+
 fn too_large(heap: Int) -> CommandResult {
   CommandResult {
     exit_code: 1,

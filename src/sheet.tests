@@ -407,3 +407,35 @@ test "they do on each side of the table that holds the pattern" {
     expect_example_as_if_worked_out(rules_of(line), last, end, [heap, 2])
   }
 }
+
+// These games repeat, and the values of one period add up to anything from about 70 to 80,000.
+type Least = Int where 1 <= it <= 3
+type Most = Int where 20 <= it <= 400
+
+test "the sheet says to leave out --moves just if its suggested table is too long for them" (
+  least: Least,
+  most: Most,
+  end: Last,
+) {
+  line = "{least}-{most}"
+  sheet = sheet_of(line, 1000, end)
+  usual = sheet.prose()
+  prose = unwrapped(sheet.text("game", has_moves: true))
+  expect not usual.contains("--moves")
+
+  suggested = number_after(usual, "use --table ")
+  expect number_after(prose, "use --table ") == suggested
+
+  longer = sheet_of(line, 1000, Matches(suggested else return))
+  expect longer.prose().contains("any size")
+
+  is_too_long = Reader.new(longer.text("game")).table.sum() > 20_000
+  expect prose.contains("--moves") == is_too_long
+  if is_too_long {
+    expect prose.contains("use --table {longer.table_end} without --moves. --")
+    expect longer.text("game", has_moves: true) fails move_list.TooManyMoves { .. }
+  } else {
+    expect prose.contains("use --table {longer.table_end}. --")
+    expect longer.text("game", has_moves: true).contains("any size")
+  }
+}

@@ -18,6 +18,8 @@
 9. The example never disagrees with the list on a heap that the sheet covers.
 10. A heap above 100,000 gets its value from a proved pattern, or I get no sheet.
 11. A heap of a billion takes about as much time and memory as a heap of 100,000.
+12. Asking for the moves adds a few seconds at most, whether I get the list or a refusal.
+13. A sheet tells me to leave out `--moves` only if the table that it suggests would be refused with it.
 
 ## Other rules that a user would notice
 - Values are worked out as far as `--table` and `--heaps` need, even past `--up-to`, but never past
@@ -27,7 +29,10 @@
 - The table ends with the row that completes the pattern, if that's by heap 199, and otherwise at 99.
   It ends sooner if fewer heaps were worked out.
 - The sheet covers heaps past its table only if the table holds the whole pattern. If it doesn't, the
-  sheet says which `--table` would.
+  sheet says which `--table` would. With `--moves`, it adds "without --moves" just if that table's
+  values add up to more than 20,000.
+- "Too many moves" says to leave out `--moves`. It also says to use a smaller `--table`, unless the
+  table ends at heap 1.
 - An unproved pattern is mentioned only if it comes three times, and its repeats fill a tenth of the
   heaps. It's never used past the last heap that was checked.
 - If every heap in the table is worth 0, the example is a lost position.

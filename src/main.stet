@@ -86,9 +86,10 @@ fn main() -> u8 {
         1,
         "heap {large.heap} is too large for this game, which has no proved pattern; stop at {max_matches}",
       )
-      move_list.TooManyMoves(_) => report(
+      move_list.TooManyMoves(many) => report(
         1,
-        "too many moves: the list can hold {move_list.max_entries.with_commas()}; use a smaller --table",
+        "too many moves: the list can hold {move_list.max_entries.with_commas()}; leave out --moves"
+          + if many.table_end > 1 { ", or use a smaller --table" } else { "" },
       )
     }
   }

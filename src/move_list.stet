@@ -6,7 +6,7 @@ import ./pattern { kept_subtracting, stepped_back }
 
 pub const max_entries = 20_000
 
-pub type TooManyMoves {}
+pub data TooManyMoves { table_end: Matches }
 
 pub type MoveList {
   pub readonly rows: List<List<Entry>>,  // A heap that's worth 0 has an empty row.
@@ -87,6 +87,7 @@ pub fn MoveList.new(
 
   // It's refused just if it would be too long.
   claim if succeeds { values[..result.rows.size].sum() <= 20_000 }
+  claim if succeeds { values[..table_end + 1].sum() <= 20_000 }
   claim if fails {
     every last in table_end..values.size {
       if can_end(rules, values, last, period) { values[..last + 1].sum() > 20_000 }
@@ -94,11 +95,11 @@ pub fn MoveList.new(
   }
 
   room = heaps_that_fit(values)
-  if table_end >= room { fail TooManyMoves {} }
+  if table_end >= room { fail TooManyMoves { table_end } }
 
   var finder = Finder.new(rules, values, period)
   end = match period {
-    some(step) => first_end(edit finder, table_end, step, room) else fail TooManyMoves {}
+    some(step) => first_end(edit finder, table_end, step, room) else fail TooManyMoves { table_end }
     none => table_end
   }
 
@@ -121,6 +122,14 @@ pub fn MoveList.new(
   list = MoveList { rows, step_back: if largest_covered == end { none } else { period } }
   proof rows_are_right(rules, values, list, table_end, period)
   list
+}
+
+// Whether a list has room for the table's own rows. It may still have to run past them.
+pub fn has_room(values: [u16], table_end: Size) -> Bool {
+  require table_end < values.size
+  claim result == (values[..table_end + 1].sum() <= 20_000)
+
+  table_end < heaps_that_fit(values)
 }
 
 // How many heaps, from 0 on, a list has room for. Each has as many entries as its value.

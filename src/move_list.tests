@@ -34,12 +34,12 @@ test "nothing is subtracted if the list reaches the last heap that's covered" {
 
 test "a list may have 20,000 entries, and no more" {
   expect list_of("1+:clear", 20_000, none, 20_000).rows.sum(row => row.size) == 20_000
-  expect list_of("1+:clear", 20_001, none, 20_001) fails TooManyMoves {}
+  expect list_of("1+:clear", 20_001, none, 20_001) fails TooManyMoves { table_end: 20_001 }
 }
 
 // Every heap is worth 1, and only a split can stand for the heaps that are too large to clear.
 test "the rows past the table count toward the limit" {
-  expect list_of("1-20000:clear 19999-20000:split", 19_999, 1, 20_010) fails TooManyMoves {}
+  expect list_of("1-20000:clear 19999-20000:split", 19_999, 1, 20_010) fails TooManyMoves { .. }
   expect list_of("1-19999:clear 19998-19999:split", 19_999, 1, 20_010).end() == 20_000
 }
 

@@ -4,6 +4,7 @@ part of sheet
 
 import ./entries { Entry, works }
 import ./game { is_legal, worth }
+import ./model
 
 // "This sheet covers heaps of up to …"
 spec fn Sheet.covers(self, heap: Int) -> Bool { 0 <= heap <= (@largest_covered() else heap) }
@@ -110,6 +111,21 @@ proof fn whole_list_is_right(sheet: Sheet, truth: [u16]) {
       if list.covers(heap) { listed_move_is_right(sheet, truth, heap, target) }
     }
   }
+}
+
+// "Use --table … without --moves": no sheet for the game with that table could have a list.
+pub proof fn long_table_is_refused(sheet: Sheet, longer: Sheet) {
+  require longer.rules == sheet.rules, longer.table_end < sheet.values.size
+  require not move_list.has_room(sheet.values, longer.table_end)
+  claim not (longer.list_moves() succeeds)
+
+  if sheet.values.size <= longer.values.size {
+    model.values_are_unique(sheet.rules, sheet.values, longer.values)
+  } else {
+    model.values_are_unique(sheet.rules, longer.values, sheet.values)
+  }
+
+  prove sheet.values[..longer.table_end + 1] == longer.values[..longer.table_end + 1]
 }
 
 // "Pick a heap whose value has the total's largest piece": those are just the heaps whose target is

@@ -128,7 +128,7 @@ pub fn Sheet.text(self, name: Str, position: [HeapSize]? = none, has_moves: Bool
   @write_table(edit sheet)
   sheet.line("")
   sheet.paragraph(@pattern_status())
-  sheet.paragraph(@coverage())
+  sheet.paragraph(@coverage(has_moves))
 
   sheet.heading("HOW TO WIN")
   for at, step in @steps(has_moves) { sheet.paragraph(step, "{at + 1}. ") }
@@ -180,7 +180,7 @@ fn repetition(found: Pattern) -> Text {
   "from heap {found.start.with_commas()} on, the values repeat every {found.period.with_commas()}"
 }
 
-fn Sheet.coverage(self) -> Text {
+fn Sheet.coverage(self, has_moves: Bool) -> Text {
   var text = match @largest_covered() {
     some(heap) => "This sheet covers heaps of up to {heap.with_noun("match", "matches")}."
     none => "This sheet covers heaps of any size."
@@ -190,7 +190,9 @@ fn Sheet.coverage(self) -> Text {
     text.add(" For a heap above {@table_end.with_commas()}, keep subtracting")
     text.add(" {period.with_commas()} until it is in the table.")
   } else if @finding is :forever(found) | :so_far(found) and found.end() > @table_end {
-    text.add(" To print the whole pattern, use --table {found.end()}.")
+    text.add(" To print the whole pattern, use --table {found.end()}")
+    if has_moves and not move_list.has_room(@values, found.end()) { text.add(" without --moves") }
+    text.add(".")
   }
 
   text

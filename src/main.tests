@@ -147,6 +147,15 @@ test "a sheet that can't be written exits with 3"
   expect Log.lines is [line] and line.starts_with("matchsticks: the sheet was cut short: ")
 }
 
+test "help that can't be written exits with 3"
+    with Env = FakeEnv { arguments: [each("--help", "-h")] },
+      Stdout, Console = FakeStdout.new(),
+      Log = FakeLog.new() {
+  Stdout.write_unbuffered.answer_next(each(:failed(:full), :failed(:closed), :torn(100)))
+  expect main() == 3
+  expect Log.lines is [line] and line.starts_with("matchsticks: the help was cut short: ")
+}
+
 test "a bad command line prints no sheet" with scenarios {
   with_tool(() => {
     expect run_command("1 3-2") == CommandResult {

@@ -1,5 +1,5 @@
 #!/usr/bin/env python3
-"""Runs the built program, $PROGRAM, with its standard output on a full disk."""
+"""Runs the built program, $PROGRAM, with its standard output on a full disk, or closed."""
 import os
 import subprocess
 import sys
@@ -11,7 +11,17 @@ if not FULL_DISK.exists():
     Path(os.environ["SKIP_FILE"]).write_text(f"this system has no {FULL_DISK}")
     sys.exit()
 
-with FULL_DISK.open("w") as full:
-    result = subprocess.run([os.environ["PROGRAM"], "1-3"], stdout=full, stderr=subprocess.PIPE, text=True)
 
-assert result.returncode == 3 and "cut short" in result.stderr, result
+def expect_cut_short(word, name, **output):
+    result = subprocess.run([os.environ["PROGRAM"], word], stderr=subprocess.PIPE, text=True, **output)
+    assert result.returncode == 3 and f"the {name} was cut short" in result.stderr, result
+
+
+reader, unread_pipe = os.pipe()
+os.close(reader)
+
+with FULL_DISK.open("w") as full:
+    for word, name in [("1-3", "sheet"), ("--help", "help"), ("-h", "help")]:
+        expect_cut_short(word, name, stdout=full)
+        expect_cut_short(word, name, stdout=unread_pipe)
+        expect_cut_short(word, name, preexec_fn=lambda: os.close(1))

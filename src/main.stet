@@ -63,7 +63,9 @@ fn main() -> u8 {
     any command_line.read() returned given { asked == given }
   }
 
-  // A lost sheet never passes for a printed one.
+  // Lost output always exits with 3. That takes `write_stdout`, since a print doesn't fail. `cli`
+  // would only print its own help, which is turned off.
+  claim never uses Stdout except [io.write_stdout, cli.read, cli.report]
   claim if io.write_stdout failed _ { result == 3 }
   claim if result == 0 {
     after sheet_text(_) returned made { io.write_stdout(made.bytes) returned _ }

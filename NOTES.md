@@ -37,6 +37,7 @@
   heaps. It's never used past the last heap that was checked.
 - If every heap in the table is worth 0, the example is a lost position.
 - No line of a sheet is longer than 60 characters. A table with a five-digit value has five columns.
+- If the help can't be written, the message says that "the help was cut short", as a sheet's does.
 - A bare `--` ends the options, so `1-3 --table 20 --` gets its sheet. A word after that `--` is
   refused.
 - With `--moves`, the example makes the list's move if the sheet covers the heap that it moves on, even

@@ -42,7 +42,8 @@ even with the same value.
 | `--moves` | Lists the move to make for each heap and target, so that you needn't try any |
 
 The exit code is 1 if a value is above 65,535, there are too many moves to list or a heap is too
-large for the game. It's 2 for a bad command line, and 3 if the sheet couldn't be written.
+large for the game. It's 2 for a bad command line, and 3 if the sheet or the help couldn't be
+written.
 
 ## Heaps above 100,000
 If `--heaps` has one, values are worked out up to heap 100,000, whatever `--up-to` says. Larger heaps
@@ -131,7 +132,7 @@ other gaps follow the table.
 | Your rules are the words before the first option. No option is dropped or made up. | `command_line.options_of` |
 | A command line of valid words is refused only if it has no rule, a rule after an option or an option twice. Those are always refused. | `command_line.options_of` |
 | Your `--table`, `--heaps` and `--moves` reach the code that makes the sheet. | `main.main`, `main.sheet_text`, `Sheet.new` |
-| If the sheet can't be written, the exit code is 3, and never 0. | `main.main` |
+| If the sheet or the help can't be written, the exit code is 3, and never 0. | `main.main` |
 
 What those proofs leave out:
 - **Reading what you type.** Understanding each word, and refusing a bad one, is only tested. So is

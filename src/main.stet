@@ -57,6 +57,12 @@ fn report(exit_code: u8, message: Str) -> u8 {
   io.report(exit_code, "matchsticks: {system.unquoted_line(message)}")
 }
 
+// Returns the exit code.
+fn print(name: Str, text: Str) -> u8 {
+  io.write_stdout(text) catch e { return report(3, "the {name} was cut short: {e.text()}") }
+  0
+}
+
 fn main() -> u8 {
   // A sheet is only made for a command line that was accepted, and with what it asked for.
   claim before sheet_text(asked) {
@@ -73,8 +79,7 @@ fn main() -> u8 {
 
   options = command_line.read() catch e {
     if e.reason is not :help { return cli.report(e) }
-    Console.print(command_line.help)
-    return 0
+    return print("help", "{command_line.help}\n")
   }
 
   text = sheet_text(options) catch e {
@@ -96,6 +101,5 @@ fn main() -> u8 {
     }
   }
 
-  io.write_stdout(text) catch e { return report(3, "the sheet was cut short: {e.text()}") }
-  0
+  print("sheet", text)
 }

@@ -67,6 +67,11 @@ work on all of those that the sheet covers. The list runs past the table if it n
 `0.54` the table ends at 9, and the list at 12. The example makes the list's move, unless it moves
 on a heap that the sheet doesn't cover.
 
+A list that's too long is refused (see Limits). If the table that a sheet suggests has values that
+add up to more than 20,000, the sheet says to use it "without --moves". At 20,000 or less, the
+list may still be refused if it has to run past the table. A smaller table may not help then:
+`1-25000:clear 24999:split --moves` is refused even with `--table 1`.
+
 ## Limits
 - Values are worked out for 30,000 heaps unless you ask, and for 100,000 at most.
 - A heap in `--heaps` can be at most 1,000,000,000. `--table` and a rule's counts stop at 100,000.
@@ -82,15 +87,22 @@ on a heap that the sheet doesn't cover.
 ## Speed
 On four cores with AVX-512, a game that never settles takes about 0.02 s for 30,000 heaps, and 0.1 s
 and 7 MB for 100,000. A processor without AVX-512 takes several times as long, and a game with values
-in the thousands, or with thousands of rules, can take seconds. A game that settles early takes a
-millisecond or two. It uses up to eight cores, or fewer if `STET_CORES` says so.
-`bench/batch.py OLD NEW` compares builds on forty games.
+in the thousands can take seconds. A game that settles early takes a millisecond or two. It uses up
+to eight cores, or fewer if `STET_CORES` says so. `bench/batch.py OLD NEW` compares builds on forty
+games.
+
+**A game with many separate counts that split can take minutes.** Say that a player may take any
+prime number of matches below 10,000, with `:any`. On four cores, that took 4 s for the usual 30,000
+heaps, and from 74 to 125 s with `--up-to 100000`. Any heap above 100,000 in `--heaps` asks for the
+same work, even if it then turns out to be too large for the game.
 
 Memory grows with the size of the values times the number of matches that a split takes.
 `1-15000 29000:split` needs 44 MB, and `1-60000 99999:split --up-to 100000` needs 524 MB.
 
-`--moves` adds a few milliseconds to a pocket sheet. The slowest lists that were tried, with 20,000
-splits, add under a second. A heap of a billion takes the same time and memory as one of 100,000.
+`--moves` adds a few milliseconds to most pocket sheets. On the longest tables of several thousand
+games with large counts, it added at most about a quarter of a second, for a list or a refusal.
+`0:split --table 40001` was among the slowest. A heap of a billion takes the same time and memory as
+one of 100,000.
 
 | In src/ | What it does for speed |
 |-|-|
@@ -100,6 +112,7 @@ splits, add under a second. A heap of a billion takes the same time and memory a
 | splits.stet, schedule.stet | Mark a sample of the splits, and sift the others for what's still missing |
 | xors.stet, sieve.stet | Exclusive-or 64 splits at a time with SIMD, to mark or sift them |
 | crew.stet | Shares each block among the cores |
+| spans.stet | Rules out the splits that a row in the list of moves can't use, once for each rest |
 
 ## How sure it is
 The proofs rest on the short definitions in game.stet: which moves a rule allows, and that a heap's
@@ -122,6 +135,7 @@ other gaps follow the table.
 | For each heap that the sheet covers, and each target below its value, the list gives a legal move that leaves the target. | `listed_move_is_right` in reader.stet |
 | Each entry is the first that works on all the heaps that its row stands for. | `MoveList.new` |
 | The list runs no further past the table than it has to. It's refused if it would have more than 20,000 entries, and only then. | `MoveList.new` |
+| If a table's values add up to more than 20,000, any sheet for the game with that table is refused a list. | `move_list.has_room`, `long_table_is_refused` in reader.stet |
 | **The example** | |
 | Each heap's value is right, up to a billion. | `Solution.value`, `Solution.all_values`, `Sheet.text` |
 | Unless the total is 0 already, a move is found that's legal on your real heap and makes it 0. | `strategy.winning_move`, `example.advise` |
@@ -173,7 +187,11 @@ What those proofs leave out:
   numbers from the printed sheet, follows the steps and wins.
 - The printed list of moves. A simulated reader looks up every target in it on generated games, and
   `test/moves.py` does so on the longest lists, up to heap 100,000. The example's move is compared
-  with the printed list's. Six whole sheets fix the words that `--moves` adds.
+  with the printed list's. Whole sheets fix the words that `--moves` adds.
+- That a sheet says "without --moves" just if its suggested table is too long, and what a refusal
+  advises. Tests follow the sheet's advice on generated games, and the refusal's on one.
+- The time that `--moves` adds. `test/waits.py` allows it 3 s, on fixed and generated games with
+  large counts. `test/waits.py GAMES SEED` tries more.
 - The English of the other directions. On generated games it's compared word for word with a copy
   in sheet.tests, so any rewording fails. That the copy means what the proofs and the simulated
   reader do was checked only by reading it.

@@ -1,8 +1,7 @@
 # Notes
 
 ## Open questions
-- Does a pattern that isn't proved give values to heaps above 100,000? We say no, since they could be
-  wrong (rule 1). So `1-2 1+:clear --heaps 100001` is "too large", though its values repeat that far.
+None.
 
 ## Rules that must always hold
 1. Every value on my sheet is the one that the plain definition gives.
@@ -24,6 +23,8 @@
 ## Other rules that a user would notice
 - Values are worked out as far as `--table` and `--heaps` need, even past `--up-to`, but never past
   heap 100,000.
+- A pattern that isn't proved gives no values above heap 100,000, even in a game as easy as `1-50000`.
+- A comma in `--heaps` always separates two heaps, so `--heaps 123,456,789` is three.
 - If several heaps are too large for the game, the message names the first. A value above 65,535, or
   too many moves, is reported in its place.
 - The table ends with the row that completes the pattern, if that's by heap 199, and otherwise at 99.
@@ -39,7 +40,7 @@
 - No line of a sheet is longer than 60 characters. A table with a five-digit value has five columns.
 - If the help can't be written, the message says that "the help was cut short", as a sheet's does.
 - A bare `--` ends the options, so `1-3 --table 20 --` gets its sheet. A word after that `--` is
-  refused.
+  refused. But `1-3 -- 4` has two rules, since no option came before the 4.
 - With `--moves`, the example makes the list's move if the sheet covers the heap that it moves on, even
   if it doesn't cover the position's other heaps.
 - A list of moves with no rows has its key, and then "Every heap here is worth 0." on a line of its own.

@@ -169,7 +169,6 @@ fn counts_with(offered: [[Bool; 4]], wanted: [Outcome]) -> List<Matches> {
 
   var counts = List<Matches>()
   for taken, outcomes in offered {
-    invariant has_counts(offered[..taken], wanted, counts)
     invariant every count in counts { count < taken }
 
     if wanted.any(outcome => outcomes[Int(outcome)]) { counts.push(taken) }

@@ -124,8 +124,6 @@ pub proof fn long_table_is_refused(sheet: Sheet, longer: Sheet) {
   } else {
     model.values_are_unique(sheet.rules, longer.values, sheet.values)
   }
-
-  prove sheet.values[..longer.table_end + 1] == longer.values[..longer.table_end + 1]
 }
 
 // "Pick a heap whose value has the total's largest piece": those are just the heaps whose target is

@@ -29,19 +29,20 @@ pub const help: Text = """
     -h, --help
   """
 
-pub type Heap = Int where 1 <= it <= max_matches
+// The heap at which `--up-to` or `--table` stops.
+pub type LastHeap = Int where 1 <= it <= max_matches
 
 pub data Options {
   rules: List<Text>,
-  up_to: Heap = usual_up_to,
-  table: Heap? = none,
+  up_to: LastHeap = usual_up_to,
+  table: LastHeap? = none,
   heaps: Text? = none,
   moves: Bool = false,
 }
 
 // A list keeps the order that the arguments were typed in, which a field for each would lose.
 data CommandLine { arguments: List<Argument> }
-type Argument = rule(Text) | up_to(Heap) | table(Heap) | heaps(Text) | moves
+type Argument = rule(Text) | up_to(LastHeap) | table(LastHeap) | heaps(Text) | moves
 
 CommandLine is cli.Cli
 Argument is cli.Cli { rule as "RULE", heaps as "--heaps SIZES" }

@@ -73,7 +73,7 @@ fn advise(solved: Solution, heaps: [HeapSize], list: MoveList?) -> Advice? {
   Advice { at: advice.at, move: listed else advice.move }
 }
 
-pub fn write(solved: Solution, heaps: [HeapSize], list: MoveList?, edit sheet: Page) {
+pub fn write(solved: Solution, heaps: [HeapSize], list: MoveList?, edit page: Page) {
   proved require if list is some(moves) { moves.is_right(solved.rules, solved.all_values()) }
 
   // A position is refused just if one of its heaps has no value.
@@ -82,32 +82,32 @@ pub fn write(solved: Solution, heaps: [HeapSize], list: MoveList?, edit sheet: P
 
   if heaps.first_where(heap => not solved.has_value(heap)) is some(heap) { fail TooLarge { heap } }
 
-  sheet.paragraph("It is your turn, and you face {heap_list(heaps)}.")
+  page.paragraph("It is your turn, and you face {heap_list(heaps)}.")
   for heap in heaps {
-    sheet.paragraph("Heap {heap} is worth {in_pieces(solved.value(heap))}.", "   ")
+    page.paragraph("Heap {heap} is worth {in_pieces(solved.value(heap))}.", "   ")
   }
 
   sum = total(solved, heaps)
   if sum == 0 {
-    sheet.paragraph("The total is 0, so you lose against perfect play.")
+    page.paragraph("The total is 0, so you lose against perfect play.")
     return
   }
 
   advice = advise(solved, heaps, list) else panic("a total above 0 has a winning move")
   heap = heaps[advice.at]
-  sheet.paragraph(
+  page.paragraph(
     "Crossing out pairs leaves a total of {in_pieces(sum)}, so you can win. Its largest piece is"
       + " {1 << (sum.bit_width() - 1)}, which heap {heap} has. The target is {solved.value(heap)}"
       + " combined with {sum}, which is {solved.value(heap) ^ sum}."
   )
-  sheet.paragraph(move_text(solved, heap, advice.move), "=> ")
+  page.paragraph(move_text(solved, heap, advice.move), "=> ")
 
   var left = copy heaps
   left[advice.at] = advice.move.large
   left.insert(advice.at, advice.move.small)
   left.retain(size => size > 0)
-  sheet.paragraph("Your opponent faces {heap_list(left)}.")
-  sheet.paragraph("The total is now {total(solved, left)}, so they lose.")
+  page.paragraph("Your opponent faces {heap_list(left)}.")
+  page.paragraph("The total is now {total(solved, left)}, so they lose.")
 }
 
 fn move_text(solved: Solution, heap: HeapSize, move: Move) -> Text {

@@ -5,9 +5,9 @@ import ./plain { SmallGame, rules_of, solution_of }
 fn worked(line: Str, heaps: [HeapSize]) -> Text { prose_of(rules_of(line), heaps) }
 
 fn prose_of(rules: [Rule], heaps: [HeapSize]) -> Text {
-  var sheet = Page.new()
-  write(solution_of(rules, grundy.values(rules, 20)), heaps, none, edit sheet)
-  sheet.text.words().list().join(" ")
+  var page = Page.new()
+  write(solution_of(rules, grundy.values(rules, 20)), heaps, none, edit page)
+  page.text.words().list().join(" ")
 }
 
 test "a win by taking" {

@@ -54,11 +54,11 @@ pub fn solve(rules: [Rule], last: Matches, search: fn(Request, edit Found)) -> L
 
     // We look for a certain pattern whenever the table has grown by an eighth.
     if solver.values.size >= next_look {
-      if pattern.find(rules, solver.values) is :forever(cycle) {
+      if pattern.find(rules, solver.values) is :forever(pattern) {
         spec known = solver.values
         proof right_values_are_values(rules, usable, last, known)
-        all = repeated(take solver.values, cycle, last)
-        proof periodicity.carrying_on_is_right(rules, known, all, cycle)
+        all = repeated(take solver.values, pattern, last)
+        proof periodicity.carrying_on_is_right(rules, known, all, pattern)
         return all
       }
 
@@ -92,23 +92,22 @@ pub fn solve(rules: [Rule], last: Matches, search: fn(Request, edit Found)) -> L
   take solver.values
 }
 
-// Most games that settle have done so by this heap, so the parts start with only this much room.
-const first_room = 4096
-
 // Carries a certain pattern on to heap `last`.
-fn repeated(take known: List<u16>, found: Pattern, last: Matches) -> List<u16> {
-  proved require repeats(known, found, known.size), found.end() < known.size <= last + 1
-  claim result.size == last + 1 and known.is_prefix_of(result) and repeats(result, found, last + 1)
+fn repeated(take known: List<u16>, pattern: Pattern, last: Matches) -> List<u16> {
+  proved require repeats(known, pattern, known.size), pattern.end() < known.size <= last + 1
+  claim result.size == last + 1
+    and known.is_prefix_of(result)
+    and repeats(result, pattern, last + 1)
   claim terminates
 
   var filled = known.size
   known.grow_to(last + 1, 0)
   while filled <= last {
-    from = found.start + (filled - found.start) % found.period
+    from = pattern.start + (filled - pattern.start) % pattern.period
     count = min(filled - from, last + 1 - filled)
     spec before = known
     known.copy_items(from, filled, count)
-    proof periodicity.copy_repeats(before, known, found, from, filled, count)
+    proof periodicity.copy_repeats(before, known, pattern, from, filled, count)
     filled += count
   }
 
@@ -140,6 +139,9 @@ type Solver {
   claim splits_take_at_most(@reach.rules, @longest_split else -1)
   claim (@longest_split else 0) >= min(@reach.oldest(), most_narrow_counts)
   claim @longest_split is none or @parts.holds(truth(@reach.rules), @values.size)
+
+// Most games that settle have done so by this heap, so the parts start with only this much room.
+const first_room = 4096
 
 fn Solver.new(rules: [Rule], last: Matches) -> Solver {
   claim result.solves(rules, last) and result.is_between_blocks()

@@ -207,29 +207,29 @@ pub fn MoveList.move_for(self, heap: HeapSize, target: u16) -> Move? {
   @rows[size][target].on(heap)
 }
 
-pub fn MoveList.write(self, has_splits: Bool, edit sheet: Page) {
+pub fn MoveList.write(self, has_splits: Bool, edit page: Page) {
   var key = "Each row is a heap, with a move for each target. For a target of 0, 0=2 says to take"
     + " 2 matches, and 0=all says to take the whole heap."
   if has_splits {
     key.add(" 0=2/5 says to take 2, and then split 5 off the rest.")
   }
 
-  sheet.paragraph(key)
+  page.paragraph(key)
 
   if @rows.all(row => row.is_empty()) {
-    sheet.line("Every heap here is worth 0.")
+    page.line("Every heap here is worth 0.")
     return
   }
 
   for heap, row in @rows {
     if row.is_empty() { continue }
     cells = List.filled_by(row.size, target => "{target}={row[target].text()}")
-    sheet.paragraph(cells.join(" "), "{"{heap}".pad_start(4)}: ")
+    page.paragraph(cells.join(" "), "{"{heap}".pad_start(4)}: ")
   }
 
   if @step_back is some(period) {
     end = @end().with_commas()
-    sheet.paragraph(
+    page.paragraph(
       "For a heap above {end}, keep subtracting {period.with_commas()} until it is {end} or less."
         + " Make that row's move on your real heap."
     )

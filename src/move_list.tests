@@ -54,13 +54,13 @@ test "a list that relies on a pattern matches the plain version" (
   rules = plain.expanded(game)
   values = grundy.values(rules, last)
   finding = pattern.find(rules, values)
-  (:forever(found) | :so_far(found)) = finding else return
+  (:forever(pattern) | :so_far(pattern)) = finding else return
 
   // Three times as many heaps stand in for those of any size.
   covered: Int? = if finding is :forever(_) { none } else { last }
   truth = plain.many_values(rules, covered else (3 * last)).map(value => Int(value))
-  table_end = min(found.end() + extra, last)
-  list = MoveList.new(rules, values, table_end, found.period, covered)
+  table_end = min(pattern.end() + extra, last)
+  list = MoveList.new(rules, values, table_end, pattern.period, covered)
   expect list.rows.map(row => row.map(entry => entry.text()))
-    == plain.list(rules, truth, table_end, found.period)
+    == plain.list(rules, truth, table_end, pattern.period)
 }

@@ -46,26 +46,26 @@ pub type Finding =
 pub proof fn forever_is_forever(rules: [Rule], values: [u16], longer: [u16]) {
   require 1 <= values.size <= max_matches + 1, rules.size <= 1 << 48
   require values.is_prefix_of(longer), game.are_values(rules, longer)
-  claim if find(rules, values) returns :forever(found) { repeats(longer, found, longer.size) }
+  claim if find(rules, values) returns :forever(pattern) { repeats(longer, pattern, longer.size) }
 
-  if find(rules, values) returns :forever(found) {
-    periodicity.theorem(rules, longer, found, values.size, longer.size)
+  if find(rules, values) returns :forever(pattern) {
+    periodicity.theorem(rules, longer, pattern, values.size, longer.size)
   }
 }
 
 pub fn find(rules: [Rule], values: [u16]) -> Finding {
   require 1 <= values.size <= max_matches + 1
-  claim if result is :forever(found) | :so_far(found) { repeats(values, found, values.size) }
+  claim if result is :forever(pattern) | :so_far(pattern) { repeats(values, pattern, values.size) }
 
-  claim if result is :forever(found) { is_far_out(rules, found, values.size - found.period) }
+  claim if result is :forever(pattern) { is_far_out(rules, pattern, values.size - pattern.period) }
 
-  reach = longest_take(rules)
+  most_taken = longest_take(rules)
   has_splits = rules.any(rule => rule.outcome.is_split)
 
   // A longer period can't come three times, so it's neither certain with splits nor striking.
-  longest = if has_splits or reach is none { values.size / 3 } else { values.size - 2 }
+  longest_period = if has_splits or most_taken is none { values.size / 3 } else { values.size - 2 }
   var best: Pattern? = none, period = 1, overlap = 0
-  while period <= longest {
+  while period <= longest_period {
     // A longer period is no improvement unless it gets past the heap that stopped the last one.
     obstacle = values.size - 1 - overlap
     if obstacle <= period { break }
@@ -76,7 +76,7 @@ pub fn find(rules: [Rule], values: [u16]) -> Finding {
 
     overlap = count_repeated(values, period)
     pattern = Pattern { start: values.size - period - overlap, period }
-    if reach is some(most) and values.size >= values_needed(pattern, most, has_splits) {
+    if most_taken is some(most) and values.size >= values_needed(pattern, most, has_splits) {
       return :forever(checked(values, pattern))
     }
 
@@ -89,8 +89,8 @@ pub fn find(rules: [Rule], values: [u16]) -> Finding {
     period = max(period, overlap) + 1
   }
 
-  found = best else return :no_pattern
-  :so_far(checked(values, found))
+  pattern = best else return :no_pattern
+  :so_far(checked(values, pattern))
 }
 
 // The most that any move takes, or none if there's no limit.

@@ -55,13 +55,13 @@ type Last = Int where 0 <= it <= 80
 test "a pattern holds as far as it's said to" (game: SmallGame, last: Last) {
   rules = plain.expanded(game)
   longer = grundy.values(rules, 240)
-  (pattern, size) = match find(rules, longer[..last + 1]) {
-    :forever(found) => (found, longer.size)
-    :so_far(found) => (found, last + 1)
+  (claimed, size) = match find(rules, longer[..last + 1]) {
+    :forever(pattern) => (pattern, longer.size)
+    :so_far(pattern) => (pattern, last + 1)
     :no_pattern => return
   }
 
-  expect longer[pattern.start..size - pattern.period] == longer[pattern.end() + 1..size]
+  expect longer[claimed.start..size - claimed.period] == longer[claimed.end() + 1..size]
 }
 
 // Tries every period, and skips none.
@@ -101,8 +101,8 @@ test "patterns inside patterns have the plain finding" (
   inner: Repeats,
   outer: Repeats,
 ) {
-  cycle = pieces.1 + List.filled(inner, pieces.2).flatten()
-  bits = pieces.0 + [false] + List.filled(outer, cycle).flatten()
+  one_period = pieces.1 + List.filled(inner, pieces.2).flatten()
+  bits = pieces.0 + [false] + List.filled(outer, one_period).flatten()
   values = bits.map(bit => u16(bit))
   expect find(plain.expanded(game), values) == plain_find(plain.expanded(game), values)
 }

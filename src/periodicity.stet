@@ -8,42 +8,43 @@ import ./model
 import ./pattern { Pattern }
 
 // Whether the first `size` values repeat from the pattern's start on.
-pub spec fn repeats(values: [u16], cycle: Pattern, size: Int) -> Bool {
-  every heap in cycle.start..size - cycle.period {
-    values.get(heap) == values.get(heap + cycle.period)
+pub spec fn repeats(values: [u16], pattern: Pattern, size: Int) -> Bool {
+  every heap in pattern.start..size - pattern.period {
+    values.get(heap) == values.get(heap + pattern.period)
   }
 }
 
 // Whether every move from this heap leaves enough matches for the pairing to work.
-pub spec fn is_far_out(rules: [Rule], cycle: Pattern, heap: Int) -> Bool {
-  heap >= cycle.start and every rule in rules {
+pub spec fn is_far_out(rules: [Rule], pattern: Pattern, heap: Int) -> Bool {
+  heap >= pattern.start and every rule in rules {
     rule.most is some(most)
       and heap - most
-        >= if rule.outcome.is_split { 2 * (cycle.start + cycle.period) } else { cycle.start }
+        >= if rule.outcome.is_split { 2 * (pattern.start + pattern.period) } else { pattern.start }
   }
 }
 
 // A pattern that holds for the first `checked` values, which reach far enough out, never breaks.
-pub proof fn theorem(rules: [Rule], values: [u16], cycle: Pattern, checked: Int, size: Int) {
+pub proof fn theorem(rules: [Rule], values: [u16], pattern: Pattern, checked: Int, size: Int) {
   require are_values(rules, values), checked <= size <= values.size
-  require repeats(values, cycle, checked), is_far_out(rules, cycle, checked - cycle.period)
-  claim repeats(values, cycle, size)
+  require repeats(values, pattern, checked), is_far_out(rules, pattern, checked - pattern.period)
+  claim repeats(values, pattern, size)
   decreases size - checked
 
   if size > checked {
-    theorem(rules, values, cycle, checked, size - 1)
-    next_repeats(rules, values, cycle, size - 1 - cycle.period)
+    theorem(rules, values, pattern, checked, size - 1)
+    next_repeats(rules, values, pattern, size - 1 - pattern.period)
   }
 }
 
 // The converse: carrying such a pattern on gives the game's values.
-pub proof fn carrying_on_is_right(rules: [Rule], known: [u16], values: [u16], cycle: Pattern) {
+pub proof fn carrying_on_is_right(rules: [Rule], known: [u16], values: [u16], pattern: Pattern) {
   require are_values(rules, known), known.is_prefix_of(values)
-  require repeats(values, cycle, values.size), is_far_out(rules, cycle, known.size - cycle.period)
+  require repeats(values, pattern, values.size),
+    is_far_out(rules, pattern, known.size - pattern.period)
   claim are_values(rules, values)
 
   prove every heap in 0..values.size { is_right_at(rules, values, heap) } by {
-    carried_value_is_right(rules, known, values, cycle, heap)
+    carried_value_is_right(rules, known, values, pattern, heap)
   }
 }
 
@@ -57,77 +58,85 @@ proof fn carried_value_is_right(
   rules: [Rule],
   known: [u16],
   values: [u16],
-  cycle: Pattern,
+  pattern: Pattern,
   heap: Int,
 ) {
   require are_values(rules, known), known.is_prefix_of(values), 0 <= heap < values.size
-  require repeats(values, cycle, values.size), is_far_out(rules, cycle, known.size - cycle.period)
+  require repeats(values, pattern, values.size),
+    is_far_out(rules, pattern, known.size - pattern.period)
   claim is_right_at(rules, values, heap)
   decreases heap
 
   if heap < known.size {
     model.later_values_are_ignored(rules, known, values, heap)
   } else {
-    earlier = heap - cycle.period
-    carried_value_is_right(rules, known, values, cycle, earlier)
+    earlier = heap - pattern.period
+    carried_value_is_right(rules, known, values, pattern, earlier)
     prove every value in 0..model.value_count {
       reaches(rules, values, earlier, value) == reaches(rules, values, heap, value)
     } by {
-      same_reach(rules, values, cycle, earlier, value)
+      same_reach(rules, values, pattern, earlier, value)
     }
   }
 }
 
 // Whether this heap is the next to which the pattern can be extended.
-spec fn is_next(rules: [Rule], values: [u16], cycle: Pattern, heap: Int) -> Bool {
-  is_far_out(rules, cycle, heap)
-    and heap + cycle.period < values.size
-    and repeats(values, cycle, heap + cycle.period)
+spec fn is_next(rules: [Rule], values: [u16], pattern: Pattern, heap: Int) -> Bool {
+  is_far_out(rules, pattern, heap)
+    and heap + pattern.period < values.size
+    and repeats(values, pattern, heap + pattern.period)
 }
 
-proof fn next_repeats(rules: [Rule], values: [u16], cycle: Pattern, heap: Int) {
-  require are_values(rules, values), is_next(rules, values, cycle, heap)
-  claim values[heap] == values[heap + cycle.period]
+proof fn next_repeats(rules: [Rule], values: [u16], pattern: Pattern, heap: Int) {
+  require are_values(rules, values), is_next(rules, values, pattern, heap)
+  claim values[heap] == values[heap + pattern.period]
 
   // If one value were lower, the other heap would reach it, and then so would its own heap.
-  same_reach(rules, values, cycle, heap, values[heap])
+  same_reach(rules, values, pattern, heap, values[heap])
 }
 
 // A move from the larger heap gives up the period from its smaller part, if that can spare it, so
 // that uneven parts never become equal.
-proof fn same_reach(rules: [Rule], values: [u16], cycle: Pattern, heap: Int, value: Int) {
-  require is_next(rules, values, cycle, heap)
-  claim reaches(rules, values, heap, value) == reaches(rules, values, heap + cycle.period, value)
+proof fn same_reach(rules: [Rule], values: [u16], pattern: Pattern, heap: Int, value: Int) {
+  require is_next(rules, values, pattern, heap)
+  claim reaches(rules, values, heap, value) == reaches(rules, values, heap + pattern.period, value)
 }
 
 // If both parts of a split are past the first repeat, moving a period's worth of matches from the
 // smaller to the larger changes neither value. This does that until the smaller is in the repeat.
-pub spec fn shortened(cycle: Pattern, small: Int) -> Int {
-  claim 0 <= small - result and result <= cycle.end()
+pub spec fn shortened(pattern: Pattern, small: Int) -> Int {
+  claim 0 <= small - result and result <= pattern.end()
   decreases max(small, 0)
 
-  if small <= cycle.end() { small } else { shortened(cycle, small - cycle.period) }
+  if small <= pattern.end() { small } else { shortened(pattern, small - pattern.period) }
 }
 
 pub proof fn shortened_is_as_good(
   rules: [Rule],
   values: [u16],
-  cycle: Pattern,
+  pattern: Pattern,
   heap: Int,
   small: Int,
   large: Int,
 ) {
-  spec less = shortened(cycle, small)
+  spec less = shortened(pattern, small)
 
-  require repeats(values, cycle, heap), is_legal(rules, heap, small, large)
+  require repeats(values, pattern, heap), is_legal(rules, heap, small, large)
 
   claim is_legal(rules, heap, less, large + small - less)
   claim worth(values, less, large + small - less) == worth(values, small, large)
 
   decreases small
 
-  if small > cycle.end() {
-    shortened_is_as_good(rules, values, cycle, heap, small - cycle.period, large + cycle.period)
+  if small > pattern.end() {
+    shortened_is_as_good(
+      rules,
+      values,
+      pattern,
+      heap,
+      small - pattern.period,
+      large + pattern.period,
+    )
   }
 }
 
@@ -135,30 +144,30 @@ pub proof fn shortened_is_as_good(
 pub proof fn copy_repeats(
   before: [u16],
   after: [u16],
-  cycle: Pattern,
+  pattern: Pattern,
   from: Int,
   to: Int,
   count: Int,
 ) {
-  require repeats(before, cycle, to), cycle.end() < to, 0 <= count <= to - from
-  require from == cycle.start + (to - cycle.start) % cycle.period
+  require repeats(before, pattern, to), pattern.end() < to, 0 <= count <= to - from
+  require from == pattern.start + (to - pattern.start) % pattern.period
   require to + count <= before.size == after.size
   require after[..to] == before[..to], after[to..to + count] == before[from..from + count]
-  claim repeats(after, cycle, to + count)
+  claim repeats(after, pattern, to + count)
 
-  periods = (to - cycle.start) / cycle.period
-  prove every heap in to - cycle.period..min(to, to + count - cycle.period) {
-    before[heap] == before[heap + cycle.period - to + from]
+  periods = (to - pattern.start) / pattern.period
+  prove every heap in to - pattern.period..min(to, to + count - pattern.period) {
+    before[heap] == before[heap + pattern.period - to + from]
   } by {
-    many_periods(before, cycle, to, heap + cycle.period - to + from, periods - 1)
+    many_periods(before, pattern, to, heap + pattern.period - to + from, periods - 1)
   }
 }
 
-proof fn many_periods(values: [u16], cycle: Pattern, size: Int, heap: Int, periods: Int) {
-  require repeats(values, cycle, size), heap >= cycle.start, periods >= 0
-  require heap + periods * cycle.period < size
-  claim values.get(heap) == values.get(heap + periods * cycle.period)
+proof fn many_periods(values: [u16], pattern: Pattern, size: Int, heap: Int, periods: Int) {
+  require repeats(values, pattern, size), heap >= pattern.start, periods >= 0
+  require heap + periods * pattern.period < size
+  claim values.get(heap) == values.get(heap + periods * pattern.period)
   decreases periods
 
-  if periods > 0 { many_periods(values, cycle, size, heap, periods - 1) }
+  if periods > 0 { many_periods(values, pattern, size, heap, periods - 1) }
 }

@@ -85,13 +85,13 @@ pub proof fn listed_move_is_right(sheet: Sheet, truth: [u16], heap: Int, target:
   claim if sheet.list_moves() returns list { list.gives_move(sheet.rules, truth, heap, target) }
   decreases heap
 
-  if heap >= sheet.values.size and sheet.finding is :forever(found) {
+  if heap >= sheet.values.size and sheet.finding is :forever(pattern) {
     pattern_holds(sheet, truth, heap)
-    listed_move_is_right(sheet, truth, heap - found.period, target)
+    listed_move_is_right(sheet, truth, heap - pattern.period, target)
 
     // This is why it's enough to try an entry on the heaps that were worked out.
     if sheet.list_moves() returns list and list.look_up(heap, target) is some(entry) {
-      works_a_period_later(sheet.rules, truth, found, entry, heap - found.period, target)
+      works_a_period_later(sheet.rules, truth, pattern, entry, heap - pattern.period, target)
     }
   }
 }
@@ -136,10 +136,10 @@ pub proof fn largest_piece_lowers(value: u16, total: u16, bit: Int) {
 proof fn pattern_holds(sheet: Sheet, truth: [u16], heap: Int) {
   require sheet.values.is_prefix_of(truth), are_values(sheet.rules, truth)
   require sheet.covers(heap), heap < truth.size
-  claim if sheet.usable_pattern() is some(found) { repeats(truth, found, heap + 1) }
+  claim if sheet.usable_pattern() is some(pattern) { repeats(truth, pattern, heap + 1) }
 
-  if sheet.finding is :forever(found) {
-    periodicity.theorem(sheet.rules, truth, found, sheet.values.size, truth.size)
+  if sheet.finding is :forever(pattern) {
+    periodicity.theorem(sheet.rules, truth, pattern, sheet.values.size, truth.size)
   }
 }
 
@@ -151,14 +151,14 @@ proof fn finds_one_as_good(sheet: Sheet, truth: [u16], heap: Int, small: Int, la
   }
 
   pattern_holds(sheet, truth, heap)
-  less = if sheet.usable_pattern() is some(found) {
-    periodicity.shortened(found, small)
+  less = if sheet.usable_pattern() is some(pattern) {
+    periodicity.shortened(pattern, small)
   } else {
     small
   }
 
-  if sheet.usable_pattern() is some(found) {
-    periodicity.shortened_is_as_good(sheet.rules, truth, found, heap, small, large)
+  if sheet.usable_pattern() is some(pattern) {
+    periodicity.shortened_is_as_good(sheet.rules, truth, pattern, heap, small, large)
   }
 
   look_up_is_right(sheet, truth, less)
@@ -169,12 +169,12 @@ proof fn finds_one_as_good(sheet: Sheet, truth: [u16], heap: Int, small: Int, la
 proof fn works_a_period_later(
   rules: [Rule],
   truth: [u16],
-  found: Pattern,
+  pattern: Pattern,
   entry: Entry,
   heap: Int,
   target: Int,
 ) {
-  require is_far_out(rules, found, heap), repeats(truth, found, heap + found.period + 1)
+  require is_far_out(rules, pattern, heap), repeats(truth, pattern, heap + pattern.period + 1)
   require works(rules, truth, entry, heap, target)
-  claim works(rules, truth, entry, heap + found.period, target)
+  claim works(rules, truth, entry, heap + pattern.period, target)
 }

@@ -5,7 +5,7 @@ import ./entries { Period }
 import ./example
 import ./game { HeapSize, Matches, Rule, are_values }
 import ./move_list { MoveList }
-import ./page { Page }
+import ./page { Page, width }
 import ./pattern { Finding, Pattern }
 import ./periodicity { is_far_out, repeats }
 import ./solution { Solution }
@@ -21,8 +21,12 @@ pub type Sheet { rules: List<Rule>, values: List<u16>, finding: Finding, table_e
   where table_end < values.size
   // Every value on a sheet is the one that the plain definition gives.
   claim are_values(@rules, @values)
-  claim if @finding is :forever(found) | :so_far(found) { repeats(@values, found, @values.size) }
-  claim if @finding is :forever(found) { is_far_out(@rules, found, @values.size - found.period) }
+  claim if @finding is :forever(pattern) | :so_far(pattern) {
+    repeats(@values, pattern, @values.size)
+  }
+  claim if @finding is :forever(pattern) {
+    is_far_out(@rules, pattern, @values.size - pattern.period)
+  }
 
 pub fn Sheet.new(take rules: List<Rule>, take values: List<u16>, table_end: Matches?) -> Sheet {
   proved require are_values(rules, values)
@@ -36,8 +40,8 @@ pub fn Sheet.new(take rules: List<Rule>, take values: List<u16>, table_end: Matc
 
 fn pocket_table_end(finding: Finding) -> Int {
   match finding {
-    :forever(found) | :so_far(found) if found.end() <= longest_table_end =>
-      (found.end() + 1).round_up(usual_columns) - 1
+    :forever(pattern) | :so_far(pattern) if pattern.end() <= longest_table_end =>
+      (pattern.end() + 1).round_up(usual_columns) - 1
     else => usual_table_end
   }
 }
@@ -50,7 +54,7 @@ spec fn Sheet.has_value(self, heap: Int) -> Bool { heap < @values.size or @findi
 // The pattern, if the table holds all of it.
 fn Sheet.usable_pattern(self) -> Pattern? {
   match @finding {
-    :forever(found) | :so_far(found) if found.end() <= @table_end => found
+    :forever(pattern) | :so_far(pattern) if pattern.end() <= @table_end => pattern
     else => none
   }
 }
@@ -66,8 +70,8 @@ fn Sheet.largest_covered(self) -> Int? {
 
 // What a reader keeps subtracting from a heap that's past the table, if any such heap is covered.
 fn Sheet.step_back(self) -> Period? {
-  found = try @usable_pattern()
-  if @largest_covered() == @table_end { none } else { found.period }
+  pattern = try @usable_pattern()
+  if @largest_covered() == @table_end { none } else { pattern.period }
 }
 
 // How far a reader has to search among splits. That keeps it short, even in a huge heap.
@@ -115,69 +119,69 @@ pub fn Sheet.text(self, name: Str, position: [HeapSize]? = none, has_moves: Bool
 
   list = if has_moves { some(@list_moves()) } else { none }
 
-  var sheet = Page.new()
-  sheet.line("=".repeat(page.width))
-  sheet.paragraph("MATCHSTICK CHEAT SHEET: {name}")
-  sheet.line("=".repeat(page.width))
+  var page = Page.new()
+  page.line("=".repeat(width))
+  page.paragraph("MATCHSTICK CHEAT SHEET: {name}")
+  page.line("=".repeat(width))
 
-  sheet.line("On your turn, pick one heap and make one move:")
-  for move in wording.moves(@rules) { sheet.paragraph(move, " * ") }
-  sheet.line("Whoever moves last wins.")
+  page.line("On your turn, pick one heap and make one move:")
+  for move in wording.moves(@rules) { page.paragraph(move, " * ") }
+  page.line("Whoever moves last wins.")
 
-  sheet.heading("WHAT EACH HEAP IS WORTH")
-  @write_table(edit sheet)
-  sheet.line("")
-  sheet.paragraph(@pattern_status())
-  sheet.paragraph(@coverage(has_moves))
+  page.heading("WHAT EACH HEAP IS WORTH")
+  @write_table(edit page)
+  page.line("")
+  page.paragraph(@pattern_status())
+  page.paragraph(@coverage(has_moves))
 
-  sheet.heading("HOW TO WIN")
-  for at, step in @steps(has_moves) { sheet.paragraph(step, "{at + 1}. ") }
+  page.heading("HOW TO WIN")
+  for at, step in @steps(has_moves) { page.paragraph(step, "{at + 1}. ") }
 
   if list is some(moves) {
-    sheet.heading("WHICH MOVE TO MAKE")
-    moves.write(@has_splits(), edit sheet)
+    page.heading("WHICH MOVE TO MAKE")
+    moves.write(@has_splits(), edit page)
   }
 
-  sheet.heading("EXAMPLE")
+  page.heading("EXAMPLE")
   solved = Solution.new(@rules, @values, @finding)
   chosen = example.choose(solved, @table_end)
   heaps = position else chosen
   if @largest_covered() is some(covered) and heaps.any(heap => heap > covered) {
-    sheet.paragraph("(This uses values that the sheet doesn't cover.)")
+    page.paragraph("(This uses values that the sheet doesn't cover.)")
   }
 
   proof if has_moves { whole_list_is_right(self, solved.all_values()) }
-  example.write(solved, heaps, list, edit sheet)
-  sheet.text
+  example.write(solved, heaps, list, edit page)
+  page.text
 }
 
-fn Sheet.write_table(self, edit sheet: Page) {
+fn Sheet.write_table(self, edit page: Page) {
   shown = @values[..@table_end + 1]
   label_width = max("{@table_end}".size, "heap".size)
   cell_width = 1 + max(shown.map(value => "{value}".size).max() else panic("heap 0 is shown"), 3)
-  is_too_wide = label_width + " |".size + usual_columns * cell_width > page.width
+  is_too_wide = label_width + " |".size + usual_columns * cell_width > width
   columns = if is_too_wide { usual_columns / 2 } else { usual_columns }
 
   header = List.filled_by(columns, column => "+{column}".pad_start(cell_width)).join("")
-  sheet.line("{"heap".pad_start(label_width)} |{header}")
-  sheet.line("{"-".repeat(label_width)}-+{"-".repeat(header.size)}")
+  page.line("{"heap".pad_start(label_width)} |{header}")
+  page.line("{"-".repeat(label_width)}-+{"-".repeat(header.size)}")
   for row, values in shown.chunks(columns) {
     cells = values.map(value => "{value}".pad_start(cell_width)).join("")
-    sheet.line("{"{row * columns}".pad_start(label_width)} |{cells}")
+    page.line("{"{row * columns}".pad_start(label_width)} |{cells}")
   }
 }
 
 fn Sheet.pattern_status(self) -> Text {
   last = @last().with_commas()
   match @finding {
-    :forever(found) => "Proved to last forever: {repetition(found)}."
-    :so_far(found) => "Not proved, and only checked up to heap {last}: {repetition(found)}."
+    :forever(pattern) => "Proved to last forever: {repetition(pattern)}."
+    :so_far(pattern) => "Not proved, and only checked up to heap {last}: {repetition(pattern)}."
     :no_pattern => "Checked up to heap {last}, and found no repeating pattern."
   }
 }
 
-fn repetition(found: Pattern) -> Text {
-  "from heap {found.start.with_commas()} on, the values repeat every {found.period.with_commas()}"
+fn repetition(pattern: Pattern) -> Text {
+  "from heap {pattern.start.with_commas()} on, the values repeat every {pattern.period.with_commas()}"
 }
 
 fn Sheet.coverage(self, has_moves: Bool) -> Text {
@@ -189,9 +193,9 @@ fn Sheet.coverage(self, has_moves: Bool) -> Text {
   if @step_back() is some(period) {
     text.add(" For a heap above {@table_end.with_commas()}, keep subtracting")
     text.add(" {period.with_commas()} until it is in the table.")
-  } else if @finding is :forever(found) | :so_far(found) and found.end() > @table_end {
-    text.add(" To print the whole pattern, use --table {found.end()}")
-    if has_moves and not move_list.has_room(@values, found.end()) { text.add(" without --moves") }
+  } else if @finding is :forever(pattern) | :so_far(pattern) and pattern.end() > @table_end {
+    text.add(" To print the whole pattern, use --table {pattern.end()}")
+    if has_moves and not move_list.has_room(@values, pattern.end()) { text.add(" without --moves") }
     text.add(".")
   }
 

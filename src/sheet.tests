@@ -150,12 +150,17 @@ fn expect_printed(sheet: Sheet) {
   expect prose.contains("forever") == (sheet.finding is :forever(_))
   expect prose.contains("up to heap {sheet.last().with_commas()}") != prose.contains("forever")
 
-  found = if sheet.finding is :forever(cycle) | :so_far(cycle) { some(cycle) } else { none }
-  expect number_after(prose, ": from heap ") == found?.start
-  expect number_after(prose, "repeat every ") == found?.period
+  pattern = if sheet.finding is :forever(repeating) | :so_far(repeating) {
+    some(repeating)
+  } else {
+    none
+  }
+
+  expect number_after(prose, ": from heap ") == pattern?.start
+  expect number_after(prose, "repeat every ") == pattern?.period
 
   // The table that it suggests is the shortest that holds the pattern.
-  end = found?.end() else 0
+  end = pattern?.end() else 0
   expect number_after(prose, "use --table ") == if end > sheet.table_end { some(end) } else { none }
 }
 
@@ -200,8 +205,8 @@ fn checked_coverage(sheet: Sheet) -> Text {
       + " keep subtracting {period.with_commas()} until it is in the table."
   }
 
-  if sheet.finding is :forever(found) | :so_far(found) and found.end() > sheet.table_end {
-    return "{covers} To print the whole pattern, use --table {found.end()}."
+  if sheet.finding is :forever(pattern) | :so_far(pattern) and pattern.end() > sheet.table_end {
+    return "{covers} To print the whole pattern, use --table {pattern.end()}."
   }
 
   covers

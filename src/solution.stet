@@ -9,19 +9,23 @@ pub type Solution {
   forever: Pattern?,           // An unproved pattern may break just past them, so it's left out.
 } where 1 <= values.size <= max_matches + 1
   claim are_values(@rules, @values)
-  claim if @forever is some(found) { is_proved(@rules, @values, found) }
+  claim if @forever is some(pattern) { is_proved(@rules, @values, pattern) }
 
-pub spec fn is_proved(rules: [Rule], values: [u16], found: Pattern) -> Bool {
-  repeats(values, found, values.size) and is_far_out(rules, found, values.size - found.period)
+pub spec fn is_proved(rules: [Rule], values: [u16], pattern: Pattern) -> Bool {
+  repeats(values, pattern, values.size) and is_far_out(rules, pattern, values.size - pattern.period)
 }
 
 pub fn Solution.new(rules: [Rule], values: [u16], finding: Finding) -> Solution {
   proved require are_values(rules, values)
-  proved require if finding is :forever(found) { is_proved(rules, values, found) }
+  proved require if finding is :forever(pattern) { is_proved(rules, values, pattern) }
   claim result.rules == rules and result.values == values
   claim result.all_values().size == if finding is :forever(_) { 1_000_000_001 } else { values.size }
 
-  Solution { rules, values, forever: if finding is :forever(found) { some(found) } else { none } }
+  Solution {
+    rules,
+    values,
+    forever: if finding is :forever(pattern) { some(pattern) } else { none },
+  }
 }
 
 // The value of every heap that has one.
@@ -29,25 +33,25 @@ pub spec fn Solution.all_values(self) -> [u16] {
   // Each is the one that the plain definition gives.
   claim are_values(@rules, result) and @values.is_prefix_of(result)
 
-  proof if @forever is some(found) {
-    all = carried_on(@values, found, max_heap_size + 1)
-    periodicity.carrying_on_is_right(@rules, @values, all, found)
+  proof if @forever is some(pattern) {
+    all = carried_on(@values, pattern, max_heap_size + 1)
+    periodicity.carrying_on_is_right(@rules, @values, all, pattern)
   }
 
-  if @forever is some(found) { carried_on(@values, found, max_heap_size + 1) } else { @values }
+  if @forever is some(pattern) { carried_on(@values, pattern, max_heap_size + 1) } else { @values }
 }
 
-spec fn carried_on(values: [u16], found: Pattern, size: Int) -> [u16] {
+spec fn carried_on(values: [u16], pattern: Pattern, size: Int) -> [u16] {
   claim result.size == max(size, values.size) and values.is_prefix_of(result)
-  claim if repeats(values, found, values.size) and found.end() < values.size {
-    repeats(result, found, result.size)
+  claim if repeats(values, pattern, values.size) and pattern.end() < values.size {
+    repeats(result, pattern, result.size)
   }
 
   decreases max(size, 0)
 
   if size <= values.size { return values }
-  earlier = carried_on(values, found, size - 1)
-  earlier + [earlier.get(size - 1 - found.period) else 0]
+  earlier = carried_on(values, pattern, size - 1)
+  earlier + [earlier.get(size - 1 - pattern.period) else 0]
 }
 
 pub fn Solution.has_value(self, heap: HeapSize) -> Bool {
@@ -61,14 +65,18 @@ pub fn Solution.has_value(self, heap: HeapSize) -> Bool {
 pub fn Solution.stand_in(self, heap: HeapSize) -> Matches {
   require @has_value(heap)
 
-  if @forever is some(found) { stepped_back(heap, @values.size - 1, found.period) } else { heap }
+  if @forever is some(pattern) {
+    stepped_back(heap, @values.size - 1, pattern.period)
+  } else {
+    heap
+  }
 }
 
 pub fn Solution.value(self, heap: HeapSize) -> u16 {
   claim @all_values().get(heap) == result
 
-  proof if @forever is some(found) and @has_value(heap) {
-    value_is_kept(@all_values(), found, @values.size - 1, heap)
+  proof if @forever is some(pattern) and @has_value(heap) {
+    value_is_kept(@all_values(), pattern, @values.size - 1, heap)
   }
 
   @values[@stand_in(heap)]
@@ -84,11 +92,11 @@ pub proof fn move_carries_over(solved: Solution, heap: HeapSize, small: Int, lar
         == worth(solved.values, small, large)
   }
 
-  if solved.forever is some(found) {
+  if solved.forever is some(pattern) {
     move_is_kept(
       solved.rules,
       solved.all_values(),
-      found,
+      pattern,
       solved.values.size - 1,
       heap,
       small,
@@ -97,26 +105,26 @@ pub proof fn move_carries_over(solved: Solution, heap: HeapSize, small: Int, lar
   }
 }
 
-proof fn value_is_kept(all: [u16], found: Pattern, last: Int, heap: Int) {
-  require repeats(all, found, all.size), found.end() <= last, heap < all.size
-  claim all.get(heap) == all.get(kept_subtracting(heap, last, found.period))
+proof fn value_is_kept(all: [u16], pattern: Pattern, last: Int, heap: Int) {
+  require repeats(all, pattern, all.size), pattern.end() <= last, heap < all.size
+  claim all.get(heap) == all.get(kept_subtracting(heap, last, pattern.period))
   decreases max(heap - last, 0)
 
-  if heap > last { value_is_kept(all, found, last, heap - found.period) }
+  if heap > last { value_is_kept(all, pattern, last, heap - pattern.period) }
 }
 
 proof fn move_is_kept(
   rules: [Rule],
   all: [u16],
-  found: Pattern,
+  pattern: Pattern,
   last: Int,
   heap: Int,
   small: Int,
   large: Int,
 ) {
-  spec stand_in = kept_subtracting(heap, last, found.period)
+  spec stand_in = kept_subtracting(heap, last, pattern.period)
 
-  require repeats(all, found, all.size), is_far_out(rules, found, last + 1 - found.period)
+  require repeats(all, pattern, all.size), is_far_out(rules, pattern, last + 1 - pattern.period)
   require heap < all.size
 
   claim if is_legal(rules, stand_in, small, large) {
@@ -127,6 +135,6 @@ proof fn move_is_kept(
   decreases max(heap - last, 0)
 
   if heap > last {
-    move_is_kept(rules, all, found, last, heap - found.period, small, large)
+    move_is_kept(rules, all, pattern, last, heap - pattern.period, small, large)
   }
 }

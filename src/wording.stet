@@ -38,18 +38,18 @@ fn sentences(rules: [Rule]) -> List<Sentence> {
 
   // Most games don't care whether a move empties the heap, and then one sentence says both.
   is_simple = counts(rules, :clear) == counts(rules, :shrink)
-  var found = List<Sentence>()
+  var kept = List<Sentence>()
   for outcome in Outcome.all {
     items = counts(rules, outcome)
     if items.is_empty() { continue }
     match outcome {
       :clear if is_simple => {}
-      :shrink if is_simple => found.push(Sentence { counts: items, outcome: none })
-      else => found.push(Sentence { counts: items, outcome })
+      :shrink if is_simple => kept.push(Sentence { counts: items, outcome: none })
+      else => kept.push(Sentence { counts: items, outcome })
     }
   }
 
-  found
+  kept
 }
 
 fn counts(rules: [Rule], outcome: Outcome) -> List<Count> {

@@ -1,8 +1,7 @@
 // Finds the entries for a row in the list of moves.
 import ./game { HeapSize, Matches, Move, Outcome, Rule, is_legal, max_matches, offers, worth }
+import ./pattern { Period }
 import ./spans { Spans, span }
-
-pub type Period = Int where 1 <= it <= max_matches
 
 // A move, put so that it can be tried on a heap of any size.
 pub type Entry =
@@ -119,7 +118,7 @@ pub fn Entry.text(self) -> Text {
 pub type Finder {
   pub readonly rules: [Rule],
   pub readonly values: [u16],
-  pub readonly period: Period?,  // The sheet's. A row is asked for with this one, or with none.
+  pub readonly period: Period?,  // What the sheet says to keep subtracting, if anything.
   offered: List<[Bool; 4]>,      // Whether some rule allows each count, with each outcome.
   shrink_counts: List<Matches>,  // The counts that may leave one heap, from the fewest up.
   split_counts: List<Matches>,   // Those that may leave two.
@@ -177,47 +176,56 @@ fn counts_with(offered: [[Bool; 4]], wanted: [Outcome]) -> List<Matches> {
   counts
 }
 
-// Returns the first entry that works for each target below the heap's value. With a period, each
-// also has to work on the heaps that come down to this one, so there may be no such row.
-pub fn Finder.row(edit self, heap: Matches, period: Period?) -> List<Entry>? {
-  require period is none or period == @period
+// A row may be *repeated*, and then it also stands for each larger heap that comes down to its own.
+// Any other row stands for just its own heap, as if there were no period.
+fn Finder.period_of_row(self, is_repeated: Bool) -> Period? {
+  if is_repeated { @period } else { none }
+}
+
+// Returns the first entry that works for each target below the heap's value. A repeated row's
+// entries have to work on its larger heaps too, so there may be no such row.
+pub fn Finder.row(edit self, heap: Matches, is_repeated: Bool) -> List<Entry>? {
+  spec period = (old self).period_of_row(is_repeated)
+
   claim @rules == old @rules and @values == old @values and @period == old @period
   claim (result is not none) == has_row(@rules, @values, heap, period)
-  claim if result is some(found) { is_row(@rules, @values, found, heap, period) }
+  claim if result is some(entries) { is_row(@rules, @values, entries, heap, period) }
 
   var row = List<Entry>()
-  for target in 0..Int(@values[heap]) { row.push(try @first_entry(heap, target, period)) }
+  for target in 0..Int(@values[heap]) { row.push(try @first_entry(heap, target, is_repeated)) }
   row
 }
 
-fn Finder.first_entry(edit self, heap: Matches, target: Int, period: Period?) -> Entry? {
+fn Finder.first_entry(edit self, heap: Matches, target: Int, is_repeated: Bool) -> Entry? {
+  spec period = (old self).period_of_row(is_repeated)
+
   require heap < @values.size
-  proved require period is none or period == @period
   claim @rules == old @rules and @values == old @values and @period == old @period
   claim match result {
     some(entry) => is_first(@rules, @values, entry, heap, target, period)
     none => every entry: Entry { not lasts(@rules, @values, entry, heap, target, period) }
   }
 
-  if @lasts(:all, heap, target, period) { return :all }
-  if @fewest_taken(heap, target, period) is some(taken) { return :count(taken, 0) }
+  if @lasts(:all, heap, target, is_repeated) { return :all }
+  if @fewest_taken(heap, target, is_repeated) is some(taken) { return :count(taken, 0) }
 
-  (taken, part) = try @first_split(heap, target, period)
+  (taken, part) = try @first_split(heap, target, is_repeated)
   :count(taken, part)
 }
 
 // This skips the counts that may only clear the heap, since they last no longer than `:all`.
-fn Finder.fewest_taken(self, heap: Matches, target: Int, period: Period?) -> Matches? {
+fn Finder.fewest_taken(self, heap: Matches, target: Int, is_repeated: Bool) -> Matches? {
+  spec period = @period_of_row(is_repeated)
+
   require heap < @values.size
   proved require not lasts(@rules, @values, :all, heap, target, period)
-  proved require period is none or period == @period
-  claim if result is some(found) {
-    lasts(@rules, @values, :count(found, 0), heap, target, period)
+  claim if result is some(fewest) {
+    lasts(@rules, @values, :count(fewest, 0), heap, target, period)
   }
 
   claim every other: Matches {
     if lasts(@rules, @values, :count(other, 0), heap, target, period) {
-      result is some(found) and found <= other
+      result is some(fewest) and fewest <= other
     }
   }
 
@@ -227,7 +235,7 @@ fn Finder.fewest_taken(self, heap: Matches, target: Int, period: Period?) -> Mat
     }
 
     if taken > heap { break }
-    if @lasts(:count(taken, 0), heap, target, period) { return taken }
+    if @lasts(:count(taken, 0), heap, target, is_repeated) { return taken }
   }
 
   none
@@ -238,24 +246,25 @@ fn Finder.first_split(
   edit self,
   heap: Matches,
   target: Int,
-  period: Period?,
+  is_repeated: Bool,
 ) -> (Matches, Matches)? {
+  spec period = (old self).period_of_row(is_repeated)
+
   require heap < @values.size
-  proved require period is none or period == @period
   claim @rules == old @rules and @values == old @values and @period == old @period
-  claim if result is some(found) {
-    found.1 > 0 and lasts(@rules, @values, :count(found.0, found.1), heap, target, period)
+  claim if result is some((taken, part)) {
+    part > 0 and lasts(@rules, @values, :count(taken, part), heap, target, period)
   }
 
   claim every count: Matches {
     every small: Matches {
       if small > 0 and lasts(@rules, @values, :count(count, small), heap, target, period) {
-        result is some(found) and (found.0 < count or (found.0 == count and found.1 <= small))
+        result is some((taken, part)) and (taken < count or (taken == count and part <= small))
       }
     }
   }
 
-  needed = @span_needed(heap, period)
+  needed = @span_needed(heap, is_repeated)
   for at, taken in @split_counts {
     invariant every earlier in @split_counts[..at] {
       every small: Matches {
@@ -279,7 +288,7 @@ fn Finder.first_split(
         not lasts(@rules, @values, :count(taken, less), heap, target, period)
       }
 
-      if @lasts(:count(taken, part), heap, target, period) { return (taken, part) }
+      if @lasts(:count(taken, part), heap, target, is_repeated) { return (taken, part) }
     }
   }
 
@@ -287,35 +296,42 @@ fn Finder.first_split(
 }
 
 // The span that an entry's larger part needs, if the entry is to last.
-fn Finder.span_needed(self, heap: Matches, period: Period?) -> Int {
-  if period is none { 1 } else { @values.size - heap }
+fn Finder.span_needed(self, heap: Matches, is_repeated: Bool) -> Int {
+  if @period_of_row(is_repeated) is none { 1 } else { @values.size - heap }
 }
 
 // The searches call this for each entry that they try, so it rules most out in a few steps.
-inline fn Finder.lasts(self, entry: Entry, heap: Matches, target: Int, period: Period?) -> Bool {
-  require heap < @values.size
-  proved require entry.small() <= entry.large(heap), period is none or period == @period
-  claim result == lasts(@rules, @values, entry, heap, target, period)
+inline fn Finder.lasts(self, entry: Entry, heap: Matches, target: Int, is_repeated: Bool) -> Bool {
+  spec period = @period_of_row(is_repeated)
 
-  proof lasting_needs_span(@rules, @values, entry, heap, target, period)
-  @works(entry, heap, target)
-    and (entry is :all or @spans.by_heap[entry.on(heap).large] >= @span_needed(heap, period))
-    and @works_on_each(entry, heap, target, period)
-}
-
-// A pattern is only proved once its values go so far that an entry which lasts works forever.
-fn Finder.works_on_each(self, entry: Entry, heap: Matches, target: Int, period: Period?) -> Bool {
   require heap < @values.size
   proved require entry.small() <= entry.large(heap)
   claim result == lasts(@rules, @values, entry, heap, target, period)
 
-  var size: Int = heap
+  proof lasting_needs_span(@rules, @values, entry, heap, target, period)
+  @works(entry, heap, target)
+    and (entry is :all or @spans.by_heap[entry.on(heap).large] >= @span_needed(heap, is_repeated))
+    and (not is_repeated or @works_on_larger_heaps(entry, heap, target))
+}
+
+// Tries the entry on each larger heap that comes down to this one, as far as the values go. That's
+// enough for a proved pattern too, as `listed_move_is_right` in reader.stet shows.
+fn Finder.works_on_larger_heaps(self, entry: Entry, heap: Matches, target: Int) -> Bool {
+  proved require entry.small() <= entry.large(heap)
+  claim result
+    == if @period is some(step) and heap + step < @values.size {
+      lasts(@rules, @values, entry, heap + step, target, @period)
+    }
+
+  step = @period else return true
+  var size: Int = heap + step
   while size < @values.size {
-    invariant lasts(@rules, @values, entry, heap, target, period)
-      == (size >= @values.size or lasts(@rules, @values, entry, size, target, period))
+    invariant (heap + step >= @values.size
+        or lasts(@rules, @values, entry, heap + step, target, step))
+      == (size >= @values.size or lasts(@rules, @values, entry, size, target, step))
 
     if not @works(entry, size, target) { return false }
-    size += period else return true
+    size += step
   }
 
   true

@@ -7,7 +7,7 @@ fn row_of(line: Str, heap: Matches, period: Period? = none) -> Text? {
   rules = rules_of(line)
   values = grundy.values(rules, 100)
   var finder = Finder.new(rules, values, period)
-  texts(try finder.row(heap, period)).join(" ")
+  texts(try finder.row(heap, is_repeated: period is not none)).join(" ")
 }
 
 test "the whole heap comes first, then a count, and then a split" {
@@ -35,6 +35,10 @@ test "rows match the plain version" (game: SmallGame, period: ShortPeriod?) {
   var finder = Finder.new(rules, values, period)
   for heap in 0..=last {
     heaps = if period is some(step) { plain.stood_for(heap, step, last) } else { [heap] }
-    expect finder.row(heap, period).map(row => texts(row)) == plain.row(rules, truth, heaps)
+    repeated = finder.row(heap, is_repeated: true).map(row => texts(row))
+    expect repeated == plain.row(rules, truth, heaps)
+
+    alone = finder.row(heap, is_repeated: false).map(row => texts(row))
+    expect alone == plain.row(rules, truth, [heap])
   }
 }

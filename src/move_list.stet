@@ -1,8 +1,8 @@
 // The list in which a reader looks up a move, by its heap and its target.
-import ./entries { Entry, Finder, Period, has_row, is_row, lasts, works }
+import ./entries { Entry, Finder, has_row, is_row, lasts, works }
 import ./game { HeapSize, Matches, Move, Rule, are_values }
 import ./page { Page }
-import ./pattern { kept_subtracting, stepped_back }
+import ./pattern { Period, kept_subtracting, stepped_back }
 
 pub const max_entries = 20_000
 
@@ -115,8 +115,8 @@ pub fn MoveList.new(
       )
     }
 
-    repeat = if period is some(step) and heap > end - step { period } else { none }
-    rows.push(finder.row(heap, repeat) else panic("each target has an entry"))
+    is_repeated = period is some(step) and heap > end - step
+    rows.push(finder.row(heap, is_repeated) else panic("each target has an entry"))
   }
 
   list = MoveList { rows, step_back: if largest_covered == end { none } else { period } }
@@ -157,8 +157,8 @@ fn first_end(edit finder: Finder, table_end: Matches, period: Period, room: Size
   require table_end < room <= finder.values.size
   proved require finder.period == period, steps_back(finder.values, table_end, period)
   claim finder.rules == rules and finder.values == values and finder.period == period
-  claim if result is some(found) {
-    table_end <= found < room and can_end(rules, values, found, period)
+  claim if result is some(first) {
+    table_end <= first < room and can_end(rules, values, first, period)
   }
 
   claim every sooner in table_end..(result else room) { not can_end(rules, values, sooner, period) }
@@ -172,20 +172,20 @@ fn first_end(edit finder: Finder, table_end: Matches, period: Period, room: Size
     invariant every sooner in table_end..low { not can_end(rules, values, sooner, period) }
 
     proof can_end_later(rules, values, table_end, period, end)
-    if has_last_rows(edit finder, end, period) { high = end } else { low = end + 1 }
+    if has_last_rows(edit finder, end) { high = end } else { low = end + 1 }
     end = min(2 * low, (low + high) / 2)
   }
 
   if high < room { high } else { none }
 }
 
-fn has_last_rows(edit finder: Finder, end: Matches, period: Period) -> Bool {
+fn has_last_rows(edit finder: Finder, end: Matches) -> Bool {
   claim finder.rules == old finder.rules and finder.values == old finder.values
   claim finder.period == old finder.period
-  claim result == can_end(finder.rules, finder.values, end, period)
+  claim result == can_end(finder.rules, finder.values, end, finder.period)
 
-  for heap in end - period + 1..end + 1 {
-    if finder.row(heap, period) is none { return false }
+  for heap in end - (finder.period else 0) + 1..end + 1 {
+    if finder.row(heap, is_repeated: true) is none { return false }
   }
 
   true

@@ -2,9 +2,11 @@
 import ./game { HeapSize, Matches, Rule, max_matches }
 import ./periodicity { is_far_out, repeats }
 
+pub type Period = Int where 1 <= it <= max_matches
+
 // From heap `start` on, adding `period` matches doesn't change a heap's value. A pattern never
 // starts at 0, since an empty heap can't be one part of a split.
-pub data Pattern { start: Matches, period: Matches } where start > 0 and period > 0
+pub data Pattern { start: Matches, period: Period } where start > 0
 
 // The largest heap of the first repeat. A table that goes this far holds the whole pattern.
 pub fn Pattern.end(self) -> Int { @start + @period - 1 }
@@ -19,8 +21,7 @@ pub spec fn kept_subtracting(heap: Int, end: Int, period: Int) -> Int {
 }
 
 // The same in one step, however large the heap is.
-pub fn stepped_back(heap: HeapSize, end: Matches, period: Matches) -> Matches {
-  require period > 0
+pub fn stepped_back(heap: HeapSize, end: Matches, period: Period) -> Matches {
   claim result == kept_subtracting(heap, end, period)
 
   if heap <= end { return heap }

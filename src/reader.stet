@@ -14,7 +14,7 @@ spec fn Sheet.look_up(self, heap: Int) -> u16? {
   decreases max(heap, 0)
 
   if heap <= @table_end { return @values.get(heap) }
-  if @step_back() is some(period) and period > 0 { @look_up(heap - period) } else { none }
+  if @step_back() is some(period) { @look_up(heap - period) } else { none }
 }
 
 // "Try that heap's moves until what you leave of it is worth the target. The smaller part never has

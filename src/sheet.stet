@@ -1,12 +1,11 @@
 // Lays out the cheat sheet.
 part reader
 
-import ./entries { Period }
 import ./example
 import ./game { HeapSize, Matches, Rule, are_values }
 import ./move_list { MoveList }
 import ./page { Page, width }
-import ./pattern { Finding, Pattern }
+import ./pattern { Finding, Pattern, Period }
 import ./periodicity { is_far_out, repeats }
 import ./solution { Solution }
 import ./wording

@@ -2,8 +2,8 @@
 //
 // A period later, the same move leaves a larger part that has grown by the period. So the move only
 // goes on working for as long as that part keeps its value.
-import ./entries { Period }
 import ./game { Matches, worth }
+import ./pattern { Period }
 
 // How many matches must be added to a heap, a period at a time, before its value changes or it's
 // past the last heap. With no period, every span is 1.

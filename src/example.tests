@@ -1,12 +1,12 @@
 import ./game { Rule }
 import ./grundy
-import ./plain { SmallGame, rules_of, solution_of }
+import ./plain { SmallGame, rules_of }
 
 fn worked(line: Str, heaps: [HeapSize]) -> Text { prose_of(rules_of(line), heaps) }
 
 fn prose_of(rules: [Rule], heaps: [HeapSize]) -> Text {
   var page = Page.new()
-  write(solution_of(rules, grundy.values(rules, 20)), heaps, none, edit page)
+  write(Solution.new(rules, grundy.values(rules, 20)), heaps, none, edit page)
   page.text.words().list().join(" ")
 }
 
@@ -37,7 +37,7 @@ type TableEnd = Int where 1 <= it <= 20
 test "the chosen position is in the table, and a win if possible" (game: SmallGame, end: TableEnd) {
   rules = plain.expanded(game)
   values = grundy.values(rules, end)
-  solved = solution_of(rules, values)
+  solved = Solution.new(rules, values)
   heaps = choose(solved, end)
   expect heaps.all(heap => 1 <= heap <= end)
   expect (total(solved, heaps) != 0) == values.any(value => value != 0)

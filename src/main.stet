@@ -9,21 +9,24 @@ import ./grundy
 import ./move_list
 import ./notation
 import ./sheet { Sheet }
+import ./solution { Solution }
 
 fn sheet_text(options: Options) -> Text {
   // The sheet is for the game that was read, and its values and table go as far as was asked.
-  claim before Sheet.new(shown, solved, table_end) {
-    solved.size > max(options.up_to, options.table else 0)
+  claim before Sheet.new(solved, table_end) {
+    solved.values.size > max(options.up_to, options.table else 0)
       and table_end == options.table
-      and any notation.parse(words) returned given { words == options.rules and shown == given }
+      and any notation.parse(words) returned given {
+        words == options.rules and solved.rules == given
+      }
   }
 
   // They go as far as the position's heaps too, but never past heap 100,000.
-  claim before Sheet.new(_, solved, _) {
-    solved.size <= 100_001
+  claim before Sheet.new(solved, _) {
+    solved.values.size <= 100_001
       and if options.heaps is some(sizes) {
         any notation.parse_heaps(word) returned given {
-          word == sizes and every heap in given { solved.size > min(heap, 100_000) }
+          word == sizes and every heap in given { solved.values.size > min(heap, 100_000) }
         }
       }
   }
@@ -50,7 +53,8 @@ fn sheet_text(options: Options) -> Text {
   if position?.max() is some(largest) { last = max(last, min(largest, max_matches)) }
 
   values = crew.values(rules, last)
-  Sheet.new(rules, values, options.table).text(options.rules.join(" "), position, options.moves)
+  sheet = Sheet.new(Solution.new(rules, values), options.table)
+  sheet.text(options.rules.join(" "), position, options.moves)
 }
 
 fn report(exit_code: u8, message: Str) -> u8 {

@@ -54,7 +54,7 @@ test "a list that relies on a pattern matches the plain version" (
   rules = plain.expanded(game)
   values = grundy.values(rules, last)
   finding = pattern.find(rules, values)
-  (:forever(pattern) | :so_far(pattern)) = finding else return
+  pattern = finding.pattern() else return
 
   // Three times as many heaps stand in for those of any size.
   covered: Int? = if finding is :forever(_) { none } else { last }

@@ -43,6 +43,21 @@ pub type Finding =
   | so_far(Pattern)  // It holds up to the last value, but that doesn't prove it.
   | no_pattern
 
+// The pattern, whether or not it's proved.
+pub fn Finding.pattern(self) -> Pattern? {
+  if self is :forever(pattern) | :so_far(pattern) { pattern } else { none }
+}
+
+// Whether any pattern holds for all these values, and a proved one meets the periodicity theorem.
+pub spec fn Finding.holds(self, rules: [Rule], values: [u16]) -> Bool {
+  match self {
+    :forever(pattern) => repeats(values, pattern, values.size)
+      and is_far_out(rules, pattern, values.size - pattern.period)
+    :so_far(pattern) => repeats(values, pattern, values.size)
+    :no_pattern => true
+  }
+}
+
 // A pattern that is called certain holds in every longer table of the game's values.
 pub proof fn forever_is_forever(rules: [Rule], values: [u16], longer: [u16]) {
   require 1 <= values.size <= max_matches + 1, rules.size <= 1 << 48
@@ -56,9 +71,7 @@ pub proof fn forever_is_forever(rules: [Rule], values: [u16], longer: [u16]) {
 
 pub fn find(rules: [Rule], values: [u16]) -> Finding {
   require 1 <= values.size <= max_matches + 1
-  claim if result is :forever(pattern) | :so_far(pattern) { repeats(values, pattern, values.size) }
-
-  claim if result is :forever(pattern) { is_far_out(rules, pattern, values.size - pattern.period) }
+  claim result.holds(rules, values)
 
   most_taken = longest_take(rules)
   has_splits = rules.any(rule => rule.outcome.is_split)

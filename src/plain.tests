@@ -2,14 +2,8 @@
 import sim
 import ./game { Outcome, Rule }
 import ./notation
-import ./pattern
-import ./solution { Solution }
 
 pub fn rules_of(line: Str) -> List<Rule> { notation.parse(line.words().map(word => "{word}")) }
-
-pub fn solution_of(rules: [Rule], known: [u16]) -> Solution {
-  Solution.new(rules, known, pattern.find(rules, known))
-}
 
 // Returns the heaps that each move leaves.
 pub fn moves(rules: [Rule], heap: Int) -> List<List<Int>> {

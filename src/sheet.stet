@@ -2,11 +2,10 @@
 part reader
 
 import ./example
-import ./game { HeapSize, Matches, Rule, are_values }
+import ./game { HeapSize, Matches }
 import ./move_list { MoveList }
 import ./page { Page, width }
-import ./pattern { Finding, Pattern, Period }
-import ./periodicity { is_far_out, repeats }
+import ./pattern { Pattern, Period }
 import ./solution { Solution }
 import ./wording
 
@@ -16,46 +15,33 @@ const usual_columns = 10
 const longest_table_end = 199
 const usual_table_end = 99
 
-pub type Sheet { rules: List<Rule>, values: List<u16>, finding: Finding, table_end: Matches }
-  where table_end < values.size
-  // Every value on a sheet is the one that the plain definition gives.
-  claim are_values(@rules, @values)
-  claim if @finding is :forever(pattern) | :so_far(pattern) {
-    repeats(@values, pattern, @values.size)
-  }
-  claim if @finding is :forever(pattern) {
-    is_far_out(@rules, pattern, @values.size - pattern.period)
-  }
+pub type Sheet { pub readonly solved: Solution, table_end: Matches }
+  where table_end < solved.values.size
 
-pub fn Sheet.new(take rules: List<Rule>, take values: List<u16>, table_end: Matches?) -> Sheet {
-  proved require are_values(rules, values)
-  claim result.rules == rules and result.values == values
+pub fn Sheet.new(take solved: Solution, table_end: Matches?) -> Sheet {
+  claim result.solved == solved
   claim if table_end is some(asked) { result.table_end == asked }
 
-  finding = pattern.find(rules, values)
-  end = table_end else min(pocket_table_end(finding), values.size - 1)
-  Sheet { rules, values, finding, table_end: end }
+  end = table_end else min(pocket_table_end(solved.finding.pattern()), solved.last())
+  Sheet { solved, table_end: end }
 }
 
-fn pocket_table_end(finding: Finding) -> Int {
-  match finding {
-    :forever(pattern) | :so_far(pattern) if pattern.end() <= longest_table_end =>
-      (pattern.end() + 1).round_up(usual_columns) - 1
+fn pocket_table_end(pattern: Pattern?) -> Int {
+  match pattern?.end() {
+    some(end) if end <= longest_table_end => (end + 1).round_up(usual_columns) - 1
     else => usual_table_end
   }
 }
 
-// The largest heap whose value was worked out.
-fn Sheet.last(self) -> Int { @values.size - 1 }
-
-spec fn Sheet.has_value(self, heap: Int) -> Bool { heap < @values.size or @finding is :forever(_) }
+// Unlike `Solution.has_value`, this goes past a billion, so that the promises to a reader do too.
+spec fn Sheet.has_value(self, heap: Int) -> Bool {
+  heap < @solved.values.size or @solved.finding is :forever(_)
+}
 
 // The pattern, if the table holds all of it.
 fn Sheet.usable_pattern(self) -> Pattern? {
-  match @finding {
-    :forever(pattern) | :so_far(pattern) if pattern.end() <= @table_end => pattern
-    else => none
-  }
+  pattern = try @solved.finding.pattern()
+  if pattern.end() <= @table_end { pattern } else { none }
 }
 
 // The largest heap whose value a reader can find, or none if there's no limit.
@@ -64,7 +50,7 @@ fn Sheet.largest_covered(self) -> Int? {
   claim if result is some(heap) { heap >= @table_end }
 
   if @usable_pattern() is none { return @table_end }
-  if @finding is :forever(_) { none } else { @last() }
+  if @solved.finding is :forever(_) { none } else { @solved.last() }
 }
 
 // What a reader keeps subtracting from a heap that's past the table, if any such heap is covered.
@@ -77,7 +63,7 @@ fn Sheet.step_back(self) -> Period? {
 fn Sheet.largest_small_part(self) -> Int? { @usable_pattern()?.end() }
 
 fn Sheet.list_moves(self) -> MoveList {
-  claim if succeeds { result.is_right(@rules, @values) }
+  claim if succeeds { result.is_right(@solved.rules, @solved.values) }
 
   // The list covers the heaps that the sheet does, and no others that have a value.
   claim if succeeds {
@@ -86,7 +72,7 @@ fn Sheet.list_moves(self) -> MoveList {
     }
   }
 
-  MoveList.new(@rules, @values, @table_end, @step_back(), @largest_covered())
+  MoveList.new(@solved.rules, @solved.values, @table_end, @step_back(), @largest_covered())
 }
 
 // The example works through `position`, or else through one that we choose.
@@ -102,9 +88,7 @@ pub fn Sheet.text(self, name: Str, position: [HeapSize]? = none, has_moves: Bool
 
   // The example is for this game, and for the user's real heaps.
   claim before example.write(solved, worked, _, _) {
-    solved.rules == @rules
-      and solved.values == @values
-      and if position is some(heaps) { worked == heaps }
+    solved == @solved and if position is some(heaps) { worked == heaps }
   }
 
   // The example goes by the list that was printed, if any was.
@@ -124,7 +108,7 @@ pub fn Sheet.text(self, name: Str, position: [HeapSize]? = none, has_moves: Bool
   page.line("=".repeat(width))
 
   page.line("On your turn, pick one heap and make one move:")
-  for move in wording.moves(@rules) { page.paragraph(move, " * ") }
+  for move in wording.moves(@solved.rules) { page.paragraph(move, " * ") }
   page.line("Whoever moves last wins.")
 
   page.heading("WHAT EACH HEAP IS WORTH")
@@ -142,20 +126,19 @@ pub fn Sheet.text(self, name: Str, position: [HeapSize]? = none, has_moves: Bool
   }
 
   page.heading("EXAMPLE")
-  solved = Solution.new(@rules, @values, @finding)
-  chosen = example.choose(solved, @table_end)
+  chosen = example.choose(@solved, @table_end)
   heaps = position else chosen
   if @largest_covered() is some(covered) and heaps.any(heap => heap > covered) {
     page.paragraph("(This uses values that the sheet doesn't cover.)")
   }
 
-  proof if has_moves { whole_list_is_right(self, solved.all_values()) }
-  example.write(solved, heaps, list, edit page)
+  proof if has_moves { whole_list_is_right(self, @solved.all_values()) }
+  example.write(@solved, heaps, list, edit page)
   page.text
 }
 
 fn Sheet.write_table(self, edit page: Page) {
-  shown = @values[..@table_end + 1]
+  shown = @solved.values[..@table_end + 1]
   label_width = max("{@table_end}".size, "heap".size)
   cell_width = 1 + max(shown.map(value => "{value}".size).max() else panic("heap 0 is shown"), 3)
   is_too_wide = label_width + " |".size + usual_columns * cell_width > width
@@ -171,8 +154,8 @@ fn Sheet.write_table(self, edit page: Page) {
 }
 
 fn Sheet.pattern_status(self) -> Text {
-  last = @last().with_commas()
-  match @finding {
+  last = @solved.last().with_commas()
+  match @solved.finding {
     :forever(pattern) => "Proved to last forever: {repetition(pattern)}."
     :so_far(pattern) => "Not proved, and only checked up to heap {last}: {repetition(pattern)}."
     :no_pattern => "Checked up to heap {last}, and found no repeating pattern."
@@ -192,9 +175,12 @@ fn Sheet.coverage(self, has_moves: Bool) -> Text {
   if @step_back() is some(period) {
     text.add(" For a heap above {@table_end.with_commas()}, keep subtracting")
     text.add(" {period.with_commas()} until it is in the table.")
-  } else if @finding is :forever(pattern) | :so_far(pattern) and pattern.end() > @table_end {
+  } else if @solved.finding.pattern() is some(pattern) and pattern.end() > @table_end {
     text.add(" To print the whole pattern, use --table {pattern.end()}")
-    if has_moves and not move_list.has_room(@values, pattern.end()) { text.add(" without --moves") }
+    if has_moves and not move_list.has_room(@solved.values, pattern.end()) {
+      text.add(" without --moves")
+    }
+
     text.add(".")
   }
 
@@ -220,7 +206,7 @@ fn Sheet.steps(self, has_moves: Bool) -> List<Text> {
   ]
 }
 
-fn Sheet.has_splits(self) -> Bool { @rules.any(rule => rule.outcome.is_split) }
+fn Sheet.has_splits(self) -> Bool { @solved.rules.any(rule => rule.outcome.is_split) }
 
 fn Sheet.split_advice(self) -> Text {
   if not @has_splits() { return "" }

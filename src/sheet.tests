@@ -1,9 +1,10 @@
+import ./game { Rule }
 import ./grundy
 import ./plain { SmallGame, rules_of }
 
 fn sheet_of(line: Str, last: Matches, table_end: Matches? = none) -> Sheet {
   rules = rules_of(line)
-  Sheet.new(rules, grundy.values(rules, last), table_end)
+  Sheet.new(Solution.new(rules, grundy.values(rules, last)), table_end)
 }
 
 // The text, with each run of spaces and line breaks as one space.
@@ -97,7 +98,7 @@ const longest_heap = 120
 // Checks every value that the reader can look up, and every choice that step 4 leaves open.
 fn expect_good_advice(rules: [Rule], last: Matches, table_end: Matches?, position: [u8]) {
   truth = grundy.values(rules, longest_heap)
-  reader = Reader.new(Sheet.new(rules, truth[..last + 1], table_end).text("game"))
+  reader = Reader.new(Sheet.new(Solution.new(rules, truth[..last + 1]), table_end).text("game"))
   largest = reader.largest_heap else longest_heap
   true_values = truth.map(value => Int(value))
   for heap in 0..=largest { expect reader.value(heap) == true_values[heap] }
@@ -138,19 +139,20 @@ test "a reader wins with splits of heaps that are past the table" {
 // The proofs in reader.stet stop at these numbers, so check that each is printed in its place.
 fn expect_printed(sheet: Sheet) {
   reader = Reader.new(sheet.text("game"))
-  expect reader.table == sheet.values[..=sheet.table_end].map(value => Int(value))
+  expect reader.table == sheet.solved.values[..=sheet.table_end].map(value => Int(value))
   expect reader.period == sheet.step_back()
   expect reader.largest_heap == sheet.largest_covered()
 
-  has_splits = sheet.rules.any(rule => rule.outcome.is_split)
+  has_splits = sheet.solved.rules.any(rule => rule.outcome.is_split)
   expect reader.largest_small_part == if has_splits { sheet.largest_small_part() } else { none }
 
   prose = sheet.prose()
   expect prose.contains("heaps of any size") == (sheet.largest_covered() is none)
-  expect prose.contains("forever") == (sheet.finding is :forever(_))
-  expect prose.contains("up to heap {sheet.last().with_commas()}") != prose.contains("forever")
+  expect prose.contains("forever") == (sheet.solved.finding is :forever(_))
+  expect prose.contains("up to heap {sheet.solved.last().with_commas()}")
+    != prose.contains("forever")
 
-  pattern = if sheet.finding is :forever(repeating) | :so_far(repeating) {
+  pattern = if sheet.solved.finding is :forever(repeating) | :so_far(repeating) {
     some(repeating)
   } else {
     none
@@ -166,7 +168,9 @@ fn expect_printed(sheet: Sheet) {
 
 test "the sheet prints the numbers that were proved" (game: SmallGame, last: Last, end: Last?) {
   rules = plain.expanded(game)
-  expect_printed(Sheet.new(rules, grundy.values(rules, last), end.map(heap => min(heap, last))))
+  expect_printed(
+    Sheet.new(Solution.new(rules, grundy.values(rules, last)), end.map(heap => min(heap, last)))
+  )
 }
 
 test "it prints them for patterns in the thousands, and tables on each side of one" {
@@ -205,7 +209,8 @@ fn checked_coverage(sheet: Sheet) -> Text {
       + " keep subtracting {period.with_commas()} until it is in the table."
   }
 
-  if sheet.finding is :forever(pattern) | :so_far(pattern) and pattern.end() > sheet.table_end {
+  if sheet.solved.finding is :forever(pattern) | :so_far(pattern)
+      and pattern.end() > sheet.table_end {
     return "{covers} To print the whole pattern, use --table {pattern.end()}."
   }
 
@@ -213,7 +218,7 @@ fn checked_coverage(sheet: Sheet) -> Text {
 }
 
 fn checked_split_advice(sheet: Sheet) -> Text {
-  if sheet.rules.all(rule => rule.outcome is :clear | :shrink) { return "" }
+  if sheet.solved.rules.all(rule => rule.outcome is :clear | :shrink) { return "" }
   limit = sheet.largest_small_part()
     .map(largest => "The smaller part never has to be above {largest.with_commas()}.")
   "For a split, combine the values of both parts. {limit else ""}"
@@ -227,7 +232,7 @@ fn expect_directions(sheet: Sheet, position: [HeapSize]?) {
   prose = unwrapped(text.lines().map(line => "{line.trim_chars(ruling)}").join(" "))
   expect prose.starts_with(
     "MATCHSTICK CHEAT SHEET: game On your turn, pick one heap and make one move:"
-      + " * {wording.moves(sheet.rules).join(" * ")}"
+      + " * {wording.moves(sheet.solved.rules).join(" * ")}"
       + " Whoever moves last wins. WHAT EACH HEAP IS WORTH heap |"
   )
 
@@ -241,7 +246,8 @@ test "every sheet has the checked directions, word for word" (
   end: Last?,
 ) {
   rules = plain.expanded(game)
-  sheet = Sheet.new(rules, grundy.values(rules, last), end.map(heap => min(heap, last)))
+  sheet =
+    Sheet.new(Solution.new(rules, grundy.values(rules, last)), end.map(heap => min(heap, last)))
   expect_directions(sheet, none)
   expect_directions(sheet, [last, 1])
 }
@@ -296,7 +302,7 @@ fn ListReader.row(self, heap: Int) -> List<plain.Entry> {
 }
 
 fn expect_good_moves(sheet: Sheet) {
-  truth = plain.many_values(sheet.rules, 3 * sheet.last()).map(value => Int(value))
+  truth = plain.many_values(sheet.solved.rules, 3 * sheet.solved.last()).map(value => Int(value))
   list = sheet.printed_list()
   expect list.lines().all(line => line.size <= page.width)
 
@@ -304,7 +310,7 @@ fn expect_good_moves(sheet: Sheet) {
   for heap in 0..=(sheet.largest_covered() else (truth.size - 1)) {
     row = reader.row(heap)
     expect row.size == truth[heap]
-    for target, entry in row { expect entry.works(sheet.rules, truth, heap, target) }
+    for target, entry in row { expect entry.works(sheet.solved.rules, truth, heap, target) }
   }
 }
 
@@ -314,7 +320,9 @@ test "the printed list has a good move for each covered heap and target" (
   end: Last?,
 ) {
   rules = plain.expanded(game)
-  expect_good_moves(Sheet.new(rules, grundy.values(rules, last), end.map(heap => min(heap, last))))
+  expect_good_moves(
+    Sheet.new(Solution.new(rules, grundy.values(rules, last)), end.map(heap => min(heap, last)))
+  )
 }
 
 test "it has them for splits of heaps that are past the list" {
@@ -373,7 +381,7 @@ test "the example makes the list's move on a covered heap, and otherwise the usu
   heaps: Heaps,
 ) {
   rules = plain.expanded(game)
-  sheet = Sheet.new(rules, grundy.values(rules, 80), end.map(heap => Matches(heap)))
+  sheet = Sheet.new(Solution.new(rules, grundy.values(rules, 80)), end.map(heap => Matches(heap)))
   expect_example_follows_list(sheet, none)
   expect_example_follows_list(sheet, heaps.map(heap => HeapSize(heap)))
 }
@@ -388,10 +396,10 @@ test "it does on each side of the list's end, even if another heap isn't covered
 // same.
 fn expect_example_as_if_worked_out(rules: [Rule], last: Matches, end: Matches, heaps: [HeapSize]) {
   values = grundy.values(rules, 3 * last)
-  sheet = Sheet.new(rules, values[..last + 1], end)
-  if sheet.finding is not :forever(_) { return }
+  sheet = Sheet.new(Solution.new(rules, values[..last + 1]), end)
+  if sheet.solved.finding is not :forever(_) { return }
 
-  longer = Sheet.new(rules, values, end)
+  longer = Sheet.new(Solution.new(rules, values), end)
   for has_moves in [false, true] {
     expect sheet.text("game", heaps, has_moves) == longer.text("game", heaps, has_moves)
   }

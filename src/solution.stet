@@ -1,44 +1,44 @@
-// Gives the values of heaps, even past the last one that was worked out.
+// A solved game. It gives the values of heaps, even past the last one that was worked out.
 import ./game { HeapSize, Matches, Rule, are_values, is_legal, max_heap_size, max_matches, worth }
 import ./pattern { Finding, Pattern, kept_subtracting, stepped_back }
 import ./periodicity { is_far_out, repeats }
 
 pub type Solution {
-  pub readonly rules: [Rule],
-  pub readonly values: [u16],  // Those that were worked out.
-  forever: Pattern?,           // An unproved pattern may break just past them, so it's left out.
+  pub readonly rules: List<Rule>,
+  pub readonly values: List<u16>,  // Those that were worked out.
+  pub readonly finding: Finding,   // Only a proved pattern is used past them.
 } where 1 <= values.size <= max_matches + 1
+  // Every value is the one that the plain definition gives.
   claim are_values(@rules, @values)
-  claim if @forever is some(pattern) { is_proved(@rules, @values, pattern) }
+  claim @finding.holds(@rules, @values)
 
-pub spec fn is_proved(rules: [Rule], values: [u16], pattern: Pattern) -> Bool {
-  repeats(values, pattern, values.size) and is_far_out(rules, pattern, values.size - pattern.period)
-}
-
-pub fn Solution.new(rules: [Rule], values: [u16], finding: Finding) -> Solution {
+pub fn Solution.new(take rules: List<Rule>, take values: List<u16>) -> Solution {
   proved require are_values(rules, values)
-  proved require if finding is :forever(pattern) { is_proved(rules, values, pattern) }
   claim result.rules == rules and result.values == values
-  claim result.all_values().size == if finding is :forever(_) { 1_000_000_001 } else { values.size }
 
-  Solution {
-    rules,
-    values,
-    forever: if finding is :forever(pattern) { some(pattern) } else { none },
-  }
+  finding = pattern.find(rules, values)
+  Solution { rules, values, finding }
 }
+
+// The largest heap whose value was worked out.
+pub fn Solution.last(self) -> Matches { @values.size - 1 }
 
 // The value of every heap that has one.
 pub spec fn Solution.all_values(self) -> [u16] {
   // Each is the one that the plain definition gives.
   claim are_values(@rules, result) and @values.is_prefix_of(result)
+  claim result.size == if @finding is :forever(_) { 1_000_000_001 } else { @values.size }
 
-  proof if @forever is some(pattern) {
+  proof if @finding is :forever(pattern) {
     all = carried_on(@values, pattern, max_heap_size + 1)
     periodicity.carrying_on_is_right(@rules, @values, all, pattern)
   }
 
-  if @forever is some(pattern) { carried_on(@values, pattern, max_heap_size + 1) } else { @values }
+  if @finding is :forever(pattern) {
+    carried_on(@values, pattern, max_heap_size + 1)
+  } else {
+    @values
+  }
 }
 
 spec fn carried_on(values: [u16], pattern: Pattern, size: Int) -> [u16] {
@@ -57,7 +57,7 @@ spec fn carried_on(values: [u16], pattern: Pattern, size: Int) -> [u16] {
 pub fn Solution.has_value(self, heap: HeapSize) -> Bool {
   claim result == (heap < @all_values().size)
 
-  heap < @values.size or @forever is not none
+  heap < @values.size or @finding is :forever(_)
 }
 
 // The heap itself if it was worked out, or else the largest such heap that is a whole number of
@@ -65,18 +65,14 @@ pub fn Solution.has_value(self, heap: HeapSize) -> Bool {
 pub fn Solution.stand_in(self, heap: HeapSize) -> Matches {
   require @has_value(heap)
 
-  if @forever is some(pattern) {
-    stepped_back(heap, @values.size - 1, pattern.period)
-  } else {
-    heap
-  }
+  if @finding is :forever(pattern) { stepped_back(heap, @last(), pattern.period) } else { heap }
 }
 
 pub fn Solution.value(self, heap: HeapSize) -> u16 {
   claim @all_values().get(heap) == result
 
-  proof if @forever is some(pattern) and @has_value(heap) {
-    value_is_kept(@all_values(), pattern, @values.size - 1, heap)
+  proof if @finding is :forever(pattern) and @has_value(heap) {
+    value_is_kept(@all_values(), pattern, @last(), heap)
   }
 
   @values[@stand_in(heap)]
@@ -92,16 +88,8 @@ pub proof fn move_carries_over(solved: Solution, heap: HeapSize, small: Int, lar
         == worth(solved.values, small, large)
   }
 
-  if solved.forever is some(pattern) {
-    move_is_kept(
-      solved.rules,
-      solved.all_values(),
-      pattern,
-      solved.values.size - 1,
-      heap,
-      small,
-      large,
-    )
+  if solved.finding is :forever(pattern) {
+    move_is_kept(solved.rules, solved.all_values(), pattern, solved.last(), heap, small, large)
   }
 }
 

@@ -1,10 +1,10 @@
 import ./grundy
-import ./plain { SmallGame, rules_of, solution_of }
+import ./plain { SmallGame, rules_of }
 
 fn value_of(line: Str, last: Matches, heap: HeapSize) -> u16? {
   rules = rules_of(line)
   values = grundy.values(rules, last)
-  solved = solution_of(rules, values)
+  solved = Solution.new(rules, values)
   if solved.has_value(heap) { solved.value(heap) } else { none }
 }
 
@@ -25,7 +25,7 @@ type Last = Int where 1 <= it <= 80
 test "every value that is given is the plain one" (game: SmallGame, last: Last) {
   rules = plain.expanded(game)
   truth = plain.many_values(rules, 240)
-  solved = solution_of(rules, truth[..last + 1])
+  solved = Solution.new(rules, truth[..last + 1])
   for heap, value in truth {
     if heap <= last or solved.has_value(heap) { expect solved.value(heap) == value }
   }

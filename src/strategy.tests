@@ -1,10 +1,10 @@
 import ./grundy
-import ./plain { SmallGame, rules_of, solution_of }
+import ./plain { SmallGame, rules_of }
 
 test "a winning move in Nim, and a lost position" {
   rules = rules_of("1+")
   values = grundy.values(rules, 5)
-  solved = solution_of(rules, values)
+  solved = Solution.new(rules, values)
   expect winning_move(solved, [3, 4, 5]) == Advice { at: 0, move: Move { small: 0, large: 1 } }
   expect winning_move(solved, [1, 4, 5]) is none
   expect winning_move(solved, []) is none
@@ -17,7 +17,7 @@ test "the advice agrees with playing the game out" (game: SmallGame, position: P
   rules = plain.expanded(game)
   heaps = position.map(heap => Int(heap))
   values = grundy.values(rules, 6)
-  advice = winning_move(solution_of(rules, values), position.map(heap => HeapSize(heap)))
+  advice = winning_move(Solution.new(rules, values), position.map(heap => HeapSize(heap)))
 
   var known = Map<List<Int>, Bool>()
   expect (advice is not none) == plain.can_win(rules, heaps, edit known)
@@ -31,7 +31,7 @@ test "the advice agrees with playing the game out" (game: SmallGame, position: P
 // Compares each move with the one that is found when three times as many heaps are worked out.
 fn expect_same_moves(rules: [Rule], last: Matches) {
   values = plain.many_values(rules, 3 * last)
-  solved = solution_of(rules, values[..last + 1])
+  solved = Solution.new(rules, values[..last + 1])
   for heap, value in values {
     if not solved.has_value(heap) { return }
     for target in 0..value {
@@ -50,6 +50,6 @@ test "it does for splits, as soon as their pattern is proved" {
   rules = rules_of(each("0.77", "0.54", "0.75", "0.26", "1 1:uneven", "4.3", "2,4 1,4:split"))
   values = grundy.values(rules, 200)
   var last = 1
-  while not solution_of(rules, values[..last + 1]).has_value(last + 1) { last += 1 }
+  while not Solution.new(rules, values[..last + 1]).has_value(last + 1) { last += 1 }
   expect_same_moves(rules, last)
 }

@@ -8,7 +8,7 @@ import ./game { Matches, max_matches }
 import ./grundy
 import ./move_list
 import ./notation
-import ./sheet { Sheet }
+import ./sheet { Sheet, whole_list_is_right }
 import ./solution { Solution }
 
 fn sheet_text(options: Options) -> Text {
@@ -31,19 +31,26 @@ fn sheet_text(options: Options) -> Text {
       }
   }
 
-  // The text is that sheet's. It has the list of moves just if that was asked for, and its example
-  // is the user's position if there is one.
+  // The text is that sheet's. It has its own list of moves just if that was asked for, and its
+  // example is the user's position if there is one.
   claim if succeeds {
     any Sheet.text(_, _, _, _) returned printed { printed == result }
   }
 
-  claim before Sheet.text(_, _, worked, has_moves) {
-    has_moves == options.moves
-      and if options.heaps is some(sizes) {
-        any notation.parse_heaps(word) returned given { word == sizes and worked == given }
-      } else {
-        worked is none
-      }
+  claim before Sheet.text(shown, _, _, listed) {
+    if options.moves {
+      any Sheet.list_moves(owner) returned made { owner == shown and listed == made }
+    } else {
+      listed is none
+    }
+  }
+
+  claim before Sheet.text(_, _, worked, _) {
+    if options.heaps is some(sizes) {
+      any notation.parse_heaps(word) returned given { word == sizes and worked == given }
+    } else {
+      worked is none
+    }
   }
 
   rules = notation.parse(options.rules)
@@ -54,7 +61,9 @@ fn sheet_text(options: Options) -> Text {
 
   values = crew.values(rules, last)
   sheet = Sheet.new(Solution.new(rules, values), options.table)
-  sheet.text(options.rules.join(" "), position, options.moves)
+  list = if options.moves { some(sheet.list_moves()) } else { none }
+  proof if options.moves { whole_list_is_right(sheet, sheet.solved.all_values()) }
+  sheet.text(options.rules.join(" "), position, list)
 }
 
 fn report(exit_code: u8, message: Str) -> u8 {

@@ -105,7 +105,7 @@ pub proof fn listed_move_is_right(sheet: Sheet, truth: [u16], heap: Int, target:
 }
 
 // The same for all the heaps that have a value, which the example relies on.
-proof fn whole_list_is_right(sheet: Sheet, truth: [u16]) {
+pub proof fn whole_list_is_right(sheet: Sheet, truth: [u16]) {
   require sheet.is_start_of(truth)
   require sheet.has_value(truth.size - 1)
   claim if sheet.list_moves() returns list { list.is_right(sheet.solved.rules, truth) }

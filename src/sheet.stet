@@ -62,7 +62,7 @@ fn Sheet.step_back(self) -> Period? {
 // How far a reader has to search among splits. That keeps it short, even in a huge heap.
 fn Sheet.largest_small_part(self) -> Int? { @usable_pattern()?.end() }
 
-fn Sheet.list_moves(self) -> MoveList {
+pub fn Sheet.list_moves(self) -> MoveList {
   claim if succeeds { result.is_right(@solved.rules, @solved.values) }
 
   // The list covers the heaps that the sheet does, and no others that have a value.
@@ -76,7 +76,9 @@ fn Sheet.list_moves(self) -> MoveList {
 }
 
 // The example works through `position`, or else through one that we choose.
-pub fn Sheet.text(self, name: Str, position: [HeapSize]? = none, has_moves: Bool = false) -> Text {
+pub fn Sheet.text(self, name: Str, position: [HeapSize]? = none, list: MoveList? = none) -> Text {
+  proved require if list is some(moves) { moves.is_right(@solved.rules, @solved.all_values()) }
+
   // A heap past the last is refused just if no pattern was proved.
   claim if succeeds and position is some(heaps) {
     every heap in heaps { @has_value(heap) }
@@ -100,9 +102,16 @@ pub fn Sheet.text(self, name: Str, position: [HeapSize]? = none, has_moves: Bool
     }
   }
 
-  list = if has_moves { some(@list_moves()) } else { none }
-
   var page = Page.new()
+  @write_rules(name, edit page)
+  @write_values(has_moves: list is not none, edit page)
+  @write_steps(has_moves: list is not none, edit page)
+  if list is some(moves) { @write_list(moves, edit page) }
+  @write_example(position else example.choose(@solved, @table_end), list, edit page)
+  page.text
+}
+
+fn Sheet.write_rules(self, name: Str, edit page: Page) {
   page.line("=".repeat(width))
   page.paragraph("MATCHSTICK CHEAT SHEET: {name}")
   page.line("=".repeat(width))
@@ -110,31 +119,14 @@ pub fn Sheet.text(self, name: Str, position: [HeapSize]? = none, has_moves: Bool
   page.line("On your turn, pick one heap and make one move:")
   for move in wording.moves(@solved.rules) { page.paragraph(move, " * ") }
   page.line("Whoever moves last wins.")
+}
 
+fn Sheet.write_values(self, has_moves: Bool, edit page: Page) {
   page.heading("WHAT EACH HEAP IS WORTH")
   @write_table(edit page)
   page.line("")
   page.paragraph(@pattern_status())
   page.paragraph(@coverage(has_moves))
-
-  page.heading("HOW TO WIN")
-  for at, step in @steps(has_moves) { page.paragraph(step, "{at + 1}. ") }
-
-  if list is some(moves) {
-    page.heading("WHICH MOVE TO MAKE")
-    moves.write(@has_splits(), edit page)
-  }
-
-  page.heading("EXAMPLE")
-  chosen = example.choose(@solved, @table_end)
-  heaps = position else chosen
-  if @largest_covered() is some(covered) and heaps.any(heap => heap > covered) {
-    page.paragraph("(This uses values that the sheet doesn't cover.)")
-  }
-
-  proof if has_moves { whole_list_is_right(self, @solved.all_values()) }
-  example.write(@solved, heaps, list, edit page)
-  page.text
 }
 
 fn Sheet.write_table(self, edit page: Page) {
@@ -187,6 +179,11 @@ fn Sheet.coverage(self, has_moves: Bool) -> Text {
   text
 }
 
+fn Sheet.write_steps(self, has_moves: Bool, edit page: Page) {
+  page.heading("HOW TO WIN")
+  for at, step in @steps(has_moves) { page.paragraph(step, "{at + 1}. ") }
+}
+
 fn Sheet.steps(self, has_moves: Bool) -> List<Text> {
   last_step: Text = if has_moves {
     "Find that heap in the list of moves below, and make the move that it gives for your target."
@@ -213,4 +210,20 @@ fn Sheet.split_advice(self) -> Text {
   advice = " For a split, combine the values of both parts."
   largest = @largest_small_part() else return advice
   "{advice} The smaller part never has to be above {largest.with_commas()}."
+}
+
+fn Sheet.write_list(self, list: MoveList, edit page: Page) {
+  page.heading("WHICH MOVE TO MAKE")
+  list.write(@has_splits(), edit page)
+}
+
+fn Sheet.write_example(self, heaps: [HeapSize], list: MoveList?, edit page: Page) {
+  proved require if list is some(moves) { moves.is_right(@solved.rules, @solved.all_values()) }
+
+  page.heading("EXAMPLE")
+  if @largest_covered() is some(covered) and heaps.any(heap => heap > covered) {
+    page.paragraph("(This uses values that the sheet doesn't cover.)")
+  }
+
+  example.write(@solved, heaps, list, edit page)
 }

@@ -10,6 +10,10 @@ fn sheet_of(line: Str, last: Matches, table_end: Matches? = none) -> Sheet {
 // The text, with each run of spaces and line breaks as one space.
 fn unwrapped(text: Str) -> Text { text.words().list().join(" ") }
 
+fn Sheet.text_with_moves(self, position: [HeapSize]? = none) -> Text {
+  @text("game", position, @list_moves())
+}
+
 fn Sheet.prose(self) -> Text { unwrapped(@text("game")) }
 
 test "a proved pattern covers every heap" {
@@ -263,7 +267,7 @@ test "it has them for a pattern in the thousands" {
 
 // What's under this heading, on a sheet that has the list of moves.
 fn Sheet.section(self, title: Str, position: [HeapSize]? = none) -> Text {
-  text = @text("game", position, has_moves: true)
+  text = @text_with_moves(position)
   rest = text.cut_text("-- {title} ").1 else panic("there's no {title}")
   rest.cut_text("\n\n").0.trim_chars("-").trim()
 }
@@ -400,9 +404,8 @@ fn expect_example_as_if_worked_out(rules: [Rule], last: Matches, end: Matches, h
   if sheet.solved.finding is not :forever(_) { return }
 
   longer = Sheet.new(Solution.new(rules, values), end)
-  for has_moves in [false, true] {
-    expect sheet.text("game", heaps, has_moves) == longer.text("game", heaps, has_moves)
-  }
+  expect sheet.text("game", heaps) == longer.text("game", heaps)
+  expect sheet.text_with_moves(heaps) == longer.text_with_moves(heaps)
 }
 
 test "heaps past the last get the sheet that they would if they were worked out" (
@@ -433,7 +436,7 @@ test "the sheet says to leave out --moves just if its suggested table is too lon
   line = "{least}-{most}"
   sheet = sheet_of(line, 1000, end)
   usual = sheet.prose()
-  prose = unwrapped(sheet.text("game", has_moves: true))
+  prose = unwrapped(sheet.text_with_moves())
   expect not usual.contains("--moves")
 
   suggested = number_after(usual, "use --table ")
@@ -446,9 +449,9 @@ test "the sheet says to leave out --moves just if its suggested table is too lon
   expect prose.contains("--moves") == is_too_long
   if is_too_long {
     expect prose.contains("use --table {longer.table_end} without --moves. --")
-    expect longer.text("game", has_moves: true) fails move_list.TooManyMoves { .. }
+    expect longer.text_with_moves() fails move_list.TooManyMoves { .. }
   } else {
     expect prose.contains("use --table {longer.table_end}. --")
-    expect longer.text("game", has_moves: true).contains("any size")
+    expect longer.text_with_moves().contains("any size")
   }
 }

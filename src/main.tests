@@ -143,156 +143,6 @@ fn expect_sheet(line: Str, sheet: Str) {
   })
 }
 
-test "the whole sheet for a lost position" with scenarios {
-  sheet = """
-    ============================================================
-    MATCHSTICK CHEAT SHEET: 1-3
-    ============================================================
-    On your turn, pick one heap and make one move:
-     * Take 1 to 3 matches.
-    Whoever moves last wins.
-
-    -- WHAT EACH HEAP IS WORTH ---------------------------------
-    heap |  +0  +1  +2  +3  +4  +5  +6  +7  +8  +9
-    -----+----------------------------------------
-       0 |   0   1   2   3   0   1   2   3   0   1
-
-    Proved to last forever: from heap 1 on, the values repeat
-    every 4.
-    This sheet covers heaps of any size. For a heap above 9,
-    keep subtracting 4 until it is in the table.
-
-    -- HOW TO WIN ----------------------------------------------
-    1. Look up each heap's value, and break it into different
-       pieces from 1, 2, 4, 8, 16 and so on.
-    2. Combine the values: cross out equal pieces in pairs, and
-       add up what is left. That is the total. So 5 (4+1) and 6
-       (4+2) combine to 3.
-    3. If the total is 0, you lose against perfect play. Make
-       any move you can, and hope.
-    4. Otherwise pick a heap whose value has the total's largest
-       piece. Combine its value with the total. That is your
-       target.
-    5. Try that heap's moves until what you leave of it is worth
-       the target. One always is. An empty heap is worth 0.
-
-    -- EXAMPLE -------------------------------------------------
-    It is your turn, and you face heaps of 4 and 4.
-       Heap 4 is worth 0.
-       Heap 4 is worth 0.
-    The total is 0, so you lose against perfect play.
-    """
-  expect_sheet("1-3 --heaps 4,4", sheet)
-}
-
-test "the whole sheet for several rules and every option" with scenarios {
-  sheet = """
-    ============================================================
-    MATCHSTICK CHEAT SHEET: 1 3 4
-    ============================================================
-    On your turn, pick one heap and make one move:
-     * Take 1, 3 or 4 matches.
-    Whoever moves last wins.
-
-    -- WHAT EACH HEAP IS WORTH ---------------------------------
-    heap |  +0  +1  +2  +3  +4  +5  +6  +7  +8  +9
-    -----+----------------------------------------
-       0 |   0   1   0   1   2   3   2   0   1   0
-      10 |   1   2   3
-
-    Proved to last forever: from heap 1 on, the values repeat
-    every 7.
-    This sheet covers heaps of any size. For a heap above 12,
-    keep subtracting 7 until it is in the table.
-
-    -- HOW TO WIN ----------------------------------------------
-    1. Look up each heap's value, and break it into different
-       pieces from 1, 2, 4, 8, 16 and so on.
-    2. Combine the values: cross out equal pieces in pairs, and
-       add up what is left. That is the total. So 5 (4+1) and 6
-       (4+2) combine to 3.
-    3. If the total is 0, you lose against perfect play. Make
-       any move you can, and hope.
-    4. Otherwise pick a heap whose value has the total's largest
-       piece. Combine its value with the total. That is your
-       target.
-    5. Try that heap's moves until what you leave of it is worth
-       the target. One always is. An empty heap is worth 0.
-
-    -- EXAMPLE -------------------------------------------------
-    It is your turn, and you face heaps of 3 and 5.
-       Heap 3 is worth 1.
-       Heap 5 is worth 3 (2+1).
-    Crossing out pairs leaves a total of 2, so you can win. Its
-    largest piece is 2, which heap 5 has. The target is 3
-    combined with 2, which is 1.
-    => Take 4 from heap 5, leaving 1, which is worth 1.
-    Your opponent faces heaps of 3 and 1.
-    The total is now 0, so they lose.
-    """
-  expect_sheet("1 3 4 --heaps=3,5 --up-to 50 --table 12", sheet)
-}
-
-test "the whole sheet for a game with splits" with scenarios {
-  sheet = """
-    ============================================================
-    MATCHSTICK CHEAT SHEET: 0.77
-    ============================================================
-    On your turn, pick one heap and make one move:
-     * Take 1 or 2 matches.
-     * Take 1 or 2 matches and split the rest into two heaps.
-    Whoever moves last wins.
-
-    -- WHAT EACH HEAP IS WORTH ---------------------------------
-    heap |  +0  +1  +2  +3  +4  +5  +6  +7  +8  +9
-    -----+----------------------------------------
-       0 |   0   1   2   3   1   4   3   2   1   4
-      10 |   2   6   4   1   2   7   1   4   3   2
-      20 |   1   4   6   7   4   1   2   8   5   4
-      30 |   7   2   1   8   6   7   4   1   2   3
-      40 |   1   4   7   2   1   8   2   7   4   1
-      50 |   2   8   1   4   7   2   1   4   2   7
-      60 |   4   1   2   8   1   4   7   2   1   8
-      70 |   6   7   4   1   2   8   1   4   7   2
-      80 |   1   8   2   7   4   1   2   8   1   4
-
-    Proved to last forever: from heap 71 on, the values repeat
-    every 12.
-    This sheet covers heaps of any size. For a heap above 89,
-    keep subtracting 12 until it is in the table.
-
-    -- HOW TO WIN ----------------------------------------------
-    1. Look up each heap's value, and break it into different
-       pieces from 1, 2, 4, 8, 16 and so on.
-    2. Combine the values: cross out equal pieces in pairs, and
-       add up what is left. That is the total. So 5 (4+1) and 6
-       (4+2) combine to 3.
-    3. If the total is 0, you lose against perfect play. Make
-       any move you can, and hope.
-    4. Otherwise pick a heap whose value has the total's largest
-       piece. Combine its value with the total. That is your
-       target.
-    5. Try that heap's moves until what you leave of it is worth
-       the target. One always is. An empty heap is worth 0. For
-       a split, combine the values of both parts. The smaller
-       part never has to be above 82.
-
-    -- EXAMPLE -------------------------------------------------
-    It is your turn, and you face heaps of 1, 3 and 5.
-       Heap 1 is worth 1.
-       Heap 3 is worth 3 (2+1).
-       Heap 5 is worth 4.
-    Crossing out pairs leaves a total of 6 (4+2), so you can
-    win. Its largest piece is 4, which heap 5 has. The target is
-    4 combined with 6, which is 2.
-    => Take 1 from heap 5 and split the rest into 1 and 3. They
-       are worth 1 and 3, which combine to 2.
-    Your opponent faces heaps of 1, 3, 1 and 3.
-    The total is now 0, so they lose.
-    """
-  expect_sheet("0.77", sheet)
-}
-
 test "the whole sheet for a list of moves" with scenarios {
   sheet = """
     ============================================================

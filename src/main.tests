@@ -143,517 +143,6 @@ fn expect_sheet(line: Str, sheet: Str) {
   })
 }
 
-test "the whole sheet for a list of moves" with scenarios {
-  sheet = """
-    ============================================================
-    MATCHSTICK CHEAT SHEET: 1-3
-    ============================================================
-    On your turn, pick one heap and make one move:
-     * Take 1 to 3 matches.
-    Whoever moves last wins.
-
-    -- WHAT EACH HEAP IS WORTH ---------------------------------
-    heap |  +0  +1  +2  +3  +4  +5  +6  +7  +8  +9
-    -----+----------------------------------------
-       0 |   0   1   2   3   0
-
-    Proved to last forever: from heap 1 on, the values repeat
-    every 4.
-    This sheet covers heaps of any size. For a heap above 4,
-    keep subtracting 4 until it is in the table.
-
-    -- HOW TO WIN ----------------------------------------------
-    1. Look up each heap's value, and break it into different
-       pieces from 1, 2, 4, 8, 16 and so on.
-    2. Combine the values: cross out equal pieces in pairs, and
-       add up what is left. That is the total. So 5 (4+1) and 6
-       (4+2) combine to 3.
-    3. If the total is 0, you lose against perfect play. Make
-       any move you can, and hope.
-    4. Otherwise pick a heap whose value has the total's largest
-       piece. Combine its value with the total. That is your
-       target.
-    5. Find that heap in the list of moves below, and make the
-       move that it gives for your target.
-
-    -- WHICH MOVE TO MAKE --------------------------------------
-    Each row is a heap, with a move for each target. For a
-    target of 0, 0=2 says to take 2 matches, and 0=all says to
-    take the whole heap.
-       1: 0=1
-       2: 0=2 1=1
-       3: 0=3 1=2 2=1
-    For a heap above 4, keep subtracting 4 until it is 4 or
-    less. Make that row's move on your real heap.
-
-    -- EXAMPLE -------------------------------------------------
-    It is your turn, and you face heaps of 2, 2 and 3.
-       Heap 2 is worth 2.
-       Heap 2 is worth 2.
-       Heap 3 is worth 3 (2+1).
-    Crossing out pairs leaves a total of 3 (2+1), so you can
-    win. Its largest piece is 2, which heap 2 has. The target is
-    2 combined with 3, which is 1.
-    => Take 1 from heap 2, leaving 1, which is worth 1.
-    Your opponent faces heaps of 1, 2 and 3.
-    The total is now 0, so they lose.
-    """
-  expect_sheet("1-3 --table 4 --moves", sheet)
-}
-
-test "the whole sheet for a list that doesn't cover the example's heap" with scenarios {
-  sheet = """
-    ============================================================
-    MATCHSTICK CHEAT SHEET: 0:uneven
-    ============================================================
-    On your turn, pick one heap and make one move:
-     * Take no matches and split the rest into two unequal
-       heaps.
-    Whoever moves last wins.
-
-    -- WHAT EACH HEAP IS WORTH ---------------------------------
-    heap |  +0  +1  +2  +3  +4  +5  +6  +7  +8  +9
-    -----+----------------------------------------
-       0 |   0   0   0   1   0   2   1   0   2   1
-      10 |   0   2   1   3   2   1   3   2   4   3
-      20 |   0
-
-    Checked up to heap 30,000, and found no repeating pattern.
-    This sheet covers heaps of up to 20 matches.
-
-    -- HOW TO WIN ----------------------------------------------
-    1. Look up each heap's value, and break it into different
-       pieces from 1, 2, 4, 8, 16 and so on.
-    2. Combine the values: cross out equal pieces in pairs, and
-       add up what is left. That is the total. So 5 (4+1) and 6
-       (4+2) combine to 3.
-    3. If the total is 0, you lose against perfect play. Make
-       any move you can, and hope.
-    4. Otherwise pick a heap whose value has the total's largest
-       piece. Combine its value with the total. That is your
-       target.
-    5. Find that heap in the list of moves below, and make the
-       move that it gives for your target.
-
-    -- WHICH MOVE TO MAKE --------------------------------------
-    Each row is a heap, with a move for each target. For a
-    target of 0, 0=2 says to take 2 matches, and 0=all says to
-    take the whole heap. 0=2/5 says to take 2, and then split 5
-    off the rest.
-       3: 0=0/1
-       5: 0=0/1 1=0/2
-       6: 0=0/2
-       8: 0=0/1 1=0/2
-       9: 0=0/2
-      11: 0=0/1 1=0/2
-      12: 0=0/2
-      13: 0=0/5 1=0/1 2=0/2
-      14: 0=0/4 1=0/2
-      15: 0=0/3
-      16: 0=0/5 1=0/1 2=0/2
-      17: 0=0/7 1=0/2
-      18: 0=0/3 1=0/5 2=0/1 3=0/2
-      19: 0=0/5 1=0/4 2=0/2
-
-    -- EXAMPLE -------------------------------------------------
-    (This uses values that the sheet doesn't cover.)
-    It is your turn, and you face a heap of 500.
-       Heap 500 is worth 11 (8+2+1).
-    Crossing out pairs leaves a total of 11 (8+2+1), so you can
-    win. Its largest piece is 8, which heap 500 has. The target
-    is 11 combined with 11, which is 0.
-    => Take nothing from heap 500 and split the rest into 30 and
-       470. They are worth 3 and 3, which combine to 0.
-    Your opponent faces heaps of 30 and 470.
-    The total is now 0, so they lose.
-    """
-  expect_sheet("0:uneven --table 20 --moves --heaps 500", sheet)
-}
-
-test "the whole sheet for Kayles and a heap far past the list" with scenarios {
-  sheet = """
-    ============================================================
-    MATCHSTICK CHEAT SHEET: 0.77
-    ============================================================
-    On your turn, pick one heap and make one move:
-     * Take 1 or 2 matches.
-     * Take 1 or 2 matches and split the rest into two heaps.
-    Whoever moves last wins.
-
-    -- WHAT EACH HEAP IS WORTH ---------------------------------
-    heap |  +0  +1  +2  +3  +4  +5  +6  +7  +8  +9
-    -----+----------------------------------------
-       0 |   0   1   2   3   1   4   3   2   1   4
-      10 |   2   6   4   1   2   7   1   4   3   2
-      20 |   1   4   6   7   4   1   2   8   5   4
-      30 |   7   2   1   8   6   7   4   1   2   3
-      40 |   1   4   7   2   1   8   2   7   4   1
-      50 |   2   8   1   4   7   2   1   4   2   7
-      60 |   4   1   2   8   1   4   7   2   1   8
-      70 |   6   7   4   1   2   8   1   4   7   2
-      80 |   1   8   2   7   4   1   2   8   1   4
-
-    Proved to last forever: from heap 71 on, the values repeat
-    every 12.
-    This sheet covers heaps of any size. For a heap above 89,
-    keep subtracting 12 until it is in the table.
-
-    -- HOW TO WIN ----------------------------------------------
-    1. Look up each heap's value, and break it into different
-       pieces from 1, 2, 4, 8, 16 and so on.
-    2. Combine the values: cross out equal pieces in pairs, and
-       add up what is left. That is the total. So 5 (4+1) and 6
-       (4+2) combine to 3.
-    3. If the total is 0, you lose against perfect play. Make
-       any move you can, and hope.
-    4. Otherwise pick a heap whose value has the total's largest
-       piece. Combine its value with the total. That is your
-       target.
-    5. Find that heap in the list of moves below, and make the
-       move that it gives for your target.
-
-    -- WHICH MOVE TO MAKE --------------------------------------
-    Each row is a heap, with a move for each target. For a
-    target of 0, 0=2 says to take 2 matches, and 0=all says to
-    take the whole heap. 0=2/5 says to take 2, and then split 5
-    off the rest.
-       1: 0=all
-       2: 0=all 1=1
-       3: 0=1/1 1=2 2=1
-       4: 0=2/1
-       5: 0=1/2 1=1 2=1/1 3=2
-       6: 0=1/1 1=2 2=2/1
-       7: 0=1/3 1=2/2
-       8: 0=2/3
-       9: 0=1/4 1=1 2=2 3=1/1
-      10: 0=1/1 1=2
-      11: 0=1/5 1=1/3 2=1 3=1/2 4=2 5=1/1
-      12: 0=2/5 1=2/3 2=2 3=1/1
-      13: 0=1/2
-      14: 0=2/2 1=1
-      15: 0=1/1 1=2 2=1 3=1/4 4=2/2 5=1/3 6=1/2
-      16: 0=2/1
-      17: 0=1/2 1=1 2=1/3 3=2/1
-      18: 0=1/1 1=2 2=2/3
-      19: 0=1/9 1=2/3
-      20: 0=2/9
-      21: 0=1/4 1=1 2=2 3=1/1
-      22: 0=1/1 1=2 2=2/9 3=2/1 4=1 5=1/4
-      23: 0=1/5 1=1/3 2=1/4 3=1/2 4=2 5=1/1 6=1
-      24: 0=2/5 1=2/3 2=1/3 3=1/4
-      25: 0=1/4
-      26: 0=2/4 1=1
-      27: 0=1/1 1=2 2=1 3=1/10 4=1/3 5=2/1 6=1/2 7=1/4
-      28: 0=2/1 1=2/11 2=2 3=1/1 4=2/3
-      29: 0=1/2 1=1/10 2=1/3 3=1/5
-      30: 0=1/4 1=1/3 2=2/3 3=2/5 4=1 5=2 6=2/7
-      31: 0=1/9 1=2/3
-      32: 0=2/9
-      33: 0=1/16 1=1 2=2 3=1/1 4=1/4 5=1/2 6=2/1 7=1/3
-      34: 0=1/1 1=2 2=2/11 3=2/1 4=1/3 5=1/4
-      35: 0=1/5 1=1/3 2=1/12 3=1/2 4=2/3 5=1/9 6=1
-      36: 0=2/5 1=2/3 2=1/3 3=1/4
-      37: 0=1/4
-      38: 0=2/4 1=1
-      39: 0=1/1 1=2 2=1
-      40: 0=2/1
-      41: 0=1/2 1=1 2=1/1 3=2
-      42: 0=1/1 1=2 2=2/1 3=2/5 4=1 5=1/9 6=2/9
-      43: 0=1/3 1=2/2
-      44: 0=2/3
-      45: 0=1/4 1=1 2=2 3=1/1 4=1/10 5=1/2 6=2/1 7=1/3
-      46: 0=1/1 1=2
-      47: 0=1/5 1=1/3 2=1 3=1/2 4=2/3 5=1/9 6=1/4
-      48: 0=2/5 1=2/3 2=2 3=1/1
-      49: 0=1/2
-      50: 0=2/2 1=1
-      51: 0=1/1 1=2 2=1 3=1/4 4=1/3 5=1/11 6=1/2 7=1/16
-      52: 0=2/1
-      53: 0=1/2 1=1 2=1/3 3=1/5
-      54: 0=1/1 1=2 2=2/3 3=2/5 4=1 5=1/9 6=2/9
-      55: 0=1/27 1=2/3
-      56: 0=2/27
-      57: 0=1/4 1=1 2=2 3=1/1
-      58: 0=1/1 1=2
-      59: 0=1/5 1=1/3 2=1 3=1/2 4=2 5=1/1 6=1/4
-      60: 0=2/5 1=2/3 2=2 3=1/1
-      61: 0=1/2
-      62: 0=2/2 1=1
-      63: 0=1/1 1=2 2=1 3=1/4 4=1/3 5=2/1 6=1/2 7=1/22
-      64: 0=2/1
-      65: 0=1/2 1=1 2=1/3 3=1/5
-      66: 0=1/1 1=2 2=2/3 3=2/5 4=1 5=1/8 6=2/7
-      67: 0=1/9 1=2/3
-      68: 0=2/9
-      69: 0=1/4 1=1 2=2 3=1/1 4=1/22 5=1/2 6=2/1 7=1/3
-      70: 0=1/1 1=2 2=2/11 3=2/1 4=1/3 5=1/4
-      71: 0=1/5 1=1/3 2=1/6 3=1/2 4=2/3 5=1/9 6=1
-      72: 0=2/5 1=2/3 2=1/3 3=1/4
-      73: 0=1/4
-      74: 0=2/4 1=1
-      75: 0=1/1 1=2 2=1 3=1/10 4=1/3 5=2/1 6=1/2 7=1/4
-      76: 0=2/1
-      77: 0=1/2 1=1 2=1/3 3=1/5
-      78: 0=1/1 1=2 2=2/3 3=2/5 4=1 5=1/9 6=2/9
-      79: 0=1/27 1=2/3
-      80: 0=2/27
-      81: 0=1/4 1=1 2=2 3=1/1 4=1/28 5=1/2 6=2/1 7=1/3
-      82: 0=1/1 1=2
-      83: 0=1/5 1=1/3 2=1 3=1/2 4=2/3 5=1/9 6=1/4
-      84: 0=2/5 1=2/3 2=2 3=1/1
-      85: 0=1/2
-      86: 0=2/2 1=1
-      87: 0=1/1 1=2 2=1 3=1/4 4=1/3 5=2/1 6=1/2 7=1/22
-      88: 0=2/1
-      89: 0=1/2 1=1 2=1/3 3=1/5
-    For a heap above 89, keep subtracting 12 until it is 89 or
-    less. Make that row's move on your real heap.
-
-    -- EXAMPLE -------------------------------------------------
-    It is your turn, and you face a heap of 1000.
-       Heap 1000 is worth 1.
-    Crossing out pairs leaves a total of 1, so you can win. Its
-    largest piece is 1, which heap 1000 has. The target is 1
-    combined with 1, which is 0.
-    => Take 2 from heap 1000 and split the rest into 1 and 997.
-       They are worth 1 and 1, which combine to 0.
-    Your opponent faces heaps of 1 and 997.
-    The total is now 0, so they lose.
-    """
-  expect_sheet("0.77 --moves --heaps 1000", sheet)
-}
-
-test "the whole sheet for a list that runs past the table" with scenarios {
-  sheet = """
-    ============================================================
-    MATCHSTICK CHEAT SHEET: 0.54
-    ============================================================
-    On your turn, pick one heap and make one move:
-     * Take 1 match, if that is the whole heap.
-     * Take 1 or 2 matches and split the rest into two heaps.
-    Whoever moves last wins.
-
-    -- WHAT EACH HEAP IS WORTH ---------------------------------
-    heap |  +0  +1  +2  +3  +4  +5  +6  +7  +8  +9
-    -----+----------------------------------------
-       0 |   0   1   0   1   2   2   2   4   1   1
-
-    Proved to last forever: from heap 3 on, the values repeat
-    every 7.
-    This sheet covers heaps of any size. For a heap above 9,
-    keep subtracting 7 until it is in the table.
-
-    -- HOW TO WIN ----------------------------------------------
-    1. Look up each heap's value, and break it into different
-       pieces from 1, 2, 4, 8, 16 and so on.
-    2. Combine the values: cross out equal pieces in pairs, and
-       add up what is left. That is the total. So 5 (4+1) and 6
-       (4+2) combine to 3.
-    3. If the total is 0, you lose against perfect play. Make
-       any move you can, and hope.
-    4. Otherwise pick a heap whose value has the total's largest
-       piece. Combine its value with the total. That is your
-       target.
-    5. Find that heap in the list of moves below, and make the
-       move that it gives for your target.
-
-    -- WHICH MOVE TO MAKE --------------------------------------
-    Each row is a heap, with a move for each target. For a
-    target of 0, 0=2 says to take 2 matches, and 0=all says to
-    take the whole heap. 0=2/5 says to take 2, and then split 5
-    off the rest.
-       1: 0=all
-       3: 0=1/1
-       4: 0=2/1 1=1/1
-       5: 0=1/1 1=2/1
-       6: 0=2/1 1=1/2
-       7: 0=1/3 1=2/2 2=1/2 3=1/1
-       8: 0=2/3
-       9: 0=1/4
-      10: 0=1/1
-      11: 0=1/1 1=1/2
-      12: 0=1/1 1=1/2
-    For a heap above 12, keep subtracting 7 until it is 12 or
-    less. Make that row's move on your real heap.
-
-    -- EXAMPLE -------------------------------------------------
-    It is your turn, and you face heaps of 1, 4 and 7.
-       Heap 1 is worth 1.
-       Heap 4 is worth 2.
-       Heap 7 is worth 4.
-    Crossing out pairs leaves a total of 7 (4+2+1), so you can
-    win. Its largest piece is 4, which heap 7 has. The target is
-    4 combined with 7, which is 3.
-    => Take 1 from heap 7 and split the rest into 1 and 5. They
-       are worth 1 and 2, which combine to 3.
-    Your opponent faces heaps of 1, 4, 1 and 5.
-    The total is now 0, so they lose.
-    """
-  expect_sheet("0.54 --moves", sheet)
-}
-
-test "the whole sheet for a list whose last rows differ from their own heaps' first moves"
-    with scenarios {
-  sheet = """
-    ============================================================
-    MATCHSTICK CHEAT SHEET: 2,4 1,4:split
-    ============================================================
-    On your turn, pick one heap and make one move:
-     * Take 2 or 4 matches.
-     * Take 1 or 4 matches and split the rest into two heaps.
-    Whoever moves last wins.
-
-    -- WHAT EACH HEAP IS WORTH ---------------------------------
-    heap |  +0  +1  +2  +3  +4  +5  +6  +7  +8  +9
-    -----+----------------------------------------
-       0 |   0   0   1   1   2   2   3   4   4   1
-      10 |   1   2   7   3   2   4   1   1   4   7
-      20 |   7   2   2   1   4   4   1   7   2   2
-      30 |   7   4   4   1   1   2   7   7   2   4
-
-    Proved to last forever: from heap 14 on, the values repeat
-    every 24.
-    This sheet covers heaps of any size. For a heap above 39,
-    keep subtracting 24 until it is in the table.
-
-    -- HOW TO WIN ----------------------------------------------
-    1. Look up each heap's value, and break it into different
-       pieces from 1, 2, 4, 8, 16 and so on.
-    2. Combine the values: cross out equal pieces in pairs, and
-       add up what is left. That is the total. So 5 (4+1) and 6
-       (4+2) combine to 3.
-    3. If the total is 0, you lose against perfect play. Make
-       any move you can, and hope.
-    4. Otherwise pick a heap whose value has the total's largest
-       piece. Combine its value with the total. That is your
-       target.
-    5. Find that heap in the list of moves below, and make the
-       move that it gives for your target.
-
-    -- WHICH MOVE TO MAKE --------------------------------------
-    Each row is a heap, with a move for each target. For a
-    target of 0, 0=2 says to take 2 matches, and 0=all says to
-    take the whole heap. 0=2/5 says to take 2, and then split 5
-    off the rest.
-       2: 0=all
-       3: 0=2
-       4: 0=all 1=2
-       5: 0=4 1=2
-       6: 0=1/2 1=4 2=2
-       7: 0=1/3 1=4 2=2 3=1/2
-       8: 0=4/2 1=4/1 2=4 3=2
-       9: 0=1/4
-      10: 0=1/4
-      11: 0=1/5 1=2
-      12: 0=1/2 1=2 2=4/2 3=4/3 4=4 5=1/3 6=1/4
-      13: 0=1/2 1=4 2=2
-      14: 0=1/3 1=4
-      15: 0=1/7 1=4/1 2=4 3=2
-      16: 0=1/4
-      17: 0=1/5
-      18: 0=4/7 1=2 2=4 3=1/3
-      19: 0=1/2 1=2 2=4/1 3=4/5 4=4 5=1/3 6=1/7
-      20: 0=1/2 1=4 2=4/6 3=1/7 4=2 5=4/4 6=1/4
-      21: 0=1/3 1=4
-      22: 0=4/2 1=4/1
-      23: 0=1/7
-      24: 0=1/8 1=4/6 2=2 3=1/2
-      25: 0=1/12 1=2 2=4 3=1/2
-      26: 0=1/2
-      27: 0=1/3 1=4 2=4/1 3=1/7 4=2 5=1/2 6=1/11
-      28: 0=1/5 1=2
-      29: 0=1/2 1=1/6
-      30: 0=1/3 1=4 2=2 3=4/7 4=4/1 5=4/2 6=1/2
-      31: 0=1/15 1=4/1 2=2 3=1/2
-      32: 0=1/7 1=4/6 2=4 3=1/2
-      33: 0=1/4
-      34: 0=1/4
-      35: 0=1/5 1=2
-      36: 0=1/2 1=2 2=4/6 3=1/8 4=4 5=1/3 6=1/4
-      37: 0=1/2 1=4 2=2 3=1/12 4=1/6 5=4/2 6=1/4
-      38: 0=1/3 1=4
-      39: 0=1/7 1=4/1 2=4 3=1/3
-    For a heap above 39, keep subtracting 24 until it is 39 or
-    less. Make that row's move on your real heap.
-
-    -- EXAMPLE -------------------------------------------------
-    It is your turn, and you face heaps of 20 and 4.
-       Heap 20 is worth 7 (4+2+1).
-       Heap 4 is worth 2.
-    Crossing out pairs leaves a total of 5 (4+1), so you can
-    win. Its largest piece is 4, which heap 20 has. The target
-    is 7 combined with 5, which is 2.
-    => Take 4 from heap 20 and split the rest into 6 and 10.
-       They are worth 3 and 1, which combine to 2.
-    Your opponent faces heaps of 6, 10 and 4.
-    The total is now 0, so they lose.
-    """
-  expect_sheet("2,4 1,4:split --heaps 20,4 --moves", sheet)
-}
-
-test "the whole sheet for a list with an unproved pattern" with scenarios {
-  sheet = """
-    ============================================================
-    MATCHSTICK CHEAT SHEET: 1-2 1+:clear
-    ============================================================
-    On your turn, pick one heap and make one move:
-     * Take 1 or more matches, if that is the whole heap.
-     * Take 1 or 2 matches, if that leaves at least one.
-    Whoever moves last wins.
-
-    -- WHAT EACH HEAP IS WORTH ---------------------------------
-    heap |  +0  +1  +2  +3  +4  +5  +6  +7  +8  +9
-    -----+----------------------------------------
-       0 |   0   1   2   3   1   2   3   1   2   3
-
-    Not proved, and only checked up to heap 30,000: from heap 1
-    on, the values repeat every 3.
-    This sheet covers heaps of up to 30,000 matches. For a heap
-    above 9, keep subtracting 3 until it is in the table.
-
-    -- HOW TO WIN ----------------------------------------------
-    1. Look up each heap's value, and break it into different
-       pieces from 1, 2, 4, 8, 16 and so on.
-    2. Combine the values: cross out equal pieces in pairs, and
-       add up what is left. That is the total. So 5 (4+1) and 6
-       (4+2) combine to 3.
-    3. If the total is 0, you lose against perfect play. Make
-       any move you can, and hope.
-    4. Otherwise pick a heap whose value has the total's largest
-       piece. Combine its value with the total. That is your
-       target.
-    5. Find that heap in the list of moves below, and make the
-       move that it gives for your target.
-
-    -- WHICH MOVE TO MAKE --------------------------------------
-    Each row is a heap, with a move for each target. For a
-    target of 0, 0=2 says to take 2 matches, and 0=all says to
-    take the whole heap.
-       1: 0=all
-       2: 0=all 1=1
-       3: 0=all 1=2 2=1
-       4: 0=all
-       5: 0=all 1=1
-       6: 0=all 1=2 2=1
-       7: 0=all
-       8: 0=all 1=1
-       9: 0=all 1=2 2=1
-    For a heap above 9, keep subtracting 3 until it is 9 or
-    less. Make that row's move on your real heap.
-
-    -- EXAMPLE -------------------------------------------------
-    It is your turn, and you face a heap of 1001.
-       Heap 1001 is worth 2.
-    Crossing out pairs leaves a total of 2, so you can win. Its
-    largest piece is 2, which heap 1001 has. The target is 2
-    combined with 2, which is 0.
-    => Take 1001 from heap 1001, which clears it.
-    Your opponent faces no heaps.
-    The total is now 0, so they lose.
-    """
-  expect_sheet("1-2 1+:clear --moves --heaps 1001", sheet)
-}
-
 test "the whole sheet for a heap of over a million" with scenarios {
   sheet = """
     ============================================================

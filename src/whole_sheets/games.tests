@@ -45,3 +45,37 @@ pub const kayles = Expected {
     """,
   largest_small_part: 82,
 }
+
+// The sheet for `0.54 --moves`, whose table ends at heap 9 and whose list ends at 12.
+pub const listed_054 = Expected {
+  title: "MATCHSTICK CHEAT SHEET: 0.54",
+  rules: """
+     * Take 1 match, if that is the whole heap.
+     * Take 1 or 2 matches and split the rest into two heaps.
+    """,
+  has_splits: true,
+  table: "   0 |   0   1   0   1   2   2   2   4   1   1",
+  pattern: """
+    Proved to last forever: from heap 3 on, the values repeat
+    every 7.
+    """,
+  coverage: """
+    This sheet covers heaps of any size. For a heap above 9,
+    keep subtracting 7 until it is in the table.
+    """,
+  list: """
+       1: 0=all
+       3: 0=1/1
+       4: 0=2/1 1=1/1
+       5: 0=1/1 1=2/1
+       6: 0=2/1 1=1/2
+       7: 0=1/3 1=2/2 2=1/2 3=1/1
+       8: 0=2/3
+       9: 0=1/4
+      10: 0=1/1
+      11: 0=1/1 1=1/2
+      12: 0=1/1 1=1/2
+    For a heap above 12, keep subtracting 7 until it is 12 or
+    less. Make that row's move on your real heap.
+    """,
+}

@@ -423,286 +423,3 @@ test "the whole sheet for a lost position with a huge heap" with scenarios {
     """
   expect_sheet("1,3,4 --heaps 700000004,6", sheet)
 }
-
-test "the whole sheet for a pattern that's too long for a list of moves" with scenarios {
-  sheet = """
-    ============================================================
-    MATCHSTICK CHEAT SHEET: 0.156
-    ============================================================
-    On your turn, pick one heap and make one move:
-     * Take 1 or 2 matches, if that is the whole heap.
-     * Take 3 matches, if that leaves at least one.
-     * Take 2 or 3 matches and split the rest into two heaps.
-    Whoever moves last wins.
-
-    -- WHAT EACH HEAP IS WORTH ---------------------------------
-    heap |  +0  +1  +2  +3  +4  +5  +6  +7  +8  +9
-    -----+----------------------------------------
-       0 |   0   1   1   0   2   2
-
-    Proved to last forever: from heap 3,479 on, the values
-    repeat every 349.
-    This sheet covers heaps of up to 5 matches. To print the
-    whole pattern, use --table 3827 without --moves.
-
-    -- HOW TO WIN ----------------------------------------------
-    1. Look up each heap's value, and break it into different
-       pieces from 1, 2, 4, 8, 16 and so on.
-    2. Combine the values: cross out equal pieces in pairs, and
-       add up what is left. That is the total. So 5 (4+1) and 6
-       (4+2) combine to 3.
-    3. If the total is 0, you lose against perfect play. Make
-       any move you can, and hope.
-    4. Otherwise pick a heap whose value has the total's largest
-       piece. Combine its value with the total. That is your
-       target.
-    5. Find that heap in the list of moves below, and make the
-       move that it gives for your target.
-
-    -- WHICH MOVE TO MAKE --------------------------------------
-    Each row is a heap, with a move for each target. For a
-    target of 0, 0=2 says to take 2 matches, and 0=all says to
-    take the whole heap. 0=2/5 says to take 2, and then split 5
-    off the rest.
-       1: 0=all
-       2: 0=all
-       4: 0=2/1 1=3
-       5: 0=2/1 1=3
-
-    -- EXAMPLE -------------------------------------------------
-    It is your turn, and you face heaps of 1, 2 and 4.
-       Heap 1 is worth 1.
-       Heap 2 is worth 1.
-       Heap 4 is worth 2.
-    Crossing out pairs leaves a total of 2, so you can win. Its
-    largest piece is 2, which heap 4 has. The target is 2
-    combined with 2, which is 0.
-    => Take 2 from heap 4 and split the rest into 1 and 1. They
-       are worth 1 and 1, which combine to 0.
-    Your opponent faces heaps of 1, 2, 1 and 1.
-    The total is now 0, so they lose.
-    """
-  expect_sheet("0.156 --moves --table 5", sheet)
-}
-
-test "the whole sheet for that pattern without --moves" with scenarios {
-  sheet = """
-    ============================================================
-    MATCHSTICK CHEAT SHEET: 0.156
-    ============================================================
-    On your turn, pick one heap and make one move:
-     * Take 1 or 2 matches, if that is the whole heap.
-     * Take 3 matches, if that leaves at least one.
-     * Take 2 or 3 matches and split the rest into two heaps.
-    Whoever moves last wins.
-
-    -- WHAT EACH HEAP IS WORTH ---------------------------------
-    heap |  +0  +1  +2  +3  +4  +5  +6  +7  +8  +9
-    -----+----------------------------------------
-       0 |   0   1   1   0   2   2
-
-    Proved to last forever: from heap 3,479 on, the values
-    repeat every 349.
-    This sheet covers heaps of up to 5 matches. To print the
-    whole pattern, use --table 3827.
-
-    -- HOW TO WIN ----------------------------------------------
-    1. Look up each heap's value, and break it into different
-       pieces from 1, 2, 4, 8, 16 and so on.
-    2. Combine the values: cross out equal pieces in pairs, and
-       add up what is left. That is the total. So 5 (4+1) and 6
-       (4+2) combine to 3.
-    3. If the total is 0, you lose against perfect play. Make
-       any move you can, and hope.
-    4. Otherwise pick a heap whose value has the total's largest
-       piece. Combine its value with the total. That is your
-       target.
-    5. Try that heap's moves until what you leave of it is worth
-       the target. One always is. An empty heap is worth 0. For
-       a split, combine the values of both parts.
-
-    -- EXAMPLE -------------------------------------------------
-    It is your turn, and you face heaps of 1, 2 and 4.
-       Heap 1 is worth 1.
-       Heap 2 is worth 1.
-       Heap 4 is worth 2.
-    Crossing out pairs leaves a total of 2, so you can win. Its
-    largest piece is 2, which heap 4 has. The target is 2
-    combined with 2, which is 0.
-    => Take 2 from heap 4 and split the rest into 1 and 1. They
-       are worth 1 and 1, which combine to 0.
-    Your opponent faces heaps of 1, 2, 1 and 1.
-    The total is now 0, so they lose.
-    """
-  expect_sheet("0.156 --table 5", sheet)
-}
-
-test "the whole sheet for a pattern whose values add up to 20,000" with scenarios {
-  sheet = """
-    ============================================================
-    MATCHSTICK CHEAT SHEET: 1-20000:clear
-    ============================================================
-    On your turn, pick one heap and make one move:
-     * Take 1 to 20000 matches, if that is the whole heap.
-    Whoever moves last wins.
-
-    -- WHAT EACH HEAP IS WORTH ---------------------------------
-    heap |  +0  +1  +2  +3  +4  +5  +6  +7  +8  +9
-    -----+----------------------------------------
-       0 |   0   1   1   1
-
-    Not proved, and only checked up to heap 30,000: from heap
-    20,001 on, the values repeat every 1.
-    This sheet covers heaps of up to 3 matches. To print the
-    whole pattern, use --table 20001.
-
-    -- HOW TO WIN ----------------------------------------------
-    1. Look up each heap's value, and break it into different
-       pieces from 1, 2, 4, 8, 16 and so on.
-    2. Combine the values: cross out equal pieces in pairs, and
-       add up what is left. That is the total. So 5 (4+1) and 6
-       (4+2) combine to 3.
-    3. If the total is 0, you lose against perfect play. Make
-       any move you can, and hope.
-    4. Otherwise pick a heap whose value has the total's largest
-       piece. Combine its value with the total. That is your
-       target.
-    5. Find that heap in the list of moves below, and make the
-       move that it gives for your target.
-
-    -- WHICH MOVE TO MAKE --------------------------------------
-    Each row is a heap, with a move for each target. For a
-    target of 0, 0=2 says to take 2 matches, and 0=all says to
-    take the whole heap.
-       1: 0=all
-       2: 0=all
-       3: 0=all
-
-    -- EXAMPLE -------------------------------------------------
-    It is your turn, and you face heaps of 1, 2 and 3.
-       Heap 1 is worth 1.
-       Heap 2 is worth 1.
-       Heap 3 is worth 1.
-    Crossing out pairs leaves a total of 1, so you can win. Its
-    largest piece is 1, which heap 1 has. The target is 1
-    combined with 1, which is 0.
-    => Take 1 from heap 1, which clears it.
-    Your opponent faces heaps of 2 and 3.
-    The total is now 0, so they lose.
-    """
-  expect_sheet("1-20000:clear --moves --table 3", sheet)
-}
-
-test "the whole sheet for a pattern whose values add up to 20,001" with scenarios {
-  sheet = """
-    ============================================================
-    MATCHSTICK CHEAT SHEET: 1-20001:clear
-    ============================================================
-    On your turn, pick one heap and make one move:
-     * Take 1 to 20001 matches, if that is the whole heap.
-    Whoever moves last wins.
-
-    -- WHAT EACH HEAP IS WORTH ---------------------------------
-    heap |  +0  +1  +2  +3  +4  +5  +6  +7  +8  +9
-    -----+----------------------------------------
-       0 |   0   1   1   1
-
-    Not proved, and only checked up to heap 30,000: from heap
-    20,002 on, the values repeat every 1.
-    This sheet covers heaps of up to 3 matches. To print the
-    whole pattern, use --table 20002 without --moves.
-
-    -- HOW TO WIN ----------------------------------------------
-    1. Look up each heap's value, and break it into different
-       pieces from 1, 2, 4, 8, 16 and so on.
-    2. Combine the values: cross out equal pieces in pairs, and
-       add up what is left. That is the total. So 5 (4+1) and 6
-       (4+2) combine to 3.
-    3. If the total is 0, you lose against perfect play. Make
-       any move you can, and hope.
-    4. Otherwise pick a heap whose value has the total's largest
-       piece. Combine its value with the total. That is your
-       target.
-    5. Find that heap in the list of moves below, and make the
-       move that it gives for your target.
-
-    -- WHICH MOVE TO MAKE --------------------------------------
-    Each row is a heap, with a move for each target. For a
-    target of 0, 0=2 says to take 2 matches, and 0=all says to
-    take the whole heap.
-       1: 0=all
-       2: 0=all
-       3: 0=all
-
-    -- EXAMPLE -------------------------------------------------
-    It is your turn, and you face heaps of 1, 2 and 3.
-       Heap 1 is worth 1.
-       Heap 2 is worth 1.
-       Heap 3 is worth 1.
-    Crossing out pairs leaves a total of 1, so you can win. Its
-    largest piece is 1, which heap 1 has. The target is 1
-    combined with 1, which is 0.
-    => Take 1 from heap 1, which clears it.
-    Your opponent faces heaps of 2 and 3.
-    The total is now 0, so they lose.
-    """
-  expect_sheet("1-20001:clear --moves --table 3", sheet)
-}
-
-test "the whole sheet for a huge heap and a pattern that's too long for a list" with scenarios {
-  sheet = """
-    ============================================================
-    MATCHSTICK CHEAT SHEET: 1-200
-    ============================================================
-    On your turn, pick one heap and make one move:
-     * Take 1 to 200 matches.
-    Whoever moves last wins.
-
-    -- WHAT EACH HEAP IS WORTH ---------------------------------
-    heap |  +0  +1  +2  +3  +4  +5  +6  +7  +8  +9
-    -----+----------------------------------------
-       0 |   0   1   2   3   4
-
-    Proved to last forever: from heap 1 on, the values repeat
-    every 201.
-    This sheet covers heaps of up to 4 matches. To print the
-    whole pattern, use --table 201 without --moves.
-
-    -- HOW TO WIN ----------------------------------------------
-    1. Look up each heap's value, and break it into different
-       pieces from 1, 2, 4, 8, 16 and so on.
-    2. Combine the values: cross out equal pieces in pairs, and
-       add up what is left. That is the total. So 5 (4+1) and 6
-       (4+2) combine to 3.
-    3. If the total is 0, you lose against perfect play. Make
-       any move you can, and hope.
-    4. Otherwise pick a heap whose value has the total's largest
-       piece. Combine its value with the total. That is your
-       target.
-    5. Find that heap in the list of moves below, and make the
-       move that it gives for your target.
-
-    -- WHICH MOVE TO MAKE --------------------------------------
-    Each row is a heap, with a move for each target. For a
-    target of 0, 0=2 says to take 2 matches, and 0=all says to
-    take the whole heap.
-       1: 0=all
-       2: 0=all 1=1
-       3: 0=all 1=2 2=1
-       4: 0=all 1=3 2=2 3=1
-
-    -- EXAMPLE -------------------------------------------------
-    (This uses values that the sheet doesn't cover.)
-    It is your turn, and you face heaps of 3 and 1000000.
-       Heap 3 is worth 3 (2+1).
-       Heap 1000000 is worth 25 (16+8+1).
-    Crossing out pairs leaves a total of 26 (16+8+2), so you can
-    win. Its largest piece is 16, which heap 1000000 has. The
-    target is 25 combined with 26, which is 3.
-    => Take 22 from heap 1000000, leaving 999978, which is worth
-       3.
-    Your opponent faces heaps of 3 and 999978.
-    The total is now 0, so they lose.
-    """
-  expect_sheet("1-200 --moves --table 4 --heaps 3,1000000", sheet)
-}

@@ -1,9 +1,10 @@
 #!/usr/bin/env python3
 """Runs the built program, $PROGRAM, with its standard output on a full disk, or closed."""
 import os
-import subprocess
 import sys
 from pathlib import Path
+
+from program import run
 
 FULL_DISK = Path("/dev/full")
 
@@ -13,7 +14,7 @@ if not FULL_DISK.exists():
 
 
 def expect_cut_short(word, name, **output):
-    result = subprocess.run([os.environ["PROGRAM"], word], stderr=subprocess.PIPE, text=True, **output)
+    result = run(word, **output)
     assert result.returncode == 3 and f"the {name} was cut short" in result.stderr, result
 
 
@@ -24,4 +25,4 @@ with FULL_DISK.open("w") as full:
     for word, name in [("1-3", "sheet"), ("--help", "help"), ("-h", "help")]:
         expect_cut_short(word, name, stdout=full)
         expect_cut_short(word, name, stdout=unread_pipe)
-        expect_cut_short(word, name, preexec_fn=lambda: os.close(1))
+        expect_cut_short(word, name, stdout=None, preexec_fn=lambda: os.close(1))

@@ -4,12 +4,12 @@ enough for its helper threads to start.
 
 Usage: generated.py [GAMES [SEED]]
 """
-import os
 import random
-import subprocess
 import sys
 from collections import Counter
 from operator import xor
+
+from program import table
 
 FIRST_SHARED_HEAP = 4096
 
@@ -62,23 +62,15 @@ def plain_values(rules, last):
     return values
 
 
-def table(words, last, cores):
-    command = [os.environ["PROGRAM"], *words, "--up-to", "1", "--table", str(last)]
-    environment = {**os.environ, "STET_CORES": str(cores)}
-    sheet = subprocess.check_output(command, env=environment, text=True)
-    rows = [line.split("|") for line in sheet.splitlines()]
-    return [int(cell) for row in rows if row[0].strip().isdigit() for cell in row[1].split()]
-
-
 def main(games=16, seed=1):
     rng = random.Random(seed)
     for _ in range(games):
         last = FIRST_SHARED_HEAP + rng.randint(600, 2000)
         rules = any_game(rng, last)
-        words = [word(*rule) for rule in rules]
+        words = " ".join(word(*rule) for rule in rules)
         expected = plain_values(rules, last)
         for cores in [1, 2, 4]:
-            assert table(words, last, cores) == expected, (" ".join(words), last, cores)
+            assert table(words, last, cores) == expected, (words, last, cores)
 
 
 main(*map(int, sys.argv[1:]))

@@ -1,36 +1,20 @@
 #!/usr/bin/env python3
 """Runs the built program, $PROGRAM, on heaps above 100,000."""
-import os
 import re
-import subprocess
 
-
-def run(arguments):
-    command = [os.environ["PROGRAM"], *arguments.split()]
-    one_core = {**os.environ, "STET_CORES": "1"}  # Idle helpers would add to the processor's time.
-    return subprocess.run(command, capture_output=True, text=True, timeout=30, env=one_core)
-
-
-def sheet(arguments):
-    result = run(arguments)
-    assert (result.returncode, result.stderr) == (0, ""), (arguments, result.stderr)
-    return result.stdout
+from program import expect_refusal, read_pattern, read_table, run, sheet, sheet_of, timed_run, unwrapped
 
 
 def timed_example(arguments):
-    """Also returns the processor's time, which depends little on how busy the machine is."""
-    before = os.times()
-    prose = " ".join(sheet(arguments).split("-- EXAMPLE")[1].split())
-    after = os.times()
-    seconds = after.children_user + after.children_system
-    return prose, seconds - before.children_user - before.children_system
+    result, seconds = timed_run(arguments)
+    return unwrapped(sheet_of(result).split("-- EXAMPLE")[1]), seconds
 
 
 def follow(rules, options, counts, has_splits):
     """Checks the examples for the largest heaps against the table, and times them."""
     text = sheet(f"{rules} --table 100000")
-    table = [int(cell) for row in re.findall(r"\d \|(.*)", text) for cell in row.split()]
-    period = int(re.search(r"every\s([\d,]+)", text)[1].replace(",", ""))
+    table = read_table(text)
+    _, period = read_pattern(text)
 
     def value(heap):
         return table[heap if heap <= 100_000 else 100_000 - (100_000 - heap) % period]
@@ -64,9 +48,7 @@ for options in ["", "--moves"]:
 
 # The first game has no pattern. The second repeats from heap 1 on, but that's never proved.
 for rules in ["0:uneven", "1-2 1+:clear"]:
-    result = run(f"{rules} --heaps 3,100001")
-    assert (result.returncode, result.stdout) == (1, ""), rules
-    assert "heap 100001 is too large for this game" in result.stderr, result.stderr
+    expect_refusal(run(f"{rules} --heaps 3,100001"), "heap 100001 is too large for this game")
 
 # This pattern is only proved near heap 100,000, whatever --up-to says.
 example, _ = timed_example("0.127 --up-to 50 --heaps 100001")

@@ -1,28 +1,13 @@
 #!/usr/bin/env python3
 """Runs the built program, $PROGRAM, at full size, and compares its tables with a plain version."""
-import os
-import subprocess
 import zlib
 from operator import xor
 
-
-def run(arguments):
-    return subprocess.run([os.environ["PROGRAM"], *arguments.split()], capture_output=True, text=True)
-
-
-def sheet(arguments):
-    result = run(arguments)
-    assert (result.returncode, result.stderr) == (0, ""), (arguments, result.stderr)
-    return result.stdout
-
-
-def table(rules, last):
-    rows = [line.split("|") for line in sheet(f"{rules} --up-to 1 --table {last}").splitlines()]
-    return [int(cell) for row in rows if row[0].strip().isdigit() for cell in row[1].split()]
+from program import expect_refusal, run, sheet, table, unwrapped
 
 
 def expect_phrase(arguments, phrase):
-    assert phrase in " ".join(sheet(arguments).split()), (arguments, phrase)
+    assert phrase in unwrapped(sheet(arguments)), (arguments, phrase)
 
 
 def plain_octal(digits, last):
@@ -83,6 +68,4 @@ for rules, heap in [
     ("1+ 3:uneven", 65_536),
     ("1-65536 40-90:split", 65_536),
 ]:
-    result = run(f"{rules} --up-to 100000")
-    assert (result.returncode, result.stdout) == (1, ""), rules
-    assert f"the value of heap {heap} is too large to hold" in result.stderr, result.stderr
+    expect_refusal(run(f"{rules} --up-to 100000"), f"the value of heap {heap} is too large to hold")

@@ -1,24 +1,8 @@
 #!/usr/bin/env python3
 """Runs the built program, $PROGRAM, on the longest lists of moves, and follows each of their moves."""
-import os
 import re
-import subprocess
 
-
-def run(arguments):
-    command = [os.environ["PROGRAM"], *arguments.split()]
-    return subprocess.run(command, capture_output=True, text=True, timeout=30)
-
-
-def sheet(arguments):
-    result = run(arguments)
-    assert (result.returncode, result.stderr) == (0, ""), (arguments, result.stderr)
-    return result.stdout
-
-
-def table(rules, last):
-    rows = re.findall(r"^ *\d+ \|(.*)", sheet(f"{rules} --up-to 1 --table {last}"), re.MULTILINE)
-    return [int(cell) for row in rows for cell in row.split()]
+from program import expect_refusal, run, sheet, table, unwrapped
 
 
 def parts_left(entry, heap):
@@ -44,7 +28,7 @@ def follow(rules, options, entry_count, last):
     text = sheet(f"{words} {options} --moves")
     assert max(map(len, text.splitlines())) <= 60, words
 
-    prose = " ".join(text.replace(",", "").split())
+    prose = unwrapped(text.replace(",", ""))
     rows = {int(heap): cells.split() for heap, cells in re.findall(r"(\d+):((?: \d+=\S+)+)", prose)}
     assert sum(map(len, rows.values())) == entry_count, (words, sum(map(len, rows.values())))
 
@@ -76,6 +60,4 @@ for arguments in [
     "1-20000:clear 19999-20000:split --up-to 100000",
     "1-99999:clear 99990-99991:split --up-to 100000",
 ]:
-    result = run(f"{arguments} --moves")
-    assert (result.returncode, result.stdout) == (1, ""), arguments
-    assert "too many moves" in result.stderr, result.stderr
+    expect_refusal(run(f"{arguments} --moves"), "too many moves")

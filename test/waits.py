@@ -3,38 +3,25 @@
 
 Usage: waits.py [GAMES [SEED]]
 """
-import os
 import random
-import re
-import subprocess
 import sys
 import zlib
 from itertools import accumulate
 
+from program import expect_refusal, read_pattern, read_table, sheet, sheet_of, timed_run
+
 MOST_SECONDS_ADDED = 3
-
-
-def timed(arguments):
-    """Also returns the processor's time, which depends little on how busy the machine is."""
-    command = [os.environ["PROGRAM"], *arguments.split()]
-    one_core = {**os.environ, "STET_CORES": "1"}  # Idle helpers would add to that time.
-    before = os.times()
-    result = subprocess.run(command, capture_output=True, text=True, timeout=30, env=one_core)
-    after = os.times()
-    seconds = after.children_user + after.children_system
-    return result, seconds - before.children_user - before.children_system
 
 
 def with_moves(arguments):
     """Returns the sheet, or None if it's refused for its list. Either has to come in time."""
-    _, usual_seconds = timed(arguments)
-    result, seconds = timed(f"{arguments} --moves")
+    _, usual_seconds = timed_run(arguments)
+    result, seconds = timed_run(f"{arguments} --moves")
     assert seconds - usual_seconds < MOST_SECONDS_ADDED, (arguments, usual_seconds, seconds)
     if "too many moves" in result.stderr:
-        assert (result.returncode, result.stdout) == (1, ""), arguments
+        expect_refusal(result, "too many moves")
         return None
-    assert (result.returncode, result.stderr) == (0, ""), (arguments, result.stderr)
-    return result.stdout
+    return sheet_of(result)
 
 
 def any_rule(rng):
@@ -49,13 +36,13 @@ def any_rule(rng):
 
 def hardest_tables(game, last):
     """The longest table that a list may have room for, and the shortest that holds the pattern."""
-    text = timed(f"{game} --table {last}")[0].stdout
-    values = [int(cell) for row in re.findall(r"\d \|(.*)", text) for cell in row.split()]
-    longest = sum(total <= 20_000 for total in accumulate(values)) - 1
-    prose = " ".join(text.replace(",", "").split())
-    pattern = re.search(r"from heap (\d+) on the values repeat every (\d+)", prose)
-    end = int(pattern[1]) + int(pattern[2]) - 1 if pattern else longest
-    return {min(end, longest), longest}
+    text = sheet(f"{game} --table {last}")
+    longest = sum(total <= 20_000 for total in accumulate(read_table(text))) - 1
+    pattern = read_pattern(text)
+    if pattern is None:
+        return {longest}
+    start, period = pattern
+    return {min(start + period - 1, longest), longest}
 
 
 def main(games=80, seed=1):

@@ -1,16 +1,17 @@
 import ./game { Rule }
 import ./grundy
 import ./plain { SmallGame, rules_of }
+import ./printed { unwrapped }
 
 fn worked(line: Str, heaps: [HeapSize]) -> Text { prose_of(rules_of(line), heaps) }
 
 fn prose_of(rules: [Rule], heaps: [HeapSize]) -> Text {
   var page = Page.new()
   write(Solution.new(rules, grundy.values(rules, 20)), heaps, none, edit page)
-  page.text.words().list().join(" ")
+  unwrapped(page.text)
 }
 
-test "a win by taking" {
+test "the example explains a win by taking" {
   expect worked("1+", [3, 4, 5])
     == "It is your turn, and you face heaps of 3, 4 and 5."
       + " Heap 3 is worth 3 (2+1). Heap 4 is worth 4. Heap 5 is worth 5 (4+1)."
@@ -21,7 +22,7 @@ test "a win by taking" {
       + " The total is now 0, so they lose."
 }
 
-test "the other kinds of move, and a lost position" {
+test "the example words a cleared heap, a split and a lost position" {
   expect worked("1+", [7]).ends_with(
     "Take 7 from heap 7, which clears it. Your opponent faces no heaps."
       + " The total is now 0, so they lose."
@@ -66,8 +67,8 @@ fn printed_move(prose: Str, values: [Int]) -> (Int, List<Int>) {
   (heap, parts)
 }
 
-type Heap = Int where 1 <= it <= 20
-type Position = List<Heap> where 1 <= it.size <= 4
+type SmallHeap = Int where 1 <= it <= 20
+type Position = List<SmallHeap> where 1 <= it.size <= 4
 
 test "the printed move is legal, and leaves the opponent lost" (game: SmallGame, start: Position) {
   rules = plain.expanded(game)

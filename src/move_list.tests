@@ -19,7 +19,7 @@ test "a heap past the list gets its row's move" {
   expect list_of("0:uneven", 20, none, 20).move_for(21, 0) is none
 }
 
-test "so does a heap of a billion, without a step for each period" {
+test "a heap of a billion gets its row's move, without a step for each period" {
   expect list_of("0.77", 89, 12, 1000).move_for(1_000_000_000, 0)
     == Move { small: 1, large: 999_999_997 }
   expect list_of("1", 9, 2, 100).move_for(999_999_999, 0) == Move { small: 0, large: 999_999_998 }

@@ -1,4 +1,4 @@
-fn rules_of(line: Str) -> List<Rule> { parse(line.words().map(word => "{word}")) }
+import ./plain { rules_of }
 
 test "counts with no outcome take from a heap, or take all of it" {
   expect rules_of("1-3")
@@ -49,7 +49,7 @@ test "a thousands comma, or a code without its point, isn't read as other number
   expect parse_heaps("10,050") fails BadWord { problem: :bad_heaps, .. }
 }
 
-test "positions" {
+test "a position is heaps from 1 to a billion, with commas between them" {
   expect parse_heaps("3,100000,3") == [3, 100_000, 3]
   expect parse_heaps("100001,1000000000") == [100_001, 1_000_000_000]
   expect parse_heaps(

@@ -38,7 +38,7 @@ test "a long run of zeros is only counted once" {
   expect find(rules_of("50001:clear"), values) == :so_far(Pattern { start: 50_002, period: 1 })
 }
 
-test "too few values" { expect finding("1-3", each(0, 1, 2)) == :no_pattern }
+test "too few values have no pattern" { expect finding("1-3", each(0, 1, 2)) == :no_pattern }
 
 test "stepping back is the same as subtracting one period at a time" {
   for period in 1..=6 {

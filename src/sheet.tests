@@ -1,14 +1,24 @@
 import ./game { Rule }
 import ./grundy
 import ./plain { SmallGame, rules_of }
+import ./printed { ListReader, Reader, number_after, unwrapped }
 
-fn sheet_of(line: Str, last: Matches, table_end: Matches? = none) -> Sheet {
-  rules = rules_of(line)
+fn sheet_for(rules: [Rule], last: Matches, table_end: Matches?) -> Sheet {
   Sheet.new(Solution.new(rules, grundy.values(rules, last)), table_end)
 }
 
-// The text, with each run of spaces and line breaks as one space.
-fn unwrapped(text: Str) -> Text { text.words().list().join(" ") }
+fn sheet_of(line: Str, last: Matches, table_end: Matches? = none) -> Sheet {
+  sheet_for(rules_of(line), last, table_end)
+}
+
+type Last = Int where 1 <= it <= 80
+
+// A sheet for tests to generate.
+data SmallSheet { game: SmallGame, last: Last, table_end: Last? }
+
+fn SmallSheet.sheet(self) -> Sheet {
+  sheet_for(plain.expanded(@game), @last, @table_end.map(end => min(end, @last)))
+}
 
 fn Sheet.text_with_moves(self, position: [HeapSize]? = none) -> Text {
   @text("game", position, @list_moves())
@@ -50,59 +60,13 @@ test "the sheet fits its column" {
   expect text.lines().all(line => line.size <= page.width)
 }
 
-// A person who has nothing but the printed sheet.
-type Reader { table: List<Int>, period: Int?, largest_heap: Int?, largest_small_part: Int? }
-
-fn number_after(prose: Str, phrase: Str) -> Int? {
-  after = try prose.cut_text(phrase).1
-  (try after.words().first()).trim_chars(".").replace(",", "").to_int()
-}
-
-fn Reader.new(text: Str) -> Reader {
-  var table = List<Int>()
-  for line in text.lines() {
-    (label, some(cells)) = line.cut('|') else continue
-    first = label.trim().to_int() else continue
-    expect first == table.size
-    for cell in cells.words() {
-      table.push(cell.to_int() else panic("a cell isn't a number"))
-    }
-  }
-
-  prose = unwrapped(text)
-  Reader {
-    table,
-    period: number_after(prose, "keep subtracting "),
-    largest_heap: number_after(prose, "covers heaps of up to "),
-    largest_small_part: number_after(prose, "never has to be above "),
-  }
-}
-
-fn Reader.value(self, heap: Int) -> Int {
-  var size = heap
-  while size >= @table.size {
-    size -= @period else panic("the sheet can't value heap {heap}")
-  }
-
-  @table[size]
-}
-
-fn Reader.total(self, heaps: [Int]) -> Int {
-  var sum = 0
-  for heap in heaps { sum ^= @value(heap) }
-  sum
-}
-
-fn Reader.would_try(self, parts: [Int]) -> Bool {
-  parts.size < 2 or parts[0] <= (@largest_small_part else parts[0])
-}
-
 const longest_heap = 120
 
 // Checks every value that the reader can look up, and every choice that step 4 leaves open.
-fn expect_good_advice(rules: [Rule], last: Matches, table_end: Matches?, position: [u8]) {
+fn expect_good_advice(sheet: Sheet, position: [u8]) {
+  rules = sheet.solved.rules
   truth = grundy.values(rules, longest_heap)
-  reader = Reader.new(Sheet.new(Solution.new(rules, truth[..last + 1]), table_end).text("game"))
+  reader = Reader.new(sheet.text("game"))
   largest = reader.largest_heap else longest_heap
   true_values = truth.map(value => Int(value))
   for heap in 0..=largest { expect reader.value(heap) == true_values[heap] }
@@ -123,21 +87,15 @@ fn expect_good_advice(rules: [Rule], last: Matches, table_end: Matches?, positio
   }
 }
 
-type Last = Int where 1 <= it <= 80
 type Position = List<u8> where it.size <= 3
 
-test "a reader who follows the printed sheet wins" (
-  game: SmallGame,
-  last: Last,
-  table_end: Last?,
-  position: Position,
-) {
-  expect_good_advice(plain.expanded(game), last, table_end.map(end => min(end, last)), position)
+test "a reader who follows the printed sheet wins" (small: SmallSheet, position: Position) {
+  expect_good_advice(small.sheet(), position)
 }
 
 test "a reader wins with splits of heaps that are past the table" {
-  rules = rules_of(each("0.75", "0.26", "1 1:uneven", "4.3"))
-  for size in 0..8 { expect_good_advice(rules, 80, none, [u8(size), 117]) }
+  sheet = sheet_of(each("0.75", "0.26", "1 1:uneven", "4.3"), 80)
+  for size in 0..8 { expect_good_advice(sheet, [u8(size), 117]) }
 }
 
 // The proofs in reader.stet stop at these numbers, so check that each is printed in its place.
@@ -170,14 +128,11 @@ fn expect_printed(sheet: Sheet) {
   expect number_after(prose, "use --table ") == if end > sheet.table_end { some(end) } else { none }
 }
 
-test "the sheet prints the numbers that were proved" (game: SmallGame, last: Last, end: Last?) {
-  rules = plain.expanded(game)
-  expect_printed(
-    Sheet.new(Solution.new(rules, grundy.values(rules, last)), end.map(heap => min(heap, last)))
-  )
+test "the sheet prints the numbers that were proved" (small: SmallSheet) {
+  expect_printed(small.sheet())
 }
 
-test "it prints them for patterns in the thousands, and tables on each side of one" {
+test "the sheet prints a pattern in the thousands, with a table on each side of its end" {
   expect_printed(sheet_of("1,1000", each(1001, 2001, 2002, 4000), each(999, 1000, 1001)))
 }
 
@@ -244,24 +199,18 @@ fn expect_directions(sheet: Sheet, position: [HeapSize]?) {
   expect prose.contains("{unwrapped(directions)} EXAMPLE")
 }
 
-test "every sheet has the checked directions, word for word" (
-  game: SmallGame,
-  last: Last,
-  end: Last?,
-) {
-  rules = plain.expanded(game)
-  sheet =
-    Sheet.new(Solution.new(rules, grundy.values(rules, last)), end.map(heap => min(heap, last)))
+test "every sheet has the checked directions, word for word" (small: SmallSheet) {
+  sheet = small.sheet()
   expect_directions(sheet, none)
-  expect_directions(sheet, [last, 1])
+  expect_directions(sheet, [small.last, 1])
 }
 
-test "it has them for each kind of split, with a pattern that's proved, unproved or missing" {
+test "the directions suit each kind of split, and a pattern that's proved, unproved or missing" {
   line = each("1-3", "1+", "0.77", "1 1:uneven", "0:uneven")
   expect_directions(sheet_of(line, each(150, 200), each(81, 82)), none)
 }
 
-test "it has them for a pattern in the thousands" {
+test "the directions have commas for a pattern in the thousands" {
   expect_directions(sheet_of("0.156", 5000, 4000), none)
 }
 
@@ -273,37 +222,6 @@ fn Sheet.section(self, title: Str, position: [HeapSize]? = none) -> Text {
 }
 
 fn Sheet.printed_list(self) -> Text { @section("WHICH MOVE TO MAKE") }
-
-// A person who has nothing but the printed list.
-type ListReader { rows: Map<Int, List<plain.Entry>>, end: Int?, period: Int? }
-
-fn ListReader.new(list: Str) -> ListReader {
-  var rows = Map<Int, List<plain.Entry>>(), heap: Int? = none
-  for word in list.words() {
-    if word.strip_suffix(":") is some(label) { heap = label.to_int() }
-    if heap is some(size) and word.cut('=') is (target, some(move)) {
-      edit row = rows.get_or_insert(size, [])
-      (taken, part) = move.cut('/')
-      entry = plain.Entry { taken: taken.to_int(), part: part?.to_int() }
-      expect target == "{row.size}" and entry.text() == move
-      row.push(entry)
-    }
-  }
-
-  prose = unwrapped(list)
-  ListReader {
-    rows,
-    end: number_after(prose, "until it is "),
-    period: number_after(prose, "keep subtracting "),
-  }
-}
-
-fn ListReader.row(self, heap: Int) -> List<plain.Entry> {
-  var size = heap
-  while size > (@end else size) { size -= @period else panic("there's nothing to subtract") }
-  row = @rows.get(size) else return []
-  row
-}
 
 fn expect_good_moves(sheet: Sheet) {
   truth = plain.many_values(sheet.solved.rules, 3 * sheet.solved.last()).map(value => Int(value))
@@ -318,28 +236,21 @@ fn expect_good_moves(sheet: Sheet) {
   }
 }
 
-test "the printed list has a good move for each covered heap and target" (
-  game: SmallGame,
-  last: Last,
-  end: Last?,
-) {
-  rules = plain.expanded(game)
-  expect_good_moves(
-    Sheet.new(Solution.new(rules, grundy.values(rules, last)), end.map(heap => min(heap, last)))
-  )
+test "the printed list has a good move for each covered heap and target" (small: SmallSheet) {
+  expect_good_moves(small.sheet())
 }
 
-test "it has them for splits of heaps that are past the list" {
+test "the printed list has good splits for heaps that are past its end" {
   line = each("0.77", "0.54", "0.75", "0.26", "1 1:uneven", "4.3", "2,4 1,4:split")
   expect_good_moves(sheet_of(line, each(25, 150, 200)))
 }
 
-test "a long row wraps under its first entry" {
+test "a long row of moves wraps under its first entry" {
   expect sheet_of("1+", 14).printed_list().lines().last_items(2)
     == ["  14: 0=all 1=13 2=12 3=11 4=10 5=9 6=8 7=7 8=6 9=5 10=4", "      11=3 12=2 13=1"]
 }
 
-test "rows have no commas, and the paragraph after them does" {
+test "rows of moves have no commas, and the paragraph after them does" {
   expect sheet_of("9999,10000", 10_001, 10_001).printed_list().lines().last_items(3)
     == ["9999: 0=all", "10000: 0=all", "10001: 0=9999"]
   expect unwrapped(sheet_of("1,1000", 4000, 1002).printed_list()).ends_with(
@@ -384,14 +295,13 @@ test "the example makes the list's move on a covered heap, and otherwise the usu
   end: Last?,
   heaps: Heaps,
 ) {
-  rules = plain.expanded(game)
-  sheet = Sheet.new(Solution.new(rules, grundy.values(rules, 80)), end.map(heap => Matches(heap)))
+  sheet = sheet_for(plain.expanded(game), 80, end.map(heap => Matches(heap)))
   expect_example_follows_list(sheet, none)
   expect_example_follows_list(sheet, heaps.map(heap => HeapSize(heap)))
 }
 
 // In Kayles, heap 97 is worth 1. So the move is on the other heap, unless that's worth 1 too.
-test "it does on each side of the list's end, even if another heap isn't covered" {
+test "the example follows the list up to its end, even if another heap isn't covered" {
   sheet = sheet_of("0.77", each(150, 200), each(5, 82))
   for heap in [4, 5, 6, 82, 83, 150] { expect_example_follows_list(sheet, [97, heap]) }
 }
@@ -399,11 +309,10 @@ test "it does on each side of the list's end, even if another heap isn't covered
 // A sheet with a proved pattern doesn't say how many heaps were worked out, so the two are the
 // same.
 fn expect_example_as_if_worked_out(rules: [Rule], last: Matches, end: Matches, heaps: [HeapSize]) {
-  values = grundy.values(rules, 3 * last)
-  sheet = Sheet.new(Solution.new(rules, values[..last + 1]), end)
+  sheet = sheet_for(rules, last, end)
   if sheet.solved.finding is not :forever(_) { return }
 
-  longer = Sheet.new(Solution.new(rules, values), end)
+  longer = sheet_for(rules, 3 * last, end)
   expect sheet.text("game", heaps) == longer.text("game", heaps)
   expect sheet.text_with_moves(heaps) == longer.text_with_moves(heaps)
 }
@@ -417,7 +326,7 @@ test "heaps past the last get the sheet that they would if they were worked out"
   expect_example_as_if_worked_out(plain.expanded(game), 80, end, position)
 }
 
-test "they do on each side of the table that holds the pattern" {
+test "heaps past the last get their sheet whether or not the table holds the pattern" {
   (line, last, end) = each(("0.77", 179, 81), ("0.77", 179, 82), ("0.54", 29, 8), ("0.54", 29, 9))
   for heap in last..last + 13 {
     expect_example_as_if_worked_out(rules_of(line), last, end, [heap, 2])

@@ -46,7 +46,7 @@ test "a heap past the last gets the move that a search of it finds" (game: Small
   expect_same_moves(plain.expanded(game), last)
 }
 
-test "it does for splits, as soon as their pattern is proved" {
+test "a heap past the last gets a search's split as soon as the pattern is proved" {
   rules = rules_of(each("0.77", "0.54", "0.75", "0.26", "1 1:uneven", "4.3", "2,4 1,4:split"))
   values = grundy.values(rules, 200)
   var last = 1

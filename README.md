@@ -1,15 +1,69 @@
 # Matchstick game cheat sheets
 
 Invent a game in which two players take matches from heaps, perhaps splitting what remains, and the
-last to move wins. This command works out its Sprague-Grundy values, and prints a pocket sheet with
-a table, directions for combining heaps and a worked example.
+last to move wins. This command prints a pocket sheet that tells you how to play it perfectly.
+
+The sheet gives each size of heap a **value** (its Sprague-Grundy value), which is the smallest whole
+number that no move from the heap leaves. A heap with no moves is worth 0. The values of several heaps
+combine, by exclusive-or, into a **total**. If the total is 0 on your turn, you lose against perfect
+play. Otherwise you win by making it 0, which means bringing one heap down to the right value. That
+value is your **target**.
+
+## A first sheet
+Build the program, and ask about the game in which a player takes one to three matches. Here it's your
+turn, with heaps of 5 and 7.
 
     stet build -o tmp/matchsticks
-    tmp/matchsticks 1-2:any
-    tmp/matchsticks 1,3,4 2:split --heaps 9,14,30
-    tmp/matchsticks 0.127 --up-to 100000
-    tmp/matchsticks 0.77 --moves
-    tmp/matchsticks 0.77 --heaps 1000000
+    tmp/matchsticks 1-3 --heaps 5,7
+
+It prints this:
+
+    ============================================================
+    MATCHSTICK CHEAT SHEET: 1-3
+    ============================================================
+    On your turn, pick one heap and make one move:
+     * Take 1 to 3 matches.
+    Whoever moves last wins.
+
+    -- WHAT EACH HEAP IS WORTH ---------------------------------
+    heap |  +0  +1  +2  +3  +4  +5  +6  +7  +8  +9
+    -----+----------------------------------------
+       0 |   0   1   2   3   0   1   2   3   0   1
+
+    Proved to last forever: from heap 1 on, the values repeat
+    every 4.
+    This sheet covers heaps of any size. For a heap above 9,
+    keep subtracting 4 until it is in the table.
+
+    -- HOW TO WIN ----------------------------------------------
+    1. Look up each heap's value, and break it into different
+       pieces from 1, 2, 4, 8, 16 and so on.
+    2. Combine the values: cross out equal pieces in pairs, and
+       add up what is left. That is the total. So 5 (4+1) and 6
+       (4+2) combine to 3.
+    3. If the total is 0, you lose against perfect play. Make
+       any move you can, and hope.
+    4. Otherwise pick a heap whose value has the total's largest
+       piece. Combine its value with the total. That is your
+       target.
+    5. Try that heap's moves until what you leave of it is worth
+       the target. One always is. An empty heap is worth 0.
+
+    -- EXAMPLE -------------------------------------------------
+    It is your turn, and you face heaps of 5 and 7.
+       Heap 5 is worth 1.
+       Heap 7 is worth 3 (2+1).
+    Crossing out pairs leaves a total of 2, so you can win. Its
+    largest piece is 2, which heap 7 has. The target is 3
+    combined with 2, which is 1.
+    => Take 2 from heap 7, leaving 5, which is worth 1.
+    Your opponent faces heaps of 5 and 5.
+    The total is now 0, so they lose.
+
+To read a move from it, look up your heaps in the table. Heap 5 is in row 0 under +5, and is worth 1.
+Heap 7 is worth 3, or 2+1. The two 1s cross out, so the total is 2. Heap 7 has that piece, and its value
+combined with the total gives a target of 1. Now try its moves in the table. Taking one match leaves 6,
+which is worth 2, but taking two leaves 5, which is worth 1. So take two.
 
 ## Describing a game
 Each rule is `COUNTS` or `COUNTS:OUTCOMES`, and a move may follow any one of them. `COUNTS` says how
@@ -40,18 +94,19 @@ even with the same value.
 | `--table N` | Ends the table at heap N. Otherwise it's sized for a pocket |
 | `--heaps 3,5,7` | Works through your own position in the example. Each heap is at most 1,000,000,000, typed with no commas |
 | `--moves` | Lists the move to make for each heap and target, so that you needn't try any |
+| `-h`, `--help` | Prints the help |
 
 The exit code is 1 if a value is above 65,535, there are too many moves to list or a heap is too
 large for the game. It's 2 for a bad command line, and 3 if the sheet or the help couldn't be
 written.
 
-## Heaps above 100,000
+### Heaps above 100,000
 If `--heaps` has one, values are worked out up to heap 100,000, whatever `--up-to` says. Larger heaps
-get theirs from the game's pattern, even if the table is too short to hold it. The pattern has to be
-proved to last forever. If it's missing or unproved, the heap is too large for the game, and there's
-no sheet.
+get theirs from the game's repeating pattern, even if the table is too short to hold it. The pattern has
+to be proved to last forever. If it's missing or unproved, even in a game as easy as `1-50000`, the heap
+is too large for the game, and there's no sheet.
 
-## The list of moves
+### The list of moves
 With `--moves`, each heap that's worth more than 0 gets a row, with an entry for each target below
 its value. The entry is the first that works in this order, then by fewest taken, and then by
 smallest part.
@@ -64,11 +119,11 @@ smallest part.
 
 If the sheet says to keep subtracting, the last rows stand for larger heaps too, and their entries
 work on all of those that the sheet covers. The list runs past the table if it needs to for that: in
-`0.54` the table ends at 9, and the list at 12. The example makes the list's move, unless it moves
-on a heap that the sheet doesn't cover.
+`0.54` the table ends at 9, and the list at 12. The example makes the list's move if the sheet covers
+the heap that it moves on, even if it doesn't cover the position's other heaps.
 
-A list that's too long is refused (see Limits). If the table that a sheet suggests has values that
-add up to more than 20,000, the sheet says to use it "without --moves". At 20,000 or less, the
+A list that's too long is refused (see Limits). A sheet that suggests a longer table says to use it
+"without --moves" just if that table's values add up to more than 20,000. At 20,000 or less, the
 list may still be refused if it has to run past the table. A smaller table may not help then:
 `1-25000:clear 24999:split --moves` is refused even with `--table 1`.
 
@@ -77,121 +132,105 @@ list may still be refused if it has to run past the table. A smaller table may n
 - A heap in `--heaps` can be at most 1,000,000,000. `--table` and a rule's counts stop at 100,000.
 - A value can be at most 65,535. Values can grow faster than heaps, so `1+ 1+:split 0:uneven` is
   refused from heap 32,769 on.
-- The list of moves can have at most 20,000 entries. A heap has as many as its value, so Nim's list
-  can go up to `--table 199`.
-- A split that takes tens of thousands of matches can need half a gigabyte (see Speed).
+- The list of moves can have at most 20,000 entries. A heap has as many as its value, so the list for
+  Nim, `1+`, can go up to `--table 199`.
 - Values that repeat while climbing, as Nim's do, don't count as a pattern. A game with a count such
-  as `2+` never gets a proved pattern, since the theorem needs a largest take. In both cases the sheet
+  as `2+` never gets a proved pattern, since the proof needs a largest take. In both cases the sheet
   says how far it looked.
 
-## Speed
-On four cores with AVX-512, a game that never settles takes about 0.02 s for 30,000 heaps, and 0.1 s
-and 7 MB for 100,000. A processor without AVX-512 takes several times as long, and a game with values
-in the thousands can take seconds. A game that settles early takes a millisecond or two. It uses up
-to eight cores, or fewer if `STET_CORES` says so. `bench/batch.py OLD NEW` compares builds on forty
-games.
+## Time and memory
+On four cores with AVX-512, a game that never settles into a pattern takes about 0.02 s for 30,000
+heaps, and 0.1 s and 7 MB for 100,000. A processor without AVX-512 takes several times as long, and a
+game with values in the thousands can take seconds. A game that settles early takes a millisecond or
+two. The program uses up to eight cores, or fewer if `STET_CORES` says so.
 
 **A game with many separate counts that split can take minutes.** Say that a player may take any
 prime number of matches below 10,000, with `:any`. On four cores, that took 4 s for the usual 30,000
 heaps, and from 74 to 125 s with `--up-to 100000`. Any heap above 100,000 in `--heaps` asks for the
 same work, even if it then turns out to be too large for the game.
 
-Memory grows with the size of the values times the number of matches that a split takes.
-`1-15000 29000:split` needs 44 MB, and `1-60000 99999:split --up-to 100000` needs 524 MB.
+**A split that takes tens of thousands of matches can need half a gigabyte.** Memory grows with the
+size of the values times the number of matches that a split takes. `1-15000 29000:split` needs 44 MB,
+and `1-60000 99999:split --up-to 100000` needs 524 MB.
 
 `--moves` adds a few milliseconds to most pocket sheets. On the longest tables of several thousand
 games with large counts, it added at most about a quarter of a second, for a list or a refusal.
 `0:split --table 40001` was among the slowest. A heap of a billion takes the same time and memory as
 one of 100,000.
 
-| In src/ | What it does for speed |
+## What is proved, and what is only tested
+**These are proved** for any game, from the short definitions of a move and a value in src/game.stet.
+The proofs stop at the numbers and moves, before they're printed.
+- Every value is right, in the table, by "keep subtracting" and in the example. The solver stops at the
+  first value above 65,535, and refuses nothing else.
+- A pattern that's "proved to last forever" does. A heap above 100,000 never gets a sheet without one,
+  and is never "too large" with one.
+- If the sheet covers your heaps and their total isn't 0, its steps find a legal move that makes it 0.
+  The example finds one for your real heaps. From a total of 0, no legal move leaves a total of 0.
+- The list gives a legal move for each covered heap and each target below its value, and the example
+  agrees with it. Each entry is the first that works, and the list ends as soon as it can. It's refused
+  just if it would have more than 20,000 entries.
+- Once each word has been read, the game has the moves of your rules and no others, and no option is
+  dropped or made up. If the sheet or the help can't be written, the exit code is 3.
+
+**Some things are checked on every run,** so that a slip would stop the program before it printed a
+sheet. The proofs rely on checks that each search result is for the work that was asked for, that a
+helper core's values carry on from those that it has, and that a pattern holds as far as the last heap.
+The program also checks that the list has an entry for each target, and any index or sum that the
+compiler hasn't proved to be in range.
+
+**The rest is only tested,** mostly on generated games and against slow, plain versions.
+- No proof says that the program finishes, or that it passes those checks.
+- Reading or refusing each word that you type is only tested. So is telling options from rules, and
+  passing them to and from the proved code.
+- Finding a pattern is only tested. One that lasts forever may be missed or left unproved, and a heap
+  above 100,000 is then too large for the game.
+- Printing is only tested. That includes whether the right numbers and moves reach the page, whether
+  `--moves` prints the list and keeps the example's position, the sheet's width, the advice about
+  `--table` and `--moves`, the help, the messages and the other exit codes.
+- The proofs restate the sheet's directions as code, and don't read the English. Tests hold it to a
+  copy, word for word, and a simulated reader follows the printed numbers and wins. That the copy means
+  what the proofs and that reader do was checked only by reading it.
+- It's only tested that a heap above 100,000 gets the very move that a search would find first, on
+  small games that stand in for such heaps.
+- The time for `--moves` and for a heap of a billion is only tested. Memory was only measured by hand.
+
+## Working on the program
+These two commands are the checks that a change has to pass. The second takes a minute or two.
+
+    stet prove --thorough
+    stet test --thorough --scripts
+
+Between edits, `stet test --fix` runs the quick tests. Keep `--thorough` with `--scripts`, since the
+scripts otherwise get a far slower build, which can miss their time limits. NOTES.md has the rules that
+must always hold.
+
+| In src/ | What it does |
 |-|-|
-| grundy.stet | Works in blocks of heaps, and stops as soon as a pattern is certain |
+| main.stet | Goes from the options to a sheet, and chooses the messages and exit codes |
+| command_line.stet, notation.stet | Read the options, the rules and a position |
+| game.stet | Defines moves and values, for the code and for the proofs |
+| grundy.stet | Works out values in blocks of heaps, and stops as soon as a pattern is certain |
 | reach.stet, missing.stet | Keep the values that moves reach in bit sets |
 | ceiling.stet | Bounds the values that a block has to look for |
 | splits.stet, schedule.stet | Mark a sample of the splits, and sift the others for what's still missing |
 | xors.stet, sieve.stet | Exclusive-or 64 splits at a time with SIMD, to mark or sift them |
 | crew.stet | Shares each block among the cores |
-| spans.stet | Rules out the splits that a row in the list of moves can't use, once for each rest |
+| model.stet, proofs/ | Prove the solver right |
+| pattern.stet, periodicity.stet | Find a pattern, and prove that it lasts, by Guy and Smith's theorem |
+| solution.stet | Holds a solved game, and gives values to heaps of up to a billion |
+| strategy.stet, example.stet | Find a winning move, and work through a position |
+| move_list.stet, entries.stet, spans.stet | Make the list of moves, find each row's entries, and rule out splits quickly |
+| sheet.stet, sections/ | Decide which heaps the sheet covers, and lay out each section |
+| reader.stet | Proves what the sheet promises to someone who follows it |
+| wording.stet, page.stet | Put the rules in English, and wrap text |
 
-## How sure it is
-The proofs rest on the short definitions in game.stet: which moves a rule allows, and that a heap's
-value is the smallest that no move from it reaches.
+A file's tests are beside it, in a .tests file of the same name. Those in src/whole_sheets/ compare whole
+sheets. src/plain.tests has the plain versions, and src/printed.tests reads a sheet back. The plain
+versions, the spec functions and the tests' copies of the sheet's words are separate from the code on
+purpose, so that one slip can't change both.
 
-**Proved,** for any game. The proofs stop at the numbers and moves, before they're printed. Their
-other gaps follow the table.
-
-| What | Claims in src/ |
-|-|-|
-| **Values** | |
-| Every value in the table is right, even with SIMD, several cores and the solver's shortcuts. | `crew.values`, `Sheet`, `main.sheet_text` |
-| A value above 65,535 never becomes another number. The solver stops at the first such heap, and refuses nothing else. | `crew.values` |
-| A pattern that's "proved to last forever" does. This is Guy and Smith's periodicity theorem, extended to uneven splits. | `pattern.forever_is_forever` |
-| A sheet covers at least its table, and "keep subtracting" gives the right value for each heap that it covers. | sheet.stet, reader.stet |
-| **Winning** | |
-| If the sheet covers your heaps and their total isn't 0, its steps find a legal move that makes it 0. You never need a larger "smaller part" than it says. | reader.stet, strategy.stet |
-| From a total of 0, no legal move leaves a total of 0. | `strategy.zero_is_lost` |
-| **The list of moves** | |
-| For each heap that the sheet covers, and each target below its value, the list gives a legal move that leaves the target. | `listed_move_is_right` in reader.stet |
-| Each entry is the first that works on all the heaps that its row stands for. | `MoveList.new` |
-| The list runs no further past the table than it has to. It's refused if it would have more than 20,000 entries, and only then. | `MoveList.new` |
-| If a table's values add up to more than 20,000, any sheet for the game with that table is refused a list. | `move_list.has_room`, `long_table_is_refused` in reader.stet |
-| **The example** | |
-| Each heap's value is right, up to a billion. | `Solution.value`, `Solution.all_values`, `Sheet.text` |
-| Unless the total is 0 already, a move is found that's legal on your real heap and makes it 0. | `strategy.winning_move`, `example.advise` |
-| A list of moves doesn't change which heap is moved on. If the sheet covers that heap, the move is the list's, and otherwise it's the usual one. | `example.advise`, `Sheet.list_moves`, `Sheet.text` |
-| Values are worked out as far as your heaps, but never past heap 100,000. A larger heap never gets a sheet without a proved pattern, and is never "too large" with one. | `main.sheet_text`, `Sheet.text` |
-| **The command** | |
-| The game has the moves of your rules and no others, and so does the top of the sheet. Rules that are each allowed are never refused together. | `notation.parse`, `wording.sentences` |
-| Your rules are the words before the first option. No option is dropped or made up. | `command_line.options_of` |
-| A command line of valid words is refused only if it has no rule, a rule after an option or an option twice. Those are always refused. | `command_line.options_of` |
-| Your `--table`, `--heaps` and `--moves` reach the code that makes the sheet. | `main.main`, `main.sheet_text`, `Sheet.new` |
-| If the sheet or the help can't be written, the exit code is 3, and never 0. | `main.main` |
-
-What those proofs leave out:
-- **Reading what you type.** Understanding each word, and refusing a bad one, is only tested. So is
-  passing the words and options to and from `command_line.options_of`.
-- **Printing.** No proof says that the right numbers and moves reach the page, or covers the messages
-  and the other exit codes. So it's only tested that `--moves` prints the list, and that the example
-  prints the move that was proved, for the same position with or without `--moves`.
-- **The English.** The sheet's directions are restated as code for the proofs, which don't read the
-  printed words.
-- **Finding a pattern.** One that lasts forever may be missed or left unproved. A heap above 100,000
-  is then too large for the game.
-- **Finishing.** They don't show that the program never hangs, or never stops at one of the checks
-  below.
-
-**Checked on every run,** so that a slip would stop the program before it printed a sheet:
-- Each search result is for the work that the solver asked for, and the values that go to a helper
-  carry on from those that it has. The proof of the values relies on both checks.
-- A reported pattern holds up to the last heap that was worked out. The proofs about patterns rely
-  on that.
-- The search found an entry for each target in the list of moves.
-- Each index and sum is in range, where the compiler hasn't proved it.
-
-**Only tested:**
-- That the solver finishes, and passes those checks. It's compared with plain versions on generated
-  games, with and without helpers. The built program is compared on generated games past heap 4,096,
-  where its helpers start, and on fixed ones up to heap 100,000. `test/generated.py GAMES SEED` tries
-  more, on the build that `PROGRAM` names.
-- Reading a single rule, an octal code or a position.
-- Telling options and their values from rules, the help, and the messages for a bad command line.
-  Tests run generated command lines, with options in any order and in both spellings.
-- Finding a pattern when there is one.
-- That a heap past the last one worked out gets the very move that a search of it would find first.
-  Generated games compare the two, and their whole sheets, with 80 heaps or fewer worked out.
-  `test/huge_heaps.py` checks the printed examples for heaps near a billion, and times them. Their
-  memory was only measured by hand.
-- The printed text, its width and the other exit codes. Tests read the table, the pattern, the
-  limits, the moves and the example back from the sheet. A simulated reader, who takes all its
-  numbers from the printed sheet, follows the steps and wins.
-- The printed list of moves. A simulated reader looks up every target in it on generated games, and
-  `test/moves.py` does so on the longest lists, up to heap 100,000. The example's move is compared
-  with the printed list's. Whole sheets fix the words that `--moves` adds.
-- That a sheet says "without --moves" just if its suggested table is too long, and what a refusal
-  advises. Tests follow the sheet's advice on generated games, and the refusal's on one.
-- The time that `--moves` adds. `test/waits.py` allows it 3 s, on fixed and generated games with
-  large counts. `test/waits.py GAMES SEED` tries more.
-- The English of the other directions. On generated games it's compared word for word with a copy
-  in sheet.tests, so any rewording fails. That the copy means what the proofs and the simulated
-  reader do was checked only by reading it.
+The scripts in test/ run the built program at full size, with the helpers in test/program.py.
+`test/generated.py GAMES SEED` tries more games against a plain solver, and `test/waits.py GAMES SEED`
+times `--moves` on more. Both use the build that `PROGRAM` names. `bench/batch.py OLD NEW` compares the
+speed of two builds on forty games.

@@ -168,7 +168,11 @@ fn first_end(edit finder: Finder, table_end: Matches, period: Period, room: Size
   while low < high {
     // The first end is from `low` to `high`, where `room` stands for none.
     invariant table_end <= low <= high <= room and (low == high or low <= end < high)
+
+    // A list can end at `high`.
     invariant high == room or can_end(rules, values, high, period)
+
+    // It can't end below `low`.
     invariant every sooner in table_end..low { not can_end(rules, values, sooner, period) }
 
     proof can_end_later(rules, values, table_end, period, end)

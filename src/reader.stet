@@ -169,7 +169,6 @@ proof fn finds_one_as_good(sheet: Sheet, truth: [u16], heap: Int, small: Int, la
     periodicity.shortened_is_as_good(sheet.solved.rules, truth, pattern, heap, small, large)
   }
 
-  look_up_is_right(sheet, truth, less)
   look_up_is_right(sheet, truth, large + small - less)
 }
 

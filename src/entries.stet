@@ -318,23 +318,23 @@ inline fn Finder.lasts(self, entry: Entry, heap: Matches, target: Int, is_repeat
 // enough for a proved pattern too, as `listed_move_is_right` in reader.stet shows.
 fn Finder.works_on_larger_heaps(self, entry: Entry, heap: Matches, target: Int) -> Bool {
   proved require entry.small() <= entry.large(heap)
-  claim result
-    == if @period is some(step) and heap + step < @values.size {
-      lasts(@rules, @values, entry, heap + step, target, @period)
-    }
+  claim result == if @period is some(step) { @lasts_from(entry, heap + step, target) }
 
   step = @period else return true
   var size: Int = heap + step
   while size < @values.size {
-    invariant (heap + step >= @values.size
-        or lasts(@rules, @values, entry, heap + step, target, step))
-      == (size >= @values.size or lasts(@rules, @values, entry, size, target, step))
+    invariant @lasts_from(entry, heap + step, target) == @lasts_from(entry, size, target)
 
     if not @works(entry, size, target) { return false }
     size += step
   }
 
   true
+}
+
+// Past the last heap, there's nothing left for an entry to fail on.
+spec fn Finder.lasts_from(self, entry: Entry, heap: Int, target: Int) -> Bool {
+  heap >= @values.size or lasts(@rules, @values, entry, heap, target, @period)
 }
 
 inline fn Finder.works(self, entry: Entry, heap: Matches, target: Int) -> Bool {

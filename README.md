@@ -3,11 +3,11 @@
 Invent a game in which two players take matches from heaps, perhaps splitting what remains, and the
 last to move wins. This command prints a pocket sheet that tells you how to play it perfectly.
 
-The sheet gives each size of heap a **value** (its Sprague-Grundy value), which is the smallest whole
-number that no move from the heap leaves. A heap with no moves is worth 0. The values of several heaps
-combine, by exclusive-or, into a **total**. If the total is 0 on your turn, you lose against perfect
-play. Otherwise you win by making it 0, which means bringing one heap down to the right value. That
-value is your **target**.
+The sheet gives each size of heap a **value**, which is its Sprague-Grundy value. That's the smallest
+number, from 0 up, that isn't the value of anything that one move can leave of the heap. The values of
+several heaps combine, by exclusive-or, into a **total**. If the total is 0 on your turn, you lose
+against perfect play. Otherwise you win by making it 0, which means bringing one heap down to the right
+value. That value is your **target**.
 
 ## A first sheet
 Build the program, and ask about the game in which a player takes one to three matches. Here it's your
@@ -168,8 +168,8 @@ The proofs stop at the numbers and moves, before they're printed.
 - If the sheet covers your heaps and their total isn't 0, its steps find a legal move that makes it 0.
   The example finds one for your real heaps. From a total of 0, no legal move leaves a total of 0.
 - The list gives a legal move for each covered heap and each target below its value, and the example
-  agrees with it. Each entry is the first that works, and the list ends as soon as it can. It's refused
-  just if it would have more than 20,000 entries.
+  agrees with it. Each entry is the first that works on all the heaps that its row stands for, and the
+  list ends as soon as it can. It's refused just if it would have more than 20,000 entries.
 - Once each word has been read, the game has the moves of your rules and no others, and no option is
   dropped or made up. If the sheet or the help can't be written, the exit code is 3.
 
@@ -225,10 +225,10 @@ must always hold.
 | reader.stet | Proves what the sheet promises to someone who follows it |
 | wording.stet, page.stet | Put the rules in English, and wrap text |
 
-A file's tests are beside it, in a .tests file of the same name. Those in src/whole_sheets/ compare whole
-sheets. src/plain.tests has the plain versions, and src/printed.tests reads a sheet back. The plain
-versions, the spec functions and the tests' copies of the sheet's words are separate from the code on
-purpose, so that one slip can't change both.
+A file's tests are beside it, in a .tests file of the same name. Those in src/whole_sheets/ compare
+whole sheets. src/plain.tests has the plain versions, and src/printed.tests reads a sheet back. The
+plain versions, the spec functions and the tests' copies of the sheet's words are separate from the
+code on purpose, so that one slip can't change both.
 
 The scripts in test/ run the built program at full size, with the helpers in test/program.py.
 `test/generated.py GAMES SEED` tries more games against a plain solver, and `test/waits.py GAMES SEED`
